@@ -27,5 +27,28 @@ pub Migrations is db.Schema {
         """,
     ),
     db.step("create_book", "create table book (id bigserial primary key, title text not null)"),
+    db.step(
+      "create_holder",
+      """
+        create table holder (
+          id bigserial primary key,
+          book_id bigint not null references book,
+          name text not null,
+          name_key text not null,
+          email text not null,
+          word_limit bigint not null check (word_limit >= 0),
+          line_limit bigint check (line_limit >= 0),
+          constraint holder_named_once unique (book_id, name_key));
+        create table quotation (
+          id bigserial primary key,
+          holder_id bigint not null references holder,
+          source text not null,
+          form text not null,
+          text text not null,
+          words bigint not null check (words >= 0),
+          lines bigint not null check (lines >= 0));
+        create index quotation_by_holder on quotation (holder_id, id)
+        """,
+    ),
   ]
 }

@@ -1,13 +1,33 @@
-// The stored books. Their tables are private to this module.
+// The stored books. Their tables are private to this module, and every change to a book begins by
+// locking its row, so that changes take turns.
 
+import error
 import json { Json }
 import sql { Row }
+import unicode
 import server/db { Page, PageRequest, Tx }
 import server/row
 import server/tables
+import ./clearance { Extent, Holder, Terms }
+
+// Quotas for one book, which keep it small enough to load at once.
+const max_holders = 1_000
+const max_quotations = 5_000
 
 type Books {}
 Books is tables.Shared { name = "book" }
+
+type Holders {}
+
+Holders is tables.Shared {
+  name = "holder"
+  fixed = ["book_id"]
+}
+
+type Quotations {}
+Quotations is tables.Shared { name = "quotation" }
+
+// ## Books
 
 pub data Book { id: Int, title: Text }
 pub Book is Json
@@ -22,4 +42,124 @@ pub fn add_book(edit tx: Tx, title: Str) -> Int {
 
 pub fn books(edit tx: Tx, wanted: PageRequest) -> Page<Book> {
   tx.page<Book>(Books.rows(), "id", wanted)
+}
+
+pub fn book(edit tx: Tx, id: Int) -> Book { error.found(tx.find<Book>(Books.rows(), id)) }
+
+fn lock_book(edit tx: Tx, id: Int) -> Book {
+  error.found(tx.find_for_update<Book>(Books.rows(), id))
+}
+
+fn lock_book_of(edit tx: Tx, holder_id: Int) -> Book {
+  book_id = error.found(tx.one<Int>("select book_id from {Holders.rows()} where id = {holder_id}"))
+  lock_book(edit tx, book_id)
+}
+
+// ## Holders
+
+// `name_key` is unique in a book, so that two spellings of a name can't split a holder's total.
+data HolderRow is Row { id: Int, name_key: Text, terms: Terms }
+data ExtentRow is Row { id: Int, holder_id: Int, extent: Extent }
+
+fn row_of(holder: Holder) -> HolderRow {
+  HolderRow { id: holder.id, name_key: unicode.name_key(holder.terms.name), terms: holder.terms }
+}
+
+// Returns the new holder's id.
+pub fn add_holder(edit tx: Tx, book_id: Int, terms: Terms) -> Int {
+  _ = lock_book(edit tx, book_id)
+  count =
+    row.required(tx.one<Int>("select count(*) from {Holders.rows()} where book_id = {book_id}"))
+  if count >= max_holders {
+    fail error.conflict("the book has too many holders", code: "quota")
+  }
+
+  row.required(tx.execute_one<Int>("""
+    insert into {Holders.rows()} (book_id, name, name_key, email, word_limit, line_limit)
+    values ({book_id}, {terms.name}, {unicode.name_key(terms.name)}, {terms.email},
+      {terms.word_limit}, {terms.line_limit})
+    returning id
+    """))
+}
+
+pub fn holder(edit tx: Tx, id: Int) -> Holder {
+  var found = load_holders(edit tx, Holders.rows().where("id = {id}"))
+  error.found(found.pop())
+}
+
+pub fn holders_of(edit tx: Tx, book: Book) -> List<Holder> {
+  load_holders(edit tx, Holders.rows().where("book_id = {book.id}"))
+}
+
+fn load_holders(edit tx: Tx, wanted: sql.Writable<Holders, sql.Everyone>) -> List<Holder> {
+  var holders = Map<Int, Holder>()
+  for found in tx.all<HolderRow>("select * from {wanted} order by id") {
+    holders[found.id] = Holder { id: found.id, terms: found.terms }
+  }
+
+  ids = holders.keys()
+  for found in tx.all<ExtentRow>("""
+    select id, holder_id, words, lines from {Quotations.rows()}
+    where holder_id = any({ids}) order by id
+    """) {
+    holders[found.holder_id].quotations[found.id] = found.extent
+  }
+
+  holders.values()
+}
+
+// `change` may edit the holder's terms.
+pub fn change_holder(edit tx: Tx, id: Int, change: pure fn(edit Holder) fails error.Error) {
+  _ = lock_book_of(edit tx, id)
+  before = holder(edit tx, id)
+  var after = copy before
+  change(edit after)
+  tx.save(Holders.rows(), row_of(before), row_of(after))
+}
+
+// ## Quotations
+
+pub type Form = prose | verse
+pub Form is Json
+pub Form is Row
+
+type Source = Text where it.char_count() <= 500 and not it.is_blank(), "must be 1 to 500 characters"
+type Quoted = Text where it.size <= 200_000 and not it.is_blank(), "must be 1 to 200,000 bytes"
+
+pub data Passage { source: Source, form: Form, text: Quoted }
+pub Passage is Json
+
+pub data Quotation { id: Int, source: Text, form: Form, text: Text, words: Int, lines: Int }
+pub Quotation is Json
+pub Quotation is Row
+
+// Returns the new quotation's id.
+pub fn add_quotation(edit tx: Tx, holder_id: Int, passage: Passage, extent: Extent) -> Int {
+  book = lock_book_of(edit tx, holder_id)
+  count = row.required(tx.one<Int>("""
+    select count(*) from {Quotations.rows()}
+    where holder_id in (select id from {Holders.rows()} where book_id = {book.id})
+    """))
+  if count >= max_quotations {
+    fail error.conflict("the book has too many quotations", code: "quota")
+  }
+
+  id = row.required(tx.execute_one<Int>("""
+    insert into {Quotations.rows()} (holder_id, source, form, text, words, lines)
+    values ({holder_id}, {passage.source}, {passage.form}, {passage.text}, {extent.words},
+      {extent.lines})
+    returning id
+    """))
+  id
+}
+
+pub fn remove_quotation(edit tx: Tx, id: Int) {
+  holder_id = error.found(tx.one<Int>("select holder_id from {Quotations.rows()} where id = {id}"))
+  _ = lock_book_of(edit tx, holder_id)
+  tx.must_change("delete from {Quotations.rows()} where id = {id}")
+}
+
+pub fn quotations(edit tx: Tx, holder_id: Int, wanted: PageRequest) -> Page<Quotation> {
+  _ = error.found(tx.find<HolderRow>(Holders.rows(), holder_id))
+  tx.page<Quotation>(Quotations.rows().where("holder_id = {holder_id}"), "id", wanted)
 }

@@ -48,3 +48,88 @@ test "an editor adds a book, and the production manager sees it" {
     expect max.get("/books").json_at("items") == `[{"id":1,"title":"Tides"}]`
   })
 }
+
+// ## Holders and quotations
+
+fn holder_json(name: Str, word_limit: Int) -> Text {
+  json.object()
+    .put("name", name)
+    .put("email", "{name}@example.com")
+    .put("word_limit", word_limit)
+    .finish()
+}
+
+// Adds book 1 with holder 1, faber@example.com, who allows 10 words. Returns the editor.
+fn start_book() -> TestClient {
+  ann = hire("ann", :editor)
+  expect ann.post("/books", `{"title":"Tides"}`).int_at("id") == 1
+  expect ann.post("/books/1/holders", holder_json("faber", 10)).int_at("id") == 1
+  ann
+}
+
+fn post_passage(editor: TestClient, text: Str, form: Str = "prose", holder: Int = 1) -> Reply {
+  body = json.object().put("source", "The Sea, p. 4").put("form", form).put("text", text)
+  editor.post("/holders/{holder}/quotations", body.finish())
+}
+
+// Returns the id of a new quotation of that many words.
+fn quote(editor: TestClient, words: Int, holder: Int = 1) -> Int {
+  post_passage(editor, "wave ".repeat(words), holder: holder).int_at("id")
+}
+
+fn is_over_limit() -> Bool { admin().get("/holders/1").json_at("is_over_limit") == "true" }
+
+test "a short quotation pushes a holder's total over their limit" {
+  with_server(() => {
+    ann = start_book()
+    _ = ann.post("/books/1/holders", holder_json("picador", 100))
+    _ = (quote(ann, 6), quote(ann, 4), quote(ann, 50, holder: 2))
+    expect not is_over_limit()
+
+    last = quote(ann, 1)
+    expect is_over_limit()
+    report = ann.get("/books/1")
+    expect report.int_at("holders.0.words") == 11 and report.int_at("holders.1.words") == 50
+    expect ann.get("/holders/1/quotations").int_at("items.size") == 3
+
+    expect ann.delete("/quotations/{last}").status() == 204
+    expect ann.delete("/quotations/{last}").status() == 404
+    expect not is_over_limit()
+  })
+}
+
+test "verse counts toward both limits, and prose only toward words" {
+  with_server(() => {
+    ann = start_book()
+    expect ann.patch("/holders/1", `{"line_limit":2}`).status() == 204
+    expect post_passage(ann, "a\nb\nc").int_at("lines") == 0
+    expect post_passage(ann, "a\n\nb", "verse").int_at("lines") == 2
+    expect not is_over_limit()
+    _ = post_passage(ann, "c", "verse")
+    expect is_over_limit() and ann.get("/holders/1").int_at("words") == 6
+  })
+}
+
+test "a holder can't be entered twice in one book" {
+  with_server(() => {
+    ann = start_book()
+    expect ann.post("/books/1/holders", holder_json("FABER", 10)).status() == 409
+    id = ann.post("/books/1/holders", holder_json("picador", 10)).int_at("id")
+    expect ann.patch("/holders/{id}", `{"name":"Faber "}`).status() == 409
+    _ = ann.post("/books", `{"title":"Rivers"}`)
+    expect ann.post("/books/2/holders", holder_json("faber", 10)).status() == 201
+  })
+}
+
+test "bad holders and quotations are refused" {
+  with_server(() => {
+    ann = start_book()
+    expect ann.post("/books/9/holders", holder_json("picador", 10)).status() == 404
+    expect ann.post("/books/1/holders", holder_json("picador", -1)).status() == 400
+    expect ann.patch("/holders/1", `{"email":"faber"}`).status() == 400
+    expect ann.patch("/holders/1", `{"word_limit":null}`).status() == 400
+    for text in [" ", "a\u{0}b"] { expect post_passage(ann, text).status() == 400 }
+    expect post_passage(ann, "wave", holder: 9).status() == 404
+    expect ann.get("/holders/9/quotations").status() == 404
+  })
+}

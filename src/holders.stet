@@ -1,0 +1,71 @@
+// The routes for a book's rights holders and their quotations.
+
+import json { Json }
+import server/db { Page, Tx }
+import server/http { Created, SignedIn }
+import server/owned
+import server/verbs { Verbs }
+import ./access { Editor }
+import ./clearance { Holder, Terms }
+import ./ledger { Passage, Quotation }
+import ./counting
+
+pub fn add_routes(edit router: http.Router<Text>) {
+  router.change("POST /books/:id/holders", add_holder)
+  router.query("GET /holders/:id", show_holder)
+  router.change("PATCH /holders/:id", change_terms)
+  router.change("POST /holders/:id/quotations", add_quotation)
+  router.query("GET /holders/:id/quotations", list_quotations)
+  router.change("DELETE /quotations/:id", remove_quotation)
+}
+
+data Added is Json { id: Int }
+
+fn add_holder(_: Editor, edit tx: Tx, id: Int, terms: Terms) -> Created<Added> {
+  Created(Added { id: ledger.add_holder(edit tx, id, terms) })
+}
+
+pub data Summary { id: Int, terms: Terms, words: Int, lines: Int, is_over_limit: Bool }
+pub Summary is Json
+
+pub fn summary(holder: Holder) -> Summary {
+  Summary {
+    id: holder.id,
+    terms: holder.terms,
+    words: Int(holder.words()),
+    lines: Int(holder.lines()),
+    is_over_limit: holder.is_over_limit(),
+  }
+}
+
+fn show_holder(_: SignedIn<Text>, edit tx: Tx, id: Int) -> Summary {
+  summary(ledger.holder(edit tx, id))
+}
+
+fn change_terms(_: Editor, edit tx: Tx, id: Int, patch: http.Patch<Terms>) {
+  ledger.change_holder(edit tx, id, holder => holder.terms = patch.applied_to(holder.terms))
+}
+
+data Counted is Json { id: Int, words: Int, lines: Int }
+
+fn add_quotation(_: Editor, edit tx: Tx, id: Int, passage: Passage) -> Created<Counted> {
+  words = counting.words(passage.text)
+  lines = match passage.form {
+    :prose => 0
+    :verse => counting.lines(passage.text)
+  }
+
+  added = ledger.add_quotation(edit tx, id, passage, clearance.Extent { words, lines })
+  Created(Counted { id: added, words, lines })
+}
+
+fn list_quotations(
+  _: SignedIn<Text>,
+  edit tx: Tx,
+  id: Int,
+  paging: owned.Wanted<100>,
+) -> Page<Quotation> {
+  ledger.quotations(edit tx, id, paging.page())
+}
+
+fn remove_quotation(_: Editor, edit tx: Tx, id: Int) { ledger.remove_quotation(edit tx, id) }
