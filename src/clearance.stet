@@ -1,9 +1,11 @@
 // The rules for one rights holder in one book.
 
+import error
 import json { Json }
 import maps
 import smtp
 import sql { Row }
+import ./request { Fee, Request }
 
 type Name = Text where it.char_count() <= 200 and not it.is_blank(), "must be 1 to 200 characters"
 type Email = Text where smtp.Address.parse_international(it) is not none, "must be an email address"
@@ -17,7 +19,15 @@ pub Terms is Row
 pub data Extent { words: Size, lines: Size }
 pub Extent is Row
 
-pub data Holder { id: Int, terms: Terms, quotations: Map<Int, Extent> = Map() }
+// Requests are in order of number, and only the last can be pending.
+pub data Holder {
+  id: Int,
+  terms: Terms,
+  quotations: Map<Int, Extent> = Map(),
+  requests: List<Request> = [],
+}
+
+// ## Who is cleared
 
 pub fn Holder.words(self) -> i128 { maps.sum(@quotations, quotation => quotation.words) }
 pub fn Holder.lines(self) -> i128 { maps.sum(@quotations, quotation => quotation.lines) }
@@ -29,4 +39,100 @@ pub fn Holder.is_over_limit(self) -> Bool {
         and @quotations.values().sum(quotation => quotation.lines) > limit))
 
   @words() > @terms.word_limit or (@terms.line_limit is some(limit) and @lines() > limit)
+}
+
+fn Holder.has_refused(self, quotation_id: Int) -> Bool {
+  @requests.any(each => each.status is :refused and each.quotation_ids.has(quotation_id))
+}
+
+// If a holder has answered two requests for one quotation differently, the refusal counts.
+fn Holder.has_granted(self, quotation_id: Int) -> Bool {
+  @requests.any(each => each.status is :granted and each.quotation_ids.has(quotation_id))
+    and not @has_refused(quotation_id)
+}
+
+// Returns the ids of the quotations that need permission and don't have it.
+pub fn Holder.uncleared(self) -> List<Int> {
+  claim every id: Int {
+    result.has(id) == (@is_over_limit() and @quotations.has(id) and not @has_granted(id))
+  }
+
+  if not @is_over_limit() { return [] }
+  @quotations.keys().filter(id => not @has_granted(id))
+}
+
+pub type Standing = within_limit | cleared | awaiting_answer | refused
+pub Standing is Json
+
+pub fn Holder.standing(self) -> Standing {
+  if not @is_over_limit() { return :within_limit }
+  uncleared = @uncleared()
+  if uncleared.is_empty() { return :cleared }
+  if uncleared.any(id => @has_refused(id)) { return :refused }
+  :awaiting_answer
+}
+
+// ## Requests
+
+// Opens, widens or withdraws the pending request, to suit the quotations as they now are.
+fn Holder.settle(edit self) {
+  var wanted = Set.of(@uncleared())
+
+  // After a refusal it's the editor's turn, and cutting the passage may leave nothing to ask for.
+  if wanted.any(id => @has_refused(id)) { wanted = Set() }
+
+  if edit @requests.last() is some(last) and last.is_pending() {
+    if wanted.is_empty() { last.withdraw() } else { last.quotation_ids = wanted }
+    return
+  }
+
+  if not wanted.is_empty() {
+    @requests.push(Request { number: @requests.size + 1, quotation_ids: wanted })
+  }
+}
+
+// Every change to a stored holder goes through here.
+pub fn Holder.apply(edit self, change: pure fn(edit Holder) fails error.Error) {
+  change(edit self)
+  @settle()
+}
+
+fn Holder.index_of(self, number: Int) -> Size {
+  if number < 1 or number > @requests.size { fail error.not_found() }
+  number - 1
+}
+
+pub type Outcome = granted | refused
+pub Outcome is Json
+
+type Note = Text where it.char_count() <= 2_000, "must be at most 2,000 characters"
+
+// `quotation_ids` are those that the editor takes the request to be about.
+pub data Answer { outcome: Outcome, fee: Fee? = none, note: Note? = none, quotation_ids: Set<Int> }
+pub Answer is Json
+
+// Records the answer to a request, in place of any earlier one. It may have been withdrawn, since
+// an answer can cross with that.
+pub fn Holder.answer(edit self, number: Int, answer: Answer, now: Moment) {
+  at = @index_of(number)
+  if answer.outcome is :refused and answer.fee is not none {
+    fail error.bad_request("a refusal has no fee")
+  }
+
+  if answer.quotation_ids != @requests[at].quotation_ids {
+    fail error.conflict("quotation_ids must be the request's", code: "other_quotations")
+  }
+
+  // A later request may ask for what this answer settles, so it mustn't be chased as it stands.
+  if not @requests[at].is_answered() { @requests[@requests.size - 1].withdraw() }
+
+  edit answered = @requests[at]
+  answered.status = match answer.outcome {
+    :granted => :granted
+    :refused => :refused
+  }
+
+  answered.answered_at = now
+  answered.fee = answer.fee
+  answered.note = answer.note
 }

@@ -50,5 +50,23 @@ pub Migrations is db.Schema {
         create index quotation_by_holder on quotation (holder_id, id)
         """,
     ),
+    db.step(
+      "create_request",
+      """
+        create table request (
+          holder_id bigint not null references holder,
+          number bigint not null,
+          quotation_ids bigint[] not null,
+          status text not null,
+          answered_at timestamptz,
+          fee numeric(12, 2) check (fee >= 0),
+          note text,
+          primary key (holder_id, number),
+          check ((answered_at is not null) = (status in ('granted', 'refused'))),
+          check (fee is null or status = 'granted'));
+        create unique index one_pending_request on request (holder_id)
+          where status in ('open', 'undeliverable')
+        """,
+    ),
   ]
 }

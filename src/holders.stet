@@ -1,4 +1,4 @@
-// The routes for a book's rights holders and their quotations.
+// The routes for a book's rights holders, their quotations and their answers.
 
 import json { Json }
 import server/db { Page, Tx }
@@ -6,9 +6,10 @@ import server/http { Created, SignedIn }
 import server/owned
 import server/verbs { Verbs }
 import ./access { Editor }
-import ./clearance { Holder, Terms }
+import ./clearance { Answer, Holder, Standing, Terms }
 import ./ledger { Passage, Quotation }
 import ./counting
+import ./request { Request }
 
 pub fn add_routes(edit router: http.Router<Text>) {
   router.change("POST /books/:id/holders", add_holder)
@@ -17,6 +18,7 @@ pub fn add_routes(edit router: http.Router<Text>) {
   router.change("POST /holders/:id/quotations", add_quotation)
   router.query("GET /holders/:id/quotations", list_quotations)
   router.change("DELETE /quotations/:id", remove_quotation)
+  router.change("PUT /holders/:id/requests/:number/answer", record_answer)
 }
 
 data Added is Json { id: Int }
@@ -25,7 +27,16 @@ fn add_holder(_: Editor, edit tx: Tx, id: Int, terms: Terms) -> Created<Added> {
   Created(Added { id: ledger.add_holder(edit tx, id, terms) })
 }
 
-pub data Summary { id: Int, terms: Terms, words: Int, lines: Int, is_over_limit: Bool }
+pub data Summary {
+  id: Int,
+  terms: Terms,
+  words: Int,
+  lines: Int,
+  standing: Standing,
+  uncleared_quotation_ids: List<Int>,
+  requests: List<Request>,
+}
+
 pub Summary is Json
 
 pub fn summary(holder: Holder) -> Summary {
@@ -34,7 +45,9 @@ pub fn summary(holder: Holder) -> Summary {
     terms: holder.terms,
     words: Int(holder.words()),
     lines: Int(holder.lines()),
-    is_over_limit: holder.is_over_limit(),
+    standing: holder.standing(),
+    uncleared_quotation_ids: holder.uncleared(),
+    requests: holder.requests,
   }
 }
 
@@ -69,3 +82,8 @@ fn list_quotations(
 }
 
 fn remove_quotation(_: Editor, edit tx: Tx, id: Int) { ledger.remove_quotation(edit tx, id) }
+
+fn record_answer(_: Editor, edit tx: Tx, id: Int, number: Int, answer: Answer) {
+  now = Clock.now()
+  ledger.change_holder(edit tx, id, holder => holder.answer(number, answer, now))
+}

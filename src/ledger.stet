@@ -9,6 +9,7 @@ import server/db { Page, PageRequest, Tx }
 import server/row
 import server/tables
 import ./clearance { Extent, Holder, Terms }
+import ./request { Request }
 
 // Quotas for one book, which keep it small enough to load at once.
 const max_holders = 1_000
@@ -26,6 +27,9 @@ Holders is tables.Shared {
 
 type Quotations {}
 Quotations is tables.Shared { name = "quotation" }
+
+type Requests {}
+Requests is tables.Shared { name = "request" }
 
 // ## Books
 
@@ -60,6 +64,8 @@ fn lock_book_of(edit tx: Tx, holder_id: Int) -> Book {
 // `name_key` is unique in a book, so that two spellings of a name can't split a holder's total.
 data HolderRow is Row { id: Int, name_key: Text, terms: Terms }
 data ExtentRow is Row { id: Int, holder_id: Int, extent: Extent }
+data RequestRow { holder_id: Int, request: Request }
+RequestRow is Row { keyed_by = ["holder_id", "number"] }
 
 fn row_of(holder: Holder) -> HolderRow {
   HolderRow { id: holder.id, name_key: unicode.name_key(holder.terms.name), terms: holder.terms }
@@ -105,16 +111,39 @@ fn load_holders(edit tx: Tx, wanted: sql.Writable<Holders, sql.Everyone>) -> Lis
     holders[found.holder_id].quotations[found.id] = found.extent
   }
 
+  for found in tx.all<RequestRow>(
+    "select * from {Requests.rows()} where holder_id = any({ids}) order by number"
+  ) {
+    holders[found.holder_id].requests.push(found.request)
+  }
+
   holders.values()
 }
 
-// `change` may edit the holder's terms.
+// `change` may edit the holder's terms and requests, but not their quotations.
 pub fn change_holder(edit tx: Tx, id: Int, change: pure fn(edit Holder) fails error.Error) {
   _ = lock_book_of(edit tx, id)
   before = holder(edit tx, id)
   var after = copy before
-  change(edit after)
+  after.apply(change)
+  save_holder(edit tx, before, after)
+}
+
+// Brings what's stored up to date with a change to the holder's quotations.
+fn settle_holder(edit tx: Tx, id: Int) {
+  change_holder(edit tx, id, _ => {})
+}
+
+fn save_holder(edit tx: Tx, before: Holder, after: Holder) {
   tx.save(Holders.rows(), row_of(before), row_of(after))
+  for at, request in after.requests {
+    changed = RequestRow { holder_id: after.id, request }
+    match before.requests.get(at) {
+      some(was) =>
+        tx.save(Requests.rows(), RequestRow { holder_id: after.id, request: was }, changed)
+      none => tx.insert(Requests.rows(), changed)
+    }
+  }
 }
 
 // ## Quotations
@@ -150,6 +179,7 @@ pub fn add_quotation(edit tx: Tx, holder_id: Int, passage: Passage, extent: Exte
       {extent.lines})
     returning id
     """))
+  settle_holder(edit tx, holder_id)
   id
 }
 
@@ -157,6 +187,7 @@ pub fn remove_quotation(edit tx: Tx, id: Int) {
   holder_id = error.found(tx.one<Int>("select holder_id from {Quotations.rows()} where id = {id}"))
   _ = lock_book_of(edit tx, holder_id)
   tx.must_change("delete from {Quotations.rows()} where id = {id}")
+  settle_holder(edit tx, holder_id)
 }
 
 pub fn quotations(edit tx: Tx, holder_id: Int, wanted: PageRequest) -> Page<Quotation> {

@@ -77,7 +77,8 @@ fn quote(editor: TestClient, words: Int, holder: Int = 1) -> Int {
   post_passage(editor, "wave ".repeat(words), holder: holder).int_at("id")
 }
 
-fn is_over_limit() -> Bool { admin().get("/holders/1").json_at("is_over_limit") == "true" }
+fn standing() -> Text { admin().get("/holders/1").text_at("standing") }
+fn is_over_limit() -> Bool { standing() != "within_limit" }
 
 test "a short quotation pushes a holder's total over their limit" {
   with_server(() => {
@@ -131,5 +132,84 @@ test "bad holders and quotations are refused" {
     for text in [" ", "a\u{0}b"] { expect post_passage(ann, text).status() == 400 }
     expect post_passage(ann, "wave", holder: 9).status() == 404
     expect ann.get("/holders/9/quotations").status() == 404
+  })
+}
+
+// ## Requests and answers
+
+fn answer(editor: TestClient, number: Int, body: Str) -> Int {
+  editor.put("/holders/1/requests/{number}/answer", body).status()
+}
+
+// Returns each of holder 1's requests, as in "open [1,2]".
+fn requests() -> List<Text> {
+  holder = admin().get("/holders/1")
+  List.filled_by(holder.int_at("requests.size"), at => {
+    "{holder.text_at("requests.{at}.status")} {holder.json_at("requests.{at}.quotation_ids")}"
+  })
+}
+
+test "a request opens when a holder goes over their limit, and is withdrawn when they aren't" {
+  with_server(() => {
+    ann = start_book()
+    _ = quote(ann, 10)
+    expect requests().is_empty()
+    _ = (quote(ann, 1), quote(ann, 1))
+    expect requests() == ["open [1,2,3]"] and standing() == "awaiting_answer"
+    _ = ann.patch("/holders/1", `{"word_limit":12}`)
+    expect requests() == ["withdrawn [1,2,3]"]
+    _ = ann.patch("/holders/1", `{"word_limit":11}`)
+    expect requests() == ["withdrawn [1,2,3]", "open [1,2,3]"]
+  })
+}
+
+test "a grant is recorded with its fee, and doesn't cover a later quotation" {
+  with_server(() => {
+    ann = start_book()
+    _ = quote(ann, 11)
+    expect answer(ann, 1, `{"outcome":"granted","fee":150.5,"quotation_ids":[1]}`) == 204
+    expect standing() == "cleared" and ann.get("/holders/1").json_at("requests.0.fee") == "150.50"
+    _ = quote(ann, 1)
+    expect requests() == ["granted [1]", "open [2]"] and standing() == "awaiting_answer"
+  })
+}
+
+test "after a refusal, nothing more is asked until the passage is cut" {
+  with_server(() => {
+    ann = start_book()
+    refused = quote(ann, 11)
+    expect answer(ann, 1, `{"outcome":"refused","quotation_ids":[1]}`) == 204
+    _ = quote(ann, 20)
+    expect requests() == ["refused [1]"] and standing() == "refused"
+    _ = ann.delete("/quotations/{refused}")
+    expect requests() == ["refused [1]", "open [2]"]
+  })
+}
+
+test "a holder may change their mind, or answer a request that was withdrawn" {
+  with_server(() => {
+    ann = start_book()
+    _ = quote(ann, 11)
+    _ = (ann.patch("/holders/1", `{"word_limit":11}`), quote(ann, 1))
+    expect answer(ann, 1, `{"outcome":"refused","quotation_ids":[1]}`) == 204
+    expect requests() == ["refused [1]", "withdrawn [1,2]"]
+    expect answer(ann, 1, `{"outcome":"granted","quotation_ids":[1]}`) == 204
+    expect requests() == ["granted [1]", "withdrawn [1,2]", "open [2]"]
+  })
+}
+
+test "bad answers are refused" {
+  with_server(() => {
+    ann = start_book()
+    _ = (quote(ann, 11), quote(ann, 1))
+    for number in [0, 2, Int.min_value()] {
+      expect answer(ann, number, `{"outcome":"granted","quotation_ids":[1,2]}`) == 404
+    }
+
+    expect answer(ann, 1, `{"outcome":"granted","quotation_ids":[1]}`) == 409
+    expect answer(ann, 1, `{"outcome":"refused","fee":5,"quotation_ids":[1,2]}`) == 400
+    expect answer(ann, 1, `{"outcome":"granted","fee":-5,"quotation_ids":[1,2]}`) == 400
+    expect answer(ann, 1, `{"outcome":"granted","fee":0.001,"quotation_ids":[1,2]}`) == 400
+    expect requests() == ["open [1,2]"]
   })
 }

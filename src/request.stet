@@ -1,0 +1,30 @@
+// A request to a rights holder, for permission to use some quotations.
+
+import json { Json }
+import sql { Row }
+
+pub type Status = open | granted | refused | withdrawn
+pub Status is Json
+pub Status is Row
+
+pub type Fee = Decimal(2) where 0 <= it <= 1_000_000_000
+
+// A holder's requests are numbered from 1.
+pub data Request {
+  number: Int,
+  quotation_ids: Set<Int>,
+  status: Status = :open,
+  answered_at: Moment? = none,
+  fee: Fee? = none,
+  note: Text? = none,
+}
+
+pub Request is Json
+pub Request is Row
+
+pub fn Request.is_pending(self) -> Bool { @status is :open }
+pub fn Request.is_answered(self) -> Bool { @status is :granted | :refused }
+
+pub fn Request.withdraw(edit self) {
+  if @is_pending() { @status = :withdrawn }
+}
