@@ -22,6 +22,7 @@ pub Extent is Row
 // Requests are in order of number, and only the last can be pending.
 pub data Holder {
   id: Int,
+  book_id: Int,
   terms: Terms,
   quotations: Map<Int, Extent> = Map(),
   requests: List<Request> = [],
@@ -61,7 +62,7 @@ pub fn Holder.uncleared(self) -> List<Int> {
   @quotations.keys().filter(id => not @has_granted(id))
 }
 
-pub type Standing = within_limit | cleared | awaiting_answer | refused
+pub type Standing = within_limit | cleared | awaiting_answer | undeliverable | refused
 pub Standing is Json
 
 pub fn Holder.standing(self) -> Standing {
@@ -69,6 +70,7 @@ pub fn Holder.standing(self) -> Standing {
   uncleared = @uncleared()
   if uncleared.is_empty() { return :cleared }
   if uncleared.any(id => @has_refused(id)) { return :refused }
+  if @requests.last()?.status == some(:undeliverable) { return :undeliverable }
   :awaiting_answer
 }
 
@@ -82,8 +84,11 @@ fn Holder.settle(edit self) {
   if wanted.any(id => @has_refused(id)) { wanted = Set() }
 
   if edit @requests.last() is some(last) and last.is_pending() {
-    if wanted.is_empty() { last.withdraw() } else { last.quotation_ids = wanted }
-    return
+    if not last.is_sent() and not wanted.is_empty() { last.quotation_ids = wanted }
+
+    // Quotations that a sent request doesn't list have to wait for the next one.
+    if last.quotation_ids.has_any(wanted) { return }
+    last.withdraw()
   }
 
   if not wanted.is_empty() {
@@ -97,6 +102,17 @@ pub fn Holder.apply(edit self, change: pure fn(edit Holder) fails error.Error) {
   @settle()
 }
 
+// A new address gives an undeliverable request another chance.
+pub fn Holder.set_terms(edit self, terms: Terms) {
+  if terms.email != @terms.email
+      and edit @requests.last() is some(last)
+      and last.status is :undeliverable {
+    last.status = :open
+  }
+
+  @terms = terms
+}
+
 fn Holder.index_of(self, number: Int) -> Size {
   if number < 1 or number > @requests.size { fail error.not_found() }
   number - 1
@@ -107,8 +123,15 @@ pub Outcome is Json
 
 type Note = Text where it.char_count() <= 2_000, "must be at most 2,000 characters"
 
-// `quotation_ids` are those that the editor takes the request to be about.
-pub data Answer { outcome: Outcome, fee: Fee? = none, note: Note? = none, quotation_ids: Set<Int> }
+// `quotation_ids` are those that the editor takes the request to be about. They're needed
+// unless it has been sent, since until then it can gain quotations at any moment.
+pub data Answer {
+  outcome: Outcome,
+  fee: Fee? = none,
+  note: Note? = none,
+  quotation_ids: Set<Int>? = none,
+}
+
 pub Answer is Json
 
 // Records the answer to a request, in place of any earlier one. It may have been withdrawn, since
@@ -119,7 +142,11 @@ pub fn Holder.answer(edit self, number: Int, answer: Answer, now: Moment) {
     fail error.bad_request("a refusal has no fee")
   }
 
-  if answer.quotation_ids != @requests[at].quotation_ids {
+  if answer.quotation_ids is none and not @requests[at].is_sent() {
+    fail error.conflict("the request hasn't been sent, so give its quotation_ids", code: "not_sent")
+  }
+
+  if answer.quotation_ids is some(ids) and ids != @requests[at].quotation_ids {
     fail error.conflict("quotation_ids must be the request's", code: "other_quotations")
   }
 
@@ -135,4 +162,38 @@ pub fn Holder.answer(edit self, number: Int, answer: Answer, now: Moment) {
   answered.answered_at = now
   answered.fee = answer.fee
   answered.note = answer.note
+}
+
+// ## Letters
+
+// What a letter is written from.
+pub data Letter { email: Text, request: Request }
+
+pub fn Holder.open_request(self) -> read Request? {
+  last = try @requests.last()
+  if last.status is :open { last } else { none }
+}
+
+pub fn Holder.next_letter(self) -> Letter? {
+  Letter { email: @terms.email, request: try @open_request() }
+}
+
+// Records that the letter is going, or fails if it mustn't go.
+pub fn Holder.hand_over(edit self, letter: Letter, now: Moment) {
+  if @next_letter() != some(letter) { fail error.conflict("the letter is out of date") }
+  @requests[@requests.size - 1].sent_at.push(now)
+}
+
+// Undoes `hand_over`, for a letter that the relay didn't take.
+pub fn Holder.take_back(edit self, handed_over_at: Moment) {
+  if edit @requests.last() is some(last)
+      and last.is_pending()
+      and last.sent_at.last() == some(handed_over_at) {
+    _ = last.sent_at.pop()
+  }
+}
+
+// Stops the letters after one is rejected, unless it was already out of date.
+pub fn Holder.bounce(edit self, letter: Letter) {
+  if @next_letter() == some(letter) { @requests[@requests.size - 1].status = :undeliverable }
 }

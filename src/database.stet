@@ -68,5 +68,9 @@ pub Migrations is db.Schema {
           where status in ('open', 'undeliverable')
         """,
     ),
+    db.step(
+      "add_request_sent_at",
+      "alter table request add column sent_at timestamptz[] not null default '\{}'",
+    ),
   ]
 }

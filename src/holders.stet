@@ -56,7 +56,7 @@ fn show_holder(_: SignedIn<Text>, edit tx: Tx, id: Int) -> Summary {
 }
 
 fn change_terms(_: Editor, edit tx: Tx, id: Int, patch: http.Patch<Terms>) {
-  ledger.change_holder(edit tx, id, holder => holder.terms = patch.applied_to(holder.terms))
+  ledger.change_holder(edit tx, id, holder => holder.set_terms(patch.applied_to(holder.terms)))
 }
 
 data Counted is Json { id: Int, words: Int, lines: Int }

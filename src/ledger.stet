@@ -9,6 +9,7 @@ import server/db { Page, PageRequest, Tx }
 import server/row
 import server/tables
 import ./clearance { Extent, Holder, Terms }
+import ./letters
 import ./request { Request }
 
 // Quotas for one book, which keep it small enough to load at once.
@@ -62,13 +63,18 @@ fn lock_book_of(edit tx: Tx, holder_id: Int) -> Book {
 // ## Holders
 
 // `name_key` is unique in a book, so that two spellings of a name can't split a holder's total.
-data HolderRow is Row { id: Int, name_key: Text, terms: Terms }
+data HolderRow is Row { id: Int, book_id: Int, name_key: Text, terms: Terms }
 data ExtentRow is Row { id: Int, holder_id: Int, extent: Extent }
 data RequestRow { holder_id: Int, request: Request }
 RequestRow is Row { keyed_by = ["holder_id", "number"] }
 
 fn row_of(holder: Holder) -> HolderRow {
-  HolderRow { id: holder.id, name_key: unicode.name_key(holder.terms.name), terms: holder.terms }
+  HolderRow {
+    id: holder.id,
+    book_id: holder.book_id,
+    name_key: unicode.name_key(holder.terms.name),
+    terms: holder.terms,
+  }
 }
 
 // Returns the new holder's id.
@@ -100,7 +106,7 @@ pub fn holders_of(edit tx: Tx, book: Book) -> List<Holder> {
 fn load_holders(edit tx: Tx, wanted: sql.Writable<Holders, sql.Everyone>) -> List<Holder> {
   var holders = Map<Int, Holder>()
   for found in tx.all<HolderRow>("select * from {wanted} order by id") {
-    holders[found.id] = Holder { id: found.id, terms: found.terms }
+    holders[found.id] = Holder { id: found.id, book_id: found.book_id, terms: found.terms }
   }
 
   ids = holders.keys()
@@ -127,6 +133,7 @@ pub fn change_holder(edit tx: Tx, id: Int, change: pure fn(edit Holder) fails er
   var after = copy before
   after.apply(change)
   save_holder(edit tx, before, after)
+  letters.update_queue(edit tx, before, after)
 }
 
 // Brings what's stored up to date with a change to the holder's quotations.
@@ -193,4 +200,30 @@ pub fn remove_quotation(edit tx: Tx, id: Int) {
 pub fn quotations(edit tx: Tx, holder_id: Int, wanted: PageRequest) -> Page<Quotation> {
   _ = error.found(tx.find<HolderRow>(Holders.rows(), holder_id))
   tx.page<Quotation>(Quotations.rows().where("holder_id = {holder_id}"), "id", wanted)
+}
+
+// A quotation with only the start of its text.
+pub data Excerpt {
+  id: Int,
+  source: Text,
+  form: Form,
+  words: Int,
+  lines: Int,
+  opening: Text,
+  has_more: Bool,
+}
+
+pub Excerpt is Row
+
+pub fn Excerpt.shown(self) -> Text {
+  if @has_more { "{@opening} […]" } else { @opening }
+}
+
+// Returns those of the quotations that still exist, with up to `size` characters of each.
+pub fn excerpts(edit tx: Tx, ids: [Int], size: Int) -> List<Excerpt> {
+  tx.all<Excerpt>("""
+    select id, source, form, words, lines,
+      left(text, {size}::int) as opening, char_length(text) > {size} as has_more
+    from {Quotations.rows()} where id = any({ids}) order by id
+    """)
 }

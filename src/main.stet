@@ -5,21 +5,32 @@
 import cores
 import keys
 import settings
+import smtp
 import system
 import server/config
 import server/db { Db, Tx }
 import server/http
+import server/mail
 import ./access { Role }
 import ./accounts
 import ./books
 import ./database
 import ./holders
+import ./letters
 
-fn add_routes(edit router: http.Router<Text>) {
+fn add_routes(edit router: http.Router<Text>, relay: mail.Relay, sender: smtp.Address) {
+  from relay
+
   accounts.add_routes(edit router)
   books.add_routes(edit router)
   holders.add_routes(edit router)
+  router.background(() => letters.run(relay, sender))
   router.health("/healthz", () => true)
+}
+
+fn open_relay() -> mail.Relay {
+  relay = mail.relay("SMTP")
+  if settings.has("SMTP_LOGIN") { relay.with_login_from_env("SMTP_LOGIN") } else { relay }
 }
 
 // HOSTS lists the names that the server answers to, and DATABASE_URL names the database.
@@ -32,10 +43,14 @@ fn main() {
     fail config.invalid("ADMIN_TOKEN", "it's under 16 bytes, so it could be guessed")
   }
 
+  sender = settings.parsed("MAIL_FROM", smtp.Address.parse, "an email address")
+    else fail config.invalid("MAIL_FROM", "it isn't set")
+  request_delay = letters.RequestDelay { wait: settings.duration("REQUEST_DELAY") else 10m }
   http_config = http.Config { max_body: 1 << 20, staff_role: Int(Role.admin) }
 
   // Check the settings first, since a migration can't be undone.
   http_config.validate(host)
+  _ = open_relay()
 
   // Changes to one book take turns, because ledger.stet locks the book's row for each.
   var opened = db.open_from_settings(db.all_read_committed())
@@ -45,14 +60,15 @@ fn main() {
   // connections. Each has its own copy of anything that's created inside this call
   // (`stet doc SERVICE.cores`).
   cores.each(config.core_count(port), _ => {
-    with Db = opened {
+    relay = open_relay()
+    with Db = opened, settings.Given = settings.give(request_delay) {
       http.serve(
         host,
         port,
         http_config,
         request => access.sign_in(request, admin_token),
         http.json_errors,
-        add_routes,
+        router => add_routes(edit router, relay, sender),
       )
     }
   })

@@ -2,7 +2,10 @@
 import json
 import keys { FakeKeys }
 import server/db { Schema }
-import server/scenarios { Reply, TestClient, anonymous, as_user }
+import server/scenarios {
+  Checkpoint, Reply, TestClient, anonymous, as_user, becomes_true, checkpoint, day, last_as_reply,
+  mail_relay_address, move_clock, set_peer, wait,
+}
 import server/test_db
 
 with scenarios
@@ -13,7 +16,15 @@ const admin_token: Str = "the admin's token for tests"
 with Keys, KeyChecks =
   FakeKeys.with_keys([("DATABASE_URL", "".bytes), ("ADMIN_TOKEN", admin_token.bytes)])
 
-fn with_server(scene: fn()) { test_db.run(main, database.Migrations.steps, scene) }
+fn with_server(scene: fn()) {
+  relay = "SMTP={mail_relay_address("smtp")}"
+  test_db.run(
+    main,
+    database.Migrations.steps,
+    settings: [relay, "MAIL_FROM=rights@press.example"],
+    scene,
+  )
+}
 
 fn with_token(name: Str, token: Str) -> TestClient {
   as_user(name).with_header("authorization", "Bearer {token}")
@@ -206,10 +217,96 @@ test "bad answers are refused" {
       expect answer(ann, number, `{"outcome":"granted","quotation_ids":[1,2]}`) == 404
     }
 
+    expect answer(ann, 1, `{"outcome":"granted"}`) == 409
     expect answer(ann, 1, `{"outcome":"granted","quotation_ids":[1]}`) == 409
     expect answer(ann, 1, `{"outcome":"refused","fee":5,"quotation_ids":[1,2]}`) == 400
     expect answer(ann, 1, `{"outcome":"granted","fee":-5,"quotation_ids":[1,2]}`) == 400
     expect answer(ann, 1, `{"outcome":"granted","fee":0.001,"quotation_ids":[1,2]}`) == 400
     expect requests() == ["open [1,2]"]
+  })
+}
+
+// ## Letters
+
+// Moves the clock, and gives the queue time to notice.
+fn skip(time: Duration) {
+  move_clock(time)
+  wait(5s)
+}
+
+fn subjects(since: Checkpoint) -> List<Text?> {
+  since.outgoing_calls("MAIL").map(letter => letter.header("subject"))
+}
+
+test "one letter asks for the quotations that were entered together" {
+  with_server(() => {
+    (ann, since) = (start_book(), checkpoint())
+    _ = ann.post("/books/1/holders", holder_json("picador", 10))
+    _ = (quote(ann, 11), quote(ann, 10, holder: 2))
+    skip(9m)
+    _ = post_passage(ann, "Break, break, break,\nOn thy cold gray stones", "verse")
+    _ = quote(ann, 300)
+    expect subjects(since).is_empty()
+
+    skip(1m)
+    expect subjects(since) == ["Permission request 1-1: Tides"]
+    letter = last_as_reply(since.outgoing_calls("MAIL faber@example.com"))
+    expect letter.contains("From The Sea, p. 4 (11 words):")
+    expect letter.contains("(2 lines of verse, 8 words):") and letter.contains("cold gray stones")
+    expect letter.contains("(300 words):") and letter.contains("wave  […]")
+  })
+}
+
+test "a quotation that's entered after the letter goes in the next request" {
+  with_server(() => {
+    (ann, since) = (start_book(), checkpoint())
+    _ = quote(ann, 11)
+    skip(10m)
+    _ = quote(ann, 1)
+    expect answer(ann, 1, `{"outcome":"granted"}`) == 204
+    expect requests() == ["granted [1]", "open [2]"]
+    skip(10m)
+    expect subjects(since) == ["Permission request 1-1: Tides", "Permission request 1-2: Tides"]
+  })
+}
+
+test "no letter goes for a quotation that was cut in time" {
+  with_server(() => {
+    (ann, since) = (start_book(), checkpoint())
+    _ = ann.delete("/quotations/{quote(ann, 11)}")
+    skip(10m)
+    expect subjects(since).is_empty()
+  })
+}
+
+test "a letter waits for the relay to come back" {
+  with_server(() => {
+    (ann, since) = (start_book(), checkpoint())
+    set_peer("smtp", :down)
+    _ = quote(ann, 11)
+    skip(10m)
+    set_peer("smtp", :status(451))
+    skip(day * 5)
+    expect ann.get("/holders/1").int_at("requests.0.sent_at.size") == 0
+    set_peer("smtp", :ok)
+    expect becomes_true(15m, () => ann.get("/holders/1").int_at("requests.0.sent_at.size") == 1)
+    expect subjects(since).last() == "Permission request 1-1: Tides"
+  })
+}
+
+test "a rejected letter is reported, and goes again once the address is corrected" {
+  with_server(() => {
+    (ann, since) = (start_book(), checkpoint())
+    set_peer("smtp", :status(550))
+    _ = quote(ann, 11)
+    skip(10m)
+    expect standing() == "undeliverable"
+    expect ann.get("/holders/1").int_at("requests.0.sent_at.size") == 0
+
+    set_peer("smtp", :ok)
+    _ = ann.patch("/holders/1", `{"email":"rights@faber.example"}`)
+    skip(10m)
+    expect since.outgoing_calls("MAIL rights@faber.example").size == 1
+    expect standing() == "awaiting_answer"
   })
 }

@@ -1,0 +1,94 @@
+// Mails requests to rights holders. Each open request has one job in the queue.
+
+import error
+import json { Json }
+import settings
+import smtp
+import server/db { Tx }
+import server/jobs
+import server/jobs_sql
+import server/mail
+import ./clearance { Holder, Letter }
+import ./ledger
+import ./wording
+
+// How long a new request gathers quotations before it's mailed, so that an editor who enters
+// several in a row doesn't send a letter for each.
+pub data RequestDelay { wait: Duration }
+
+data Chase { holder_id: Int, number: Int }
+Chase is Json { is_saved = true }
+
+data Chases {}
+
+Chases is jobs_sql.Queue<Text> {
+  name = "letters"
+  Value = Chase
+}
+
+// Call this in the transaction that changes the holder.
+pub fn update_queue(edit tx: Tx, before: Holder, after: Holder) {
+  (was_open, open) = (before.open_request()?.number, after.open_request()?.number)
+  if was_open == open { return }
+
+  owner = "{after.id}"
+  if was_open is not none { Chases {}.remove_for(edit tx, owner) }
+  if open is some(number) {
+    at = Clock.now() + settings.Given<RequestDelay>.get().wait
+    Chases {}.add(edit tx, owner, Chase { holder_id: after.id, number }, at)
+  }
+}
+
+pub fn run(relay: mail.Relay, sender: smtp.Address) {
+  Chases {}.run_calls(
+    :one_peer,
+    (_: Text, job: jobs.Job<Chase>) => send_next(relay, sender, job.value),
+    jobs.Options { give_up: :not_ever },
+  )
+}
+
+fn send_next(relay: mail.Relay, sender: smtp.Address, chase: Chase) {
+  holder = db.snapshot(tx => ledger.holder(edit tx, chase.holder_id))
+  letter = holder.next_letter() else return
+  if letter.request.number != chase.number or letter.request.is_sent() { return }
+
+  send(relay, sender, holder, letter)
+
+  // If the letter was out of date when it bounced, a new one is still to go.
+  fail jobs.again_in(0s)
+}
+
+// The letter is recorded just before the line that completes it goes to the relay, and is dropped
+// if its request has changed or been answered by then. So a crash can lose a letter, but can't
+// repeat one.
+fn send(relay: mail.Relay, sender: smtp.Address, holder: Holder, letter: Letter) {
+  message = db.snapshot(tx => {
+    book = ledger.book(edit tx, holder.book_id)
+    excerpts = ledger.excerpts(edit tx, letter.request.quotation_ids.keys(), wording.excerpt_size)
+    wording.write(sender, book.title, holder, letter.request, excerpts)
+  })
+
+  var handed_over_at: Moment? = none
+  verdict = mail.try_send_smtp_if(relay, "", message, confirm: () => {
+    now = Clock.now()
+    handed_over_at = now
+    change_holder(holder.id, stored => stored.hand_over(letter, now))
+    true
+  })
+
+  match verdict {
+    :done(_) | :outcome_unknown(_) => {}
+    :retry(_) | :busy(_) => {
+      if handed_over_at is some(at) { change_holder(holder.id, stored => stored.take_back(at)) }
+      jobs.require_sent(verdict)
+    }
+    :give_up(_, _) => change_holder(holder.id, stored => {
+      if handed_over_at is some(at) { stored.take_back(at) }
+      stored.bounce(letter)
+    })
+  }
+}
+
+fn change_holder(id: Int, change: pure fn(edit Holder) fails error.Error) {
+  db.transaction(tx => ledger.change_holder(edit tx, id, change))
+}
