@@ -118,6 +118,13 @@ fn Holder.index_of(self, number: Int) -> Size {
   number - 1
 }
 
+// Withdraws a pending request, so that a new one lists all that's now uncleared.
+pub fn Holder.reissue(edit self, number: Int) {
+  at = @index_of(number)
+  if not @requests[at].is_pending() { fail error.conflict("the request has ended", code: "ended") }
+  @requests[at].withdraw()
+}
+
 pub type Outcome = granted | refused
 pub Outcome is Json
 
@@ -181,6 +188,10 @@ pub fn Holder.next_letter(self) -> Letter? {
 // Records that the letter is going, or fails if it mustn't go.
 pub fn Holder.hand_over(edit self, letter: Letter, now: Moment) {
   if @next_letter() != some(letter) { fail error.conflict("the letter is out of date") }
+  if letter.request.chaser_due_at() is some(due) and now < due {
+    fail error.conflict("the chaser isn't due")
+  }
+
   @requests[@requests.size - 1].sent_at.push(now)
 }
 

@@ -19,6 +19,7 @@ pub fn add_routes(edit router: http.Router<Text>) {
   router.query("GET /holders/:id/quotations", list_quotations)
   router.change("DELETE /quotations/:id", remove_quotation)
   router.change("PUT /holders/:id/requests/:number/answer", record_answer)
+  router.change("POST /holders/:id/requests/:number/reissue", reissue)
 }
 
 data Added is Json { id: Int }
@@ -35,6 +36,7 @@ pub data Summary {
   standing: Standing,
   uncleared_quotation_ids: List<Int>,
   requests: List<Request>,
+  next_chaser_at: Moment?,
 }
 
 pub Summary is Json
@@ -48,6 +50,7 @@ pub fn summary(holder: Holder) -> Summary {
     standing: holder.standing(),
     uncleared_quotation_ids: holder.uncleared(),
     requests: holder.requests,
+    next_chaser_at: holder.open_request()?.chaser_due_at(),
   }
 }
 
@@ -86,4 +89,8 @@ fn remove_quotation(_: Editor, edit tx: Tx, id: Int) { ledger.remove_quotation(e
 fn record_answer(_: Editor, edit tx: Tx, id: Int, number: Int, answer: Answer) {
   now = Clock.now()
   ledger.change_holder(edit tx, id, holder => holder.answer(number, answer, now))
+}
+
+fn reissue(_: Editor, edit tx: Tx, id: Int, number: Int) {
+  ledger.change_holder(edit tx, id, holder => holder.reissue(number))
 }

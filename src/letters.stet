@@ -1,4 +1,5 @@
-// Mails requests to rights holders. Each open request has one job in the queue.
+// Mails requests and chasers to rights holders. Each open request has one job in the queue, which
+// sends a letter and then sleeps until the next is due.
 
 import error
 import json { Json }
@@ -50,11 +51,13 @@ pub fn run(relay: mail.Relay, sender: smtp.Address) {
 fn send_next(relay: mail.Relay, sender: smtp.Address, chase: Chase) {
   holder = db.snapshot(tx => ledger.holder(edit tx, chase.holder_id))
   letter = holder.next_letter() else return
-  if letter.request.number != chase.number or letter.request.is_sent() { return }
+  if letter.request.number != chase.number { return }
+  now = Clock.now()
+  if letter.request.chaser_due_at() is some(due) and now < due { fail jobs.again_in(due - now) }
 
   send(relay, sender, holder, letter)
 
-  // If the letter was out of date when it bounced, a new one is still to go.
+  // The next try finds what's due from what is now stored.
   fail jobs.again_in(0s)
 }
 

@@ -1,10 +1,11 @@
 // These tests run the real server beside an empty database, on a simulated network and clock.
 import json
 import keys { FakeKeys }
+import tasks
 import server/db { Schema }
 import server/scenarios {
-  Checkpoint, Reply, TestClient, anonymous, as_user, becomes_true, checkpoint, day, last_as_reply,
-  mail_relay_address, move_clock, set_peer, wait,
+  Checkpoint, Reply, TestClient, anonymous, as_user, becomes_true, checkpoint, day, kill,
+  last_as_reply, mail_relay_address, move_clock, set_peer, start, wait,
 }
 import server/test_db
 
@@ -308,5 +309,117 @@ test "a rejected letter is reported, and goes again once the address is correcte
     skip(10m)
     expect since.outgoing_calls("MAIL rights@faber.example").size == 1
     expect standing() == "awaiting_answer"
+  })
+}
+
+// ## Chasers
+
+// Like `start_book`, and has request 1 sent.
+fn start_chase() -> TestClient {
+  ann = start_book()
+  _ = quote(ann, 11)
+  skip(10m)
+  ann
+}
+
+// Each letter goes a few seconds after it's due, and the next gap doubles those too.
+fn expect_chaser_after(days: Int, number: Int) {
+  since = checkpoint()
+  skip(day * days - 1m)
+  expect subjects(since).is_empty()
+  expect becomes_true(2m, () => not subjects(since).is_empty())
+  expect subjects(since) == ["Reminder {number}: Permission request 1-1: Tides"]
+}
+
+fn queued_jobs() -> Int { test_db.rows("select id from st_jobs").size }
+
+test "chasers follow at gaps that double, up to 56 days" {
+  with_server(() => {
+    (ann, since) = (start_chase(), checkpoint())
+    expect ann.get("/holders/1").text_at("next_chaser_at").starts_with("2027-03-08T")
+    for at, days in [7, 14, 28, 56, 56] { expect_chaser_after(days, at + 1) }
+    chaser = last_as_reply(since.outgoing_calls("MAIL faber@example.com"))
+    expect chaser.contains("We wrote on 2027-03-01") and chaser.contains("(11 words):")
+  })
+}
+
+test "an outage brings one late chaser, and the next gap is double the real one" {
+  with_server(() => {
+    (_, since) = (start_chase(), checkpoint())
+    kill()
+    wait(day * 25)
+    start([])
+    wait(30s)
+    expect subjects(since).size == 1
+    expect_chaser_after(50, 2)
+  })
+}
+
+test "an answer cancels the chasers" {
+  outcome = each("granted", "refused")
+  with_server(() => {
+    ann = start_chase()
+    expect_chaser_after(7, 1)
+    since = checkpoint()
+    expect queued_jobs() == 1
+    expect answer(ann, 1, json.object().put("outcome", outcome).finish()) == 204
+    expect queued_jobs() == 0
+    skip(day * 100)
+    expect subjects(since).is_empty()
+  })
+}
+
+test "a reissued request lists all that's uncleared, and the old one isn't chased" {
+  with_server(() => {
+    (ann, since) = (start_chase(), checkpoint())
+    _ = quote(ann, 1)
+    expect ann.post("/holders/1/requests/1/reissue", "").status() == 204
+    expect ann.post("/holders/1/requests/1/reissue", "").status() == 409
+    expect requests() == ["withdrawn [1]", "open [1,2]"]
+    skip(day * 7)
+    expect subjects(since) == ["Permission request 1-2: Tides"]
+  })
+}
+
+// With a slow database, some of these answers land while the chaser is being written or sent.
+test "an answer that races a chaser is never followed by one" {
+  lag = 250ms * each(0..16)
+  with_server(() => {
+    (ann, since) = (start_chase(), checkpoint())
+    set_peer("sql", :slow(200ms))
+    move_clock(day * 7)
+    wait(lag)
+    expect answer(ann, 1, `{"outcome":"granted"}`) == 204
+    answered = checkpoint()
+    wait(10s)
+    expect subjects(answered).is_empty()
+    expect ann.get("/holders/1").int_at("requests.0.sent_at.size") == 1 + subjects(since).size
+  })
+}
+
+test "a kill before the relay confirms a chaser doesn't repeat it" {
+  with_server(() => {
+    (_, since) = (start_chase(), checkpoint())
+    set_peer("smtp", :slow(15s))
+    skip(day * 7)
+    kill()
+    set_peer("smtp", :ok)
+    start([])
+    wait(1m)
+    expect subjects(since) == ["Reminder 1: Permission request 1-1: Tides"]
+    expect queued_jobs() == 1
+  })
+}
+
+test "whatever fails, the chase goes on" {
+  set_time_limit(5m)
+  with_server(() => {
+    (ann, since) = (start_chase(), checkpoint())
+    simulate(() => skip(day * 7))
+    expect becomes_true(15m, () => ann.get("/holders/1").int_at("requests.0.sent_at.size") == 2)
+    skip(1h)
+    later = checkpoint()
+    skip(day * 15)
+    expect becomes_true(15m, () => subjects(later) == ["Reminder 2: Permission request 1-1: Tides"])
   })
 }

@@ -1,6 +1,7 @@
 // What the letters say.
 
 import smtp
+import time
 import ./clearance { Holder }
 import ./ledger { Excerpt }
 import ./request { Request }
@@ -16,7 +17,15 @@ pub fn write(
   excerpts: [Excerpt],
 ) -> smtp.Mail {
   reference = "{holder.id}-{request.number}"
+  var subject = "Permission request {reference}: {title}"
   var text = "Dear {holder.terms.name},\n\n"
+
+  // A chaser repeats the whole request, since the first letter may never have arrived.
+  if request.sent_at.first() is some(first) {
+    subject = "Reminder {request.sent_at.size}: {subject}"
+    text.add("We wrote on {time.date(first)}, and haven't yet had your answer.\n\n")
+  }
+
   text.add("We ask your permission to quote these passages in \"{title}\".\n\n")
   for excerpt in excerpts { text.add("{describe(excerpt)}\n\n") }
   text.add("Please reply to say whether you grant it, and for what fee, ")
@@ -26,7 +35,7 @@ pub fn write(
   smtp.Mail {
     sender: smtp.Mailbox { name: "", address: sender },
     to: [smtp.Mailbox { name: holder.terms.name, address }],
-    subject: "Permission request {reference}: {title}",
+    subject,
     text,
   }
 }

@@ -1,0 +1,48 @@
+const day = 24h
+const start = Moment.epoch()
+
+// Returns a holder whose first letter went at `start`.
+fn asked_holder() -> Holder {
+  var holder = Holder {
+    id: 1,
+    book_id: 1,
+    terms: Terms { name: "Faber", email: "faber@example.com", word_limit: 10 },
+    quotations: Map.of_pairs([(1, Extent { words: 11, lines: 0 })]),
+  }
+
+  holder.settle()
+  holder.hand_over(holder.letter(), start)
+  holder
+}
+
+fn Holder.letter(self) -> Letter { @next_letter() else panic("a request is open") }
+
+test "a chaser can't go early, even if the clock is set back" {
+  var holder = asked_holder()
+  expect holder.hand_over(holder.letter(), start + each(-day, 0s, day * 7 - 1ms)) fails _
+  holder.hand_over(holder.letter(), start + day * 7)
+}
+
+test "two servers can't both send one chaser" {
+  var holder = asked_holder()
+  letter = holder.letter()
+  holder.hand_over(letter, start + day * 7)
+  expect holder.hand_over(letter, start + day * 100) fails _
+}
+
+test "only the letter that the relay didn't take is taken back" {
+  var holder = asked_holder()
+  holder.hand_over(holder.letter(), start + day * 7)
+  holder.take_back(start + day * 8)
+  expect holder.requests[0].sent_at.size == 2
+  holder.take_back(start + day * 7)
+  expect holder == asked_holder()
+}
+
+test "a bounce from an old address doesn't stop the letters to a new one" {
+  var holder = asked_holder()
+  letter = holder.letter()
+  holder.set_terms(Terms { ..holder.terms, email: "rights@faber.example" })
+  holder.bounce(letter)
+  expect holder.standing() == :awaiting_answer
+}
