@@ -48,6 +48,18 @@ pub Editor is verbs.Caller<Text> {
   }
 }
 
+// A production manager or an admin.
+pub check ProductionManager {}
+
+pub ProductionManager is verbs.Caller<Text> {
+  checks = ["production_manager"]
+
+  fn admit(take by: SignedIn<Text>, _given: (), edit _tx: verbs.NoDatabase) -> ProductionManager {
+    require_role(by, :production_manager)
+    ProductionManager {}
+  }
+}
+
 fn require_role(caller: SignedIn<Text>, role: Role) {
   if caller.role != Int(role) and caller.role != Int(Role.admin) { fail error.forbidden() }
 }

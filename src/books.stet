@@ -1,18 +1,21 @@
-// The routes for books.
+// The routes for books and their press dates.
 
 import json { Json }
+import time { Date }
 import server/db { Page, Tx }
 import server/http { Created, SignedIn }
 import server/owned
 import server/verbs { Verbs }
-import ./access { Editor }
+import ./access { Editor, ProductionManager }
 import ./holders { Summary }
-import ./ledger { Book }
+import ./ledger
 
 pub fn add_routes(edit router: http.Router<Text>) {
   router.change("POST /books", add_book)
   router.query("GET /books", list_books)
   router.query("GET /books/:id", show_book)
+  router.change("PUT /books/:id/press-date", set_press_date)
+  router.change("DELETE /books/:id/press-date", clear_press_date)
 }
 
 type Title = Text where it.char_count() <= 500 and not it.is_blank(), "must be 1 to 500 characters"
@@ -24,13 +27,48 @@ fn add_book(_: Editor, edit tx: Tx, new: NewBook) -> Created<Added> {
   Created(Added { id: ledger.add_book(edit tx, new.title) })
 }
 
-fn list_books(_: SignedIn<Text>, edit tx: Tx, paging: owned.Wanted<100>) -> Page<Book> {
-  ledger.books(edit tx, paging.page())
+data Listed is Json { id: Int, title: Text, press_date: Date? }
+
+fn list_books(_: SignedIn<Text>, edit tx: Tx, paging: owned.Wanted<100>) -> Page<Listed> {
+  page = ledger.books(edit tx, paging.page())
+  items = page.items.map(book => {
+    Listed { id: book.id, title: book.title, press_date: book.press.press_date }
+  })
+
+  Page { items, next: page.next }
 }
 
-data Report is Json { id: Int, title: Text, holders: List<Summary> }
+// Each holder is in one of the two lists.
+data Report {
+  id: Int,
+  title: Text,
+  press_date: Date?,
+  lifted_press_date: Date?,
+  blockers: List<Summary>,
+  other_holders: List<Summary>,
+}
+
+Report is Json { writes_null = true }
 
 fn show_book(_: SignedIn<Text>, edit tx: Tx, id: Int) -> Report {
   book = ledger.book(edit tx, id)
-  Report { id, title: book.title, holders: ledger.holders_of(edit tx, book).map(holders.summary) }
+  all = ledger.holders_of(edit tx, book)
+  Report {
+    id,
+    title: book.title,
+    press_date: book.press.press_date,
+    lifted_press_date: book.press.lifted_press_date,
+    blockers: all.filter(holder => holder.blocks_press()).map(holders.summary),
+    other_holders: all.filter(holder => not holder.blocks_press()).map(holders.summary),
+  }
+}
+
+data PressDate is Json { date: Date }
+
+fn set_press_date(_: ProductionManager, edit tx: Tx, id: Int, wanted: PressDate) {
+  ledger.set_press_date(edit tx, id, wanted.date)
+}
+
+fn clear_press_date(_: ProductionManager, edit tx: Tx, id: Int) {
+  ledger.clear_press_date(edit tx, id)
 }

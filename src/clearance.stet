@@ -62,6 +62,12 @@ pub fn Holder.uncleared(self) -> List<Int> {
   @quotations.keys().filter(id => not @has_granted(id))
 }
 
+pub fn Holder.blocks_press(self) -> Bool {
+  claim result == (@is_over_limit() and any id in @quotations.keys() { not @has_granted(id) })
+
+  not @uncleared().is_empty()
+}
+
 pub type Standing = within_limit | cleared | awaiting_answer | undeliverable | refused
 pub Standing is Json
 

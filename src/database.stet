@@ -1,5 +1,6 @@
 // The tables. `stet test` checks every statement in the program against them.
 import server/db
+import server/db_rules
 import server/idempotency_sql
 import server/jobs_sql
 
@@ -71,6 +72,33 @@ pub Migrations is db.Schema {
     db.step(
       "add_request_sent_at",
       "alter table request add column sent_at timestamptz[] not null default '\{}'",
+    ),
+    db.step(
+      "add_press_date",
+      "alter table book add column press_date date, add column lifted_press_date date",
+    ),
+    // press.stet keeps this rule. The database checks it too, in case a write goes around that.
+    db_rules.always(
+      "press_date_is_cleared",
+      "book",
+      """
+        press_date is null or not exists (
+          select 1 from holder
+          where holder.book_id = book.id
+            and (holder.word_limit < (select sum(words) from quotation where holder_id = holder.id)
+              or holder.line_limit < (select sum(lines) from quotation where holder_id = holder.id))
+            and exists (
+              select 1 from quotation
+              where quotation.holder_id = holder.id
+                and (not exists (
+                    select 1 from request
+                    where request.holder_id = holder.id and status = 'granted'
+                      and quotation.id = any(quotation_ids))
+                  or exists (
+                    select 1 from request
+                    where request.holder_id = holder.id and status = 'refused'
+                      and quotation.id = any(quotation_ids)))))
+        """,
     ),
   ]
 }

@@ -4,12 +4,14 @@
 import error
 import json { Json }
 import sql { Row }
+import time { Date }
 import unicode
 import server/db { Page, PageRequest, Tx }
 import server/row
 import server/tables
 import ./clearance { Extent, Holder, Terms }
 import ./letters
+import ./press { Press }
 import ./request { Request }
 
 // Quotas for one book, which keep it small enough to load at once.
@@ -34,8 +36,7 @@ Requests is tables.Shared { name = "request" }
 
 // ## Books
 
-pub data Book { id: Int, title: Text }
-pub Book is Json
+pub data Book { id: Int, title: Text, press: Press }
 pub Book is Row
 
 // Returns the new book's id.
@@ -50,6 +51,21 @@ pub fn books(edit tx: Tx, wanted: PageRequest) -> Page<Book> {
 }
 
 pub fn book(edit tx: Tx, id: Int) -> Book { error.found(tx.find<Book>(Books.rows(), id)) }
+
+// Fails with 409 if any holder blocks it.
+pub fn set_press_date(edit tx: Tx, id: Int, date: Date) {
+  locked = lock_book(edit tx, id)
+  save_press(edit tx, locked, press.schedule(date, holders_of(edit tx, locked)))
+}
+
+pub fn clear_press_date(edit tx: Tx, id: Int) {
+  locked = lock_book(edit tx, id)
+  save_press(edit tx, locked, Press { press_date: none, lifted_press_date: none })
+}
+
+fn save_press(edit tx: Tx, locked: Book, changed: Press) {
+  tx.save(Books.rows(), locked, Book { ..locked, press: changed })
+}
 
 fn lock_book(edit tx: Tx, id: Int) -> Book {
   error.found(tx.find_for_update<Book>(Books.rows(), id))
@@ -128,11 +144,12 @@ fn load_holders(edit tx: Tx, wanted: sql.Writable<Holders, sql.Everyone>) -> Lis
 
 // `change` may edit the holder's terms and requests, but not their quotations.
 pub fn change_holder(edit tx: Tx, id: Int, change: pure fn(edit Holder) fails error.Error) {
-  _ = lock_book_of(edit tx, id)
+  locked = lock_book_of(edit tx, id)
   before = holder(edit tx, id)
   var after = copy before
   after.apply(change)
   save_holder(edit tx, before, after)
+  save_press(edit tx, locked, locked.press.after_change_to(after))
   letters.update_queue(edit tx, before, after)
 }
 

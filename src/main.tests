@@ -102,7 +102,7 @@ test "a short quotation pushes a holder's total over their limit" {
     last = quote(ann, 1)
     expect is_over_limit()
     report = ann.get("/books/1")
-    expect report.int_at("holders.0.words") == 11 and report.int_at("holders.1.words") == 50
+    expect report.int_at("blockers.0.words") == 11 and report.int_at("other_holders.0.words") == 50
     expect ann.get("/holders/1/quotations").int_at("items.size") == 3
 
     expect ann.delete("/quotations/{last}").status() == 204
@@ -421,5 +421,80 @@ test "whatever fails, the chase goes on" {
     later = checkpoint()
     skip(day * 15)
     expect becomes_true(15m, () => subjects(later) == ["Reminder 2: Permission request 1-1: Tides"])
+  })
+}
+
+// ## The press date
+
+fn set_press_date(client: TestClient) -> Int {
+  client.put("/books/1/press-date", `{"date":"2027-09-01"}`).status()
+}
+
+fn has_press_date() -> Bool { admin().get("/books/1").json_at("press_date") != "null" }
+
+test "the press date waits for every holder who is over their limit" {
+  with_server(() => {
+    (ann, max) = (start_chase(), hire("max", :production_manager))
+    _ = ann.post("/books/1/holders", holder_json("picador", 10))
+    _ = quote(ann, 10, holder: 2)
+    expect set_press_date(max) == 409
+    report = max.get("/books/1")
+    expect report.int_at("blockers.size") == 1
+    expect report.text_at("blockers.0.terms.name") == "faber"
+    expect report.json_at("blockers.0.uncleared_quotation_ids") == "[1]"
+
+    _ = answer(ann, 1, `{"outcome":"refused"}`)
+    expect set_press_date(max) == 409 and not has_press_date()
+    _ = answer(ann, 1, `{"outcome":"granted"}`)
+    expect set_press_date(ann) == 403 and set_press_date(max) == 204
+    expect max.get("/books").text_at("items.0.press_date") == "2027-09-01"
+    expect max.delete("/books/1/press-date").status() == 204 and not has_press_date()
+  })
+}
+
+test "the press date is lifted when a holder becomes uncleared" {
+  cause = each("a quotation", "a lower limit", "a refusal")
+  with_server(() => {
+    ann = start_chase()
+    _ = ann.post("/books/1/holders", holder_json("picador", 10))
+    _ = answer(ann, 1, `{"outcome":"granted"}`)
+    expect set_press_date(admin()) == 204
+    _ = quote(ann, 10, holder: 2)
+    expect has_press_date()
+
+    match cause {
+      "a quotation" => _ = quote(ann, 1)
+      "a lower limit" => _ = ann.patch("/holders/2", `{"word_limit":9}`)
+      else => _ = answer(ann, 1, `{"outcome":"refused"}`)
+    }
+
+    expect not has_press_date()
+    expect ann.get("/books/1").text_at("lifted_press_date") == "2027-09-01"
+  })
+}
+
+test "two editors and the production manager act at once" {
+  set_time_limit(5m)
+  with_server(() => {
+    ann = start_book()
+    statuses = simulate(only: [], () => tasks.map_index(3, i => {
+      if i == 1 { set_press_date(admin()) } else { post_passage(ann, "wave ".repeat(6)).status() }
+    }))
+
+    expect statuses == [201, 204, 201] or statuses == [201, 409, 201]
+    expect not has_press_date() and requests() == ["open [1,2]"] and queued_jobs() == 1
+  })
+}
+
+test "the database itself refuses a press date for an uncleared book" {
+  with_server(() => {
+    ann = start_book()
+    _ = quote(ann, 10)
+    with db.Pool = db.new_pool(), Db = test_db.of_scene() {
+      db.transaction(tx => tx.execute("update book set press_date = '2027-09-01'"))
+      expect db.transaction(tx => tx.execute("update holder set word_limit = 9")) fails _
+      _ = quote(ann, 1)
+      expect db.transaction(tx => tx.execute("update book set press_date = '2027-09-01'")) fails _
+    }
   })
 }
