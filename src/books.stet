@@ -1,14 +1,16 @@
-// The routes for books and their press dates.
+// The routes for books, their press dates and their permissions logs.
 
 import json { Json }
 import time { Date }
 import server/db { Page, Tx }
 import server/http { Created, SignedIn }
 import server/owned
+import server/sheets
 import server/verbs { Verbs }
 import ./access { Editor, ProductionManager }
 import ./holders { Summary }
 import ./ledger
+import ./permissions_log
 
 pub fn add_routes(edit router: http.Router<Text>) {
   router.change("POST /books", add_book)
@@ -16,6 +18,7 @@ pub fn add_routes(edit router: http.Router<Text>) {
   router.query("GET /books/:id", show_book)
   router.change("PUT /books/:id/press-date", set_press_date)
   router.change("DELETE /books/:id/press-date", clear_press_date)
+  router.query("GET /books/:id/permissions.csv", export_log)
 }
 
 type Title = Text where it.char_count() <= 500 and not it.is_blank(), "must be 1 to 500 characters"
@@ -71,4 +74,11 @@ fn set_press_date(_: ProductionManager, edit tx: Tx, id: Int, wanted: PressDate)
 
 fn clear_press_date(_: ProductionManager, edit tx: Tx, id: Int) {
   ledger.clear_press_date(edit tx, id)
+}
+
+fn export_log(_: SignedIn<Text>, edit tx: Tx, id: Int) -> http.Response {
+  all = ledger.holders_of(edit tx, ledger.book(edit tx, id))
+  ids = all.flat_map(holder => holder.quotations.keys())
+  excerpts = ledger.excerpts(edit tx, ids, permissions_log.excerpt_size)
+  sheets.download("permissions-{id}.csv", permissions_log.write(all, excerpts))
 }

@@ -42,12 +42,12 @@ pub fn Holder.is_over_limit(self) -> Bool {
   @words() > @terms.word_limit or (@terms.line_limit is some(limit) and @lines() > limit)
 }
 
-fn Holder.has_refused(self, quotation_id: Int) -> Bool {
+pub fn Holder.has_refused(self, quotation_id: Int) -> Bool {
   @requests.any(each => each.status is :refused and each.quotation_ids.has(quotation_id))
 }
 
 // If a holder has answered two requests for one quotation differently, the refusal counts.
-fn Holder.has_granted(self, quotation_id: Int) -> Bool {
+pub fn Holder.has_granted(self, quotation_id: Int) -> Bool {
   @requests.any(each => each.status is :granted and each.quotation_ids.has(quotation_id))
     and not @has_refused(quotation_id)
 }
