@@ -65,6 +65,13 @@ pub fn Holder.uncleared(self) -> List<Int> {
 pub fn Holder.blocks_press(self) -> Bool {
   claim result == (@is_over_limit() and any id in @quotations.keys() { not @has_granted(id) })
 
+  // Nothing goes to press over the word limit unless the holder has granted it.
+  claim if not result and @quotations.values().sum(each => each.words) > @terms.word_limit {
+    every id, _ in @quotations {
+      any each in @requests { each.status is :granted and each.quotation_ids.has(id) }
+    }
+  }
+
   not @uncleared().is_empty()
 }
 
@@ -84,6 +91,8 @@ pub fn Holder.standing(self) -> Standing {
 
 // Opens, widens or withdraws the pending request, to suit the quotations as they now are.
 fn Holder.settle(edit self) {
+  claim if (old self).is_well_spaced() { @is_well_spaced() }
+
   var wanted = Set.of(@uncleared())
 
   // After a refusal it's the editor's turn, and cutting the passage may leave nothing to ask for.
@@ -104,6 +113,28 @@ fn Holder.settle(edit self) {
 
 // Every change to a stored holder goes through here.
 pub fn Holder.apply(edit self, change: pure fn(edit Holder) fails error.Error) {
+  // What a holder was asked can't change once it's been sent, answered or withdrawn.
+  claim @requests.size >= (old @requests).size
+  claim every at, was in old @requests {
+    @requests[at].quotation_ids == was.quotation_ids
+      or (@requests[at].is_pending() and not @requests[at].is_sent())
+  }
+
+  // An answered request stays answered, and gets no more letters.
+  claim every at, was in old @requests {
+    if was.is_answered() {
+      @requests[at].is_answered() and @requests[at].sent_at == was.sent_at
+    }
+  }
+
+  claim if (old self).is_well_spaced() { @is_well_spaced() }
+
+  // A holder is asked only if they block the press date, and always is unless they've refused.
+  claim if succeeds and @requests.last() is some(last) and last.is_pending() { @blocks_press() }
+  claim if succeeds and @blocks_press() and every id, _ in @quotations { not @has_refused(id) } {
+    @requests.last() is some(last) and last.is_pending()
+  }
+
   change(edit self)
   @settle()
 }
@@ -150,6 +181,11 @@ pub Answer is Json
 // Records the answer to a request, in place of any earlier one. It may have been withdrawn, since
 // an answer can cross with that.
 pub fn Holder.answer(edit self, number: Int, answer: Answer, now: Moment) {
+  claim if succeeds { @requests[number - 1].is_answered() }
+
+  // A holder's first answer to any request stops all of their letters.
+  claim if succeeds and not (old @requests)[number - 1].is_answered() { @open_request() is none }
+
   at = @index_of(number)
   if answer.outcome is :refused and answer.fee is not none {
     fail error.bad_request("a refusal has no fee")
@@ -182,6 +218,10 @@ pub fn Holder.answer(edit self, number: Int, answer: Answer, now: Moment) {
 // What a letter is written from.
 pub data Letter { email: Text, request: Request }
 
+spec fn Holder.is_well_spaced(self) -> Bool {
+  every each in @requests { each.is_well_spaced() }
+}
+
 pub fn Holder.open_request(self) -> read Request? {
   last = try @requests.last()
   if last.status is :open { last } else { none }
@@ -193,12 +233,19 @@ pub fn Holder.next_letter(self) -> Letter? {
 
 // Records that the letter is going, or fails if it mustn't go.
 pub fn Holder.hand_over(edit self, letter: Letter, now: Moment) {
-  if @next_letter() != some(letter) { fail error.conflict("the letter is out of date") }
-  if letter.request.chaser_due_at() is some(due) and now < due {
-    fail error.conflict("the chaser isn't due")
+  claim succeeds
+    == ((old @requests).last() == some(letter.request)
+      and letter.request.status is :open
+      and letter.email == @terms.email
+      and letter.request.is_letter_due(now))
+  claim if succeeds {
+    @requests.last()?.sent_at == some(letter.request.sent_at + [now])
   }
 
-  @requests[@requests.size - 1].sent_at.push(now)
+  claim if (old self).is_well_spaced() { @is_well_spaced() }
+
+  if @next_letter() != some(letter) { fail error.conflict("the letter is out of date") }
+  @requests[@requests.size - 1].add_letter(now)
 }
 
 // Undoes `hand_over`, for a letter that the relay didn't take.

@@ -1,5 +1,6 @@
 // A request to a rights holder, for permission to use some quotations.
 
+import error
 import json { Json }
 import sql { Row }
 
@@ -36,13 +37,35 @@ pub fn Request.withdraw(edit self) {
   if @is_pending() { @status = :withdrawn }
 }
 
-// Returns none until the first letter has gone. The gap that's doubled is the one that really
-// passed, which is longer than planned after an outage.
-pub fn Request.chaser_due_at(self) -> Moment? {
-  claim (result is none) == @sent_at.is_empty()
-  claim if result is some(due) { due <= @sent_at[@sent_at.size - 1] + 24h * 56 }
+// The wait after the latest letter. The gap that's doubled is the one that really passed, which is
+// longer than planned after an outage.
+fn Request.next_gap(self) -> Duration {
+  [.., previous, last] = @sent_at else return first_gap
+  min((last - previous) * 2, longest_gap)
+}
 
-  last = try @sent_at.last()
-  previous = @sent_at.get(@sent_at.size - 2) else return last + first_gap
-  last + min((last - previous) * 2, longest_gap)
+// Returns none until the first letter has gone.
+pub fn Request.chaser_due_at(self) -> Moment? { @sent_at.last().map(last => last + @next_gap()) }
+
+pub fn Request.is_letter_due(self, now: Moment) -> Bool {
+  claim if @sent_at.last() is some(last) and now - last >= 24h * 56 { result }
+
+  last = @sent_at.last() else return true
+  now - last >= @next_gap()
+}
+
+pub fn Request.add_letter(edit self, now: Moment) {
+  claim if (old self).is_well_spaced() { @is_well_spaced() }
+
+  if not @is_letter_due(now) { fail error.conflict("the chaser isn't due") }
+  @sent_at.push(now)
+}
+
+// Letters are at least a week apart, and each gap is at least double the last, up to 56 days.
+pub spec fn Request.is_well_spaced(self) -> Bool {
+  every at in 1..@sent_at.size {
+    gap = @sent_at[at] - @sent_at[at - 1]
+    gap >= 24h * 7
+      and (at == 1 or gap >= 24h * 56 or gap >= (@sent_at[at - 1] - @sent_at[at - 2]) * 2)
+  }
 }
