@@ -240,7 +240,8 @@ pub fn Excerpt.shown(self) -> Text {
 pub fn excerpts(edit tx: Tx, ids: [Int], size: Int) -> List<Excerpt> {
   tx.all<Excerpt>("""
     select id, source, form, words, lines,
-      left(text, {size}::int) as opening, char_length(text) > {size} as has_more
+      left(text, {size}::int) as opening,
+      octet_length(text) > octet_length(left(text, {size}::int)) as has_more
     from {Quotations.rows()} where id = any({ids}) order by id
     """)
 }

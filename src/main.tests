@@ -3,6 +3,7 @@ import csv
 import json
 import keys { FakeKeys }
 import tasks
+import server/access_test { Customer }
 import server/db { Schema }
 import server/scenarios {
   Checkpoint, Reply, TestClient, anonymous, as_user, becomes_true, checkpoint, day, kill,
@@ -47,6 +48,7 @@ test "only an admin hands out tokens, and a new token ends the last one" {
     ann = hire("ann", :editor)
     expect ann.get("/books").status() == 200 and anonymous().get("/books").status() == 401
     expect ann.post("/accounts/2/token", "").status() == 403
+    expect ann.post("/accounts", `{"name":"bo","role":"admin"}`).status() == 403
     expect admin().post("/accounts/2/token", "").status() == 201
     expect ann.get("/books").status() == 401
   })
@@ -531,4 +533,32 @@ test "the log has each quotation and request, and each fee once" {
       "virago|virago@example.com|quotation|4|within_limit|The Sea, p. 4|'=SUM(A1)|prose|2|0||||||",
     ]
   })
+}
+
+// ## Roles
+
+fn set_up_staff(name: Str) -> Customer {
+  (editor, manager) = (hire(name, :editor), hire("{name}'s manager", :production_manager))
+  book = editor.post("/books", json.object().put("title", name).finish()).int_at("id")
+  holder = editor.post("/books/{book}/holders", holder_json(name, 10)).int_at("id")
+  _ = manager.put("/books/{book}/press-date", `{"date":"2027-09-01"}`)
+  ids = [quote(editor, 11, holder), quote(editor, 1, holder)]
+  grant = json.object().put("outcome", "granted").put("quotation_ids", ids)
+  _ = editor.post("/holders/{holder}/requests/1/reissue", "")
+  _ = editor.put("/holders/{holder}/requests/2/answer", grant.finish())
+  _ = editor.patch("/holders/{holder}", `{"line_limit":5}`)
+
+  Customer {
+    people: [editor, manager],
+    refused: [
+      (editor, "PUT DELETE /books/:id/press-date"),
+      (manager, "POST PUT PATCH DELETE /* except /books/:id/press-date"),
+    ],
+  }
+}
+
+// This finds each route by itself, including any that's added later.
+test "each route refuses strangers and the wrong role" {
+  set_time_limit(5m)
+  access_test.run(with_server, set_up_staff, [:shared("/*"), :untested("/accounts/*")])
 }
