@@ -88,16 +88,13 @@ pub Migrations is db.Schema {
             and (holder.word_limit < (select sum(words) from quotation where holder_id = holder.id)
               or holder.line_limit < (select sum(lines) from quotation where holder_id = holder.id))
             and exists (
-              select 1 from quotation
-              where quotation.holder_id = holder.id
-                and (not exists (
-                    select 1 from request
-                    where request.holder_id = holder.id and status = 'granted'
-                      and quotation.id = any(quotation_ids))
-                  or exists (
-                    select 1 from request
-                    where request.holder_id = holder.id and status = 'refused'
-                      and quotation.id = any(quotation_ids)))))
+              select quotation.id from quotation where quotation.holder_id = holder.id
+              except (
+                select unnest(quotation_ids) from request
+                where request.holder_id = holder.id and status = 'granted'
+                except
+                select unnest(quotation_ids) from request
+                where request.holder_id = holder.id and status = 'refused')))
         """,
     ),
   ]
