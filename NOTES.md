@@ -13,3 +13,31 @@
 5. A holder whose permission we need is asked for it, and nobody else is.
 6. Each gap between chasers is at least double the one before, up to the cap.
 7. Nobody is chased about a request that they have answered.
+
+## Other rules
+**Counting**
+- A total that equals its limit needs no permission.
+- Letters and digits are those of any script, and an accent belongs to its letter. "COVID-19" and "1990's" are two words each, since a digit isn't a letter. A dash always splits.
+- A line of verse ends at a line break, not at a slash, and counts if it has a word.
+
+**Books and holders**
+- All accounts belong to one publisher, and can read every book.
+- A holder and their limits belong to one book. Two of a book's holders can't have the same name, whatever its case, but may share an address.
+- A quotation can't be edited. Delete it and enter it again, which needs permission afresh.
+- A lifted press date is shown as `lifted_press_date` until the production manager sets or clears the date. It doesn't come back by itself.
+- A book can have 1,000 holders and 5,000 quotations, and a passage 200,000 bytes. A title or a source can have 500 characters, a holder's name 200, and a note 2,000.
+
+**Requests**
+- A holder has at most one pending request, which lists all that's uncleared when its first letter goes. A quotation that's entered later waits for the answer, unless the editor reissues the request.
+- A request is withdrawn when nothing that it lists needs permission any more.
+- A refused quotation blocks the press date until it's deleted, the holder is back within their limit, or the answer is changed. Meanwhile the holder is asked for nothing more.
+- A new answer to a request replaces the old one. A withdrawn request can still be answered, which withdraws any later one that's pending. If two answers cover one quotation, a refusal wins.
+- An answer to a request that hasn't been sent has to give its `quotation_ids`, so that it can't cover one that was entered a moment ago.
+- Only a grant has a fee. It's from 0 to 1,000,000,000, with up to two places, in the publisher's own currency.
+
+**Letters**
+- A letter has the first 1,000 characters of each passage, and a chaser repeats the whole request.
+- Chasers never run out. After an outage, one late chaser goes, and the next gap doubles the one that really passed.
+- A letter counts as sent just before the relay gets its last line. So a crash at that instant loses it until the next chaser, and an answer that's recorded in that instant is too late to stop it.
+- If the relay is down, a letter waits for it. If the relay rejects it for good, the request is `undeliverable`, and isn't chased until the editor changes the address or reissues it.
+- Dates in letters and in the log are in UTC.
