@@ -17,6 +17,10 @@ import ./wording
 // several in a row doesn't send a letter for each.
 pub data RequestDelay { wait: Duration }
 
+// A relay may put a letter off for ever, so after this many tries, which take about half a day,
+// it counts as rejected.
+const max_tries = 24
+
 data Chase { holder_id: Int, number: Int }
 Chase is Json { is_saved = true }
 
@@ -43,19 +47,26 @@ pub fn update_queue(edit tx: Tx, before: Holder, after: Holder) {
 pub fn run(relay: mail.Relay, sender: smtp.Address) {
   Chases {}.run_calls(
     :one_peer,
-    (_: Text, job: jobs.Job<Chase>) => send_next(relay, sender, job.value),
-    jobs.Options { give_up: :not_ever },
+    (_: Text, job: jobs.Job<Chase>) => send_next(relay, sender, job),
+    jobs.Options { waits: jobs.doubling(1s, 1h), give_up: :not_ever },
   )
 }
 
-fn send_next(relay: mail.Relay, sender: smtp.Address, chase: Chase) {
+fn send_next(relay: mail.Relay, sender: smtp.Address, job: jobs.Job<Chase>) {
+  chase = job.value
   holder = db.snapshot(tx => ledger.holder(edit tx, chase.holder_id))
   letter = holder.next_letter() else return
   if letter.request.number != chase.number { return }
   now = Clock.now()
   if letter.request.chaser_due_at() is some(due) and now < due { fail jobs.again_in(due - now) }
 
-  send(relay, sender, holder, letter)
+  verdict = send(relay, sender, holder, letter)
+  is_out_of_tries = job.earlier_tries >= max_tries - 1
+  if verdict is :give_up(_, _) or (verdict is :retry(_) and is_out_of_tries) {
+    change_holder(holder.id, stored => stored.bounce(letter))
+  } else if verdict is :retry(_) | :busy(_) {
+    jobs.require_sent(verdict)
+  }
 
   // The next try finds what's due from what is now stored.
   fail jobs.again_in(0s)
@@ -64,7 +75,12 @@ fn send_next(relay: mail.Relay, sender: smtp.Address, chase: Chase) {
 // The letter is recorded just before the line that completes it goes to the relay, and is dropped
 // if its request has changed or been answered by then. So a crash can lose a letter, but can't
 // repeat one.
-fn send(relay: mail.Relay, sender: smtp.Address, holder: Holder, letter: Letter) {
+fn send(
+  relay: mail.Relay,
+  sender: smtp.Address,
+  holder: Holder,
+  letter: Letter,
+) -> error.Verdict<Text> {
   message = db.snapshot(tx => {
     book = ledger.book(edit tx, holder.book_id)
     excerpts = ledger.excerpts(edit tx, letter.request.quotation_ids.keys(), wording.excerpt_size)
@@ -79,17 +95,12 @@ fn send(relay: mail.Relay, sender: smtp.Address, holder: Holder, letter: Letter)
     true
   })
 
-  match verdict {
-    :done(_) | :outcome_unknown(_) => {}
-    :retry(_) | :busy(_) => {
-      if handed_over_at is some(at) { change_holder(holder.id, stored => stored.take_back(at)) }
-      jobs.require_sent(verdict)
-    }
-    :give_up(_, _) => change_holder(holder.id, stored => {
-      if handed_over_at is some(at) { stored.take_back(at) }
-      stored.bounce(letter)
-    })
+  may_have_gone = verdict is :done(_) | :outcome_unknown(_)
+  if handed_over_at is some(at) and not may_have_gone {
+    change_holder(holder.id, stored => stored.take_back(at))
   }
+
+  verdict
 }
 
 fn change_holder(id: Int, change: pure fn(edit Holder) fails error.Error) {

@@ -315,6 +315,18 @@ test "a rejected letter is reported, and goes again once the address is correcte
   })
 }
 
+test "a letter that the relay keeps putting off is reported" {
+  with_server(() => {
+    ann = start_book()
+    set_peer("smtp", :status(451))
+    _ = quote(ann, 11)
+    for _ in 0..20 { skip(2h) }
+    expect standing() == "awaiting_answer"
+    for _ in 0..5 { skip(2h) }
+    expect standing() == "undeliverable"
+  })
+}
+
 // ## Chasers
 
 // Like `start_book`, and has request 1 sent.
