@@ -65,4 +65,4 @@ These are proved of the rules, given a book's holders as they were loaded:
 
 Postgres also checks the press date rule at every commit.
 
-The rest is only tested: loading, saving and locking; that a letter is recorded before it's sent, lists its request's quotations and goes when it's due; counting lines; roles; and the log. The tests include crashes, mail outages, an answer that races a chaser, and a book at its quotas. The tests' relay can't turn a letter down after its last line, so that case is tested only in the rules.
+The rest is only tested: loading, saving and locking; that a letter is recorded before it's sent, lists its request's quotations and goes when it's due; counting lines; roles; and the log. The tests include crashes, mail outages, an answer that races a chaser, a real SMTP exchange, and a book at its quotas.

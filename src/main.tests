@@ -556,8 +556,10 @@ fn set_up_staff(name: Str) -> Customer {
   _ = manager.put("/books/{book}/press-date", `{"date":"2027-09-01"}`)
   ids = [quote(editor, 11, holder), quote(editor, 1, holder)]
   grant = json.object().put("outcome", "granted").put("quotation_ids", ids)
+  refusal = json.object().put("outcome", "refused").put("quotation_ids", ids).put("note", name)
   _ = editor.post("/holders/{holder}/requests/1/reissue", "")
-  _ = editor.put("/holders/{holder}/requests/2/answer", grant.finish())
+  _ = editor.put("/holders/{holder}/requests/2/answer", refusal.finish())
+  _ = editor.put("/holders/{holder}/requests/2/answer", grant.put("fee", 5).finish())
   _ = editor.patch("/holders/{holder}", `{"line_limit":5}`)
 
   Customer {

@@ -1,43 +1,14 @@
 #!/usr/bin/env python3
 # Takes a book that's at its quotas through the built program, from quotations to press date.
-import csv, io, json, os, subprocess, time, urllib.error, urllib.request
-
-TOKEN = "the admin's token for this script"
-
-
-def call(method, path, body=None, expect=200):
-    data = None if body is None else json.dumps(body).encode()
-    headers = {"authorization": f"Bearer {TOKEN}", "content-type": "application/json"}
-    request = urllib.request.Request(os.environ["URL"] + path, data, headers, method=method)
-    try:
-        reply = urllib.request.urlopen(request, timeout=60)
-    except urllib.error.HTTPError as refusal:
-        reply = refusal
-    text = reply.read().decode("utf-8-sig")
-    assert reply.status == expect, (method, path, reply.status, text[:500])
-    return json.loads(text) if "json" in reply.headers.get("content-type", "") else text
+import csv, io, os, subprocess
+from service import call, run, wait_for
 
 
 def sql(statement):
     subprocess.run(["psql", os.environ["DATABASE_URL"], "-qc", statement], check=True)
 
 
-def wait_for(condition):
-    deadline = time.monotonic() + 60
-    while not condition():
-        assert time.monotonic() < deadline, "timed out"
-        time.sleep(0.2)
-
-
-def is_up():
-    try:
-        return call("GET", "/books") is not None
-    except urllib.error.URLError:
-        return False
-
-
 def check():
-    wait_for(is_up)
     terms = {"name": "Faber", "email": "faber@example.com", "word_limit": 5000, "line_limit": 10}
     longest = {"source": "é" * 500, "form": "verse", "text": "a\n" * 100_000}
     call("POST", "/books", {"title": "Tides"}, 201)
@@ -71,14 +42,4 @@ def check():
     assert log[-1]["fee"] == "1000000000.00" and log[-1]["chasers"] == "0"
 
 
-settings = {"ADMIN_TOKEN": TOKEN, "SMTP": "log", "MAIL_FROM": "rights@press.example", "REQUEST_DELAY": "0s"}
-with open("server.log", "wb") as output:
-    server = subprocess.Popen([os.environ["PROGRAM"]], env={**os.environ, **settings}, stdout=output, stderr=output)
-try:
-    check()
-except BaseException:
-    print(*(line[:300].rstrip() for line in open("server.log", errors="replace").readlines()[-20:]), sep="\n")
-    raise
-finally:
-    server.terminate()
-    server.wait()
+run(check, SMTP="log")

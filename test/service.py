@@ -1,0 +1,47 @@
+# Helpers for the scripts, which start the built program and call it.
+import json, os, subprocess, time, urllib.error, urllib.request
+
+TOKEN = "the admin's token for this script"
+
+
+def call(method, path, body=None, expect=200):
+    data = None if body is None else json.dumps(body).encode()
+    headers = {"authorization": f"Bearer {TOKEN}", "content-type": "application/json"}
+    request = urllib.request.Request(os.environ["URL"] + path, data, headers, method=method)
+    try:
+        reply = urllib.request.urlopen(request, timeout=60)
+    except urllib.error.HTTPError as refusal:
+        reply = refusal
+    text = reply.read().decode("utf-8-sig")
+    assert reply.status == expect, (method, path, reply.status, text[:500])
+    return json.loads(text) if "json" in reply.headers.get("content-type", "") else text
+
+
+def wait_for(condition):
+    deadline = time.monotonic() + 60
+    while not condition():
+        assert time.monotonic() < deadline, "timed out"
+        time.sleep(0.2)
+
+
+def is_up():
+    try:
+        return call("GET", "/books") is not None
+    except urllib.error.URLError:
+        return False
+
+
+def run(check, **settings):
+    env = {**os.environ, "ADMIN_TOKEN": TOKEN, "MAIL_FROM": "rights@press.example", "REQUEST_DELAY": "0s"}
+    with open("server.log", "wb") as log:
+        server = subprocess.Popen([os.environ["PROGRAM"]], env={**env, **settings}, stdout=log, stderr=log)
+    try:
+        wait_for(is_up)
+        check()
+    except BaseException:
+        for line in open("server.log", errors="replace").readlines()[-20:]:
+            print(line[:300].rstrip())
+        raise
+    finally:
+        server.terminate()
+        server.wait()
