@@ -58,7 +58,7 @@ These are proved of the rules, given a book's holders as they were loaded:
 - A press date is accepted exactly when no holder is over their limit with an ungranted quotation, and a change that leaves a holder in that state lifts it.
 - A holder is over their limit exactly when the sum of all their quotations' words, or lines, is above it.
 - A word count is the number of maximal runs. Which characters are letters, digits, apostrophes and hyphens is only tested.
-- No change alters which quotations a request lists once it's been sent, answered or withdrawn.
+- A request's list of quotations changes only while it's pending with no letter recorded, and one that's answered or withdrawn is never pending again.
 - After each change, a holder has a pending request only if they block the press date, and always has one if they block it and none of their quotations is refused.
 - A request's recorded letters are at least a week apart, and each gap is at least double the last, or 56 days.
 - An answered request stays answered, and no more letters are recorded for it.

@@ -65,8 +65,8 @@ pub fn Holder.uncleared(self) -> List<Int> {
 pub fn Holder.blocks_press(self) -> Bool {
   claim result == (@is_over_limit() and any id in @quotations.keys() { not @has_granted(id) })
 
-  // Nothing goes to press over the word limit unless the holder has granted it.
-  claim if not result and @quotations.values().sum(each => each.words) > @terms.word_limit {
+  // Nothing goes to press over a limit unless the holder has granted it.
+  claim if not result and @is_over_limit() {
     every id, _ in @quotations {
       any each in @requests { each.status is :granted and each.quotation_ids.has(id) }
     }
@@ -119,6 +119,8 @@ pub fn Holder.apply(edit self, change: pure fn(edit Holder) fails error.Error) {
     @requests[at].quotation_ids == was.quotation_ids
       or (@requests[at].is_pending() and not @requests[at].is_sent())
   }
+
+  claim every at, was in old @requests { was.is_pending() or not @requests[at].is_pending() }
 
   // An answered request stays answered, and gets no more letters.
   claim every at, was in old @requests {
