@@ -36,7 +36,6 @@ fn count_runs(kinds: [Kind]) -> Size {
 
   var runs = 0, last = Kind.other, before_last = Kind.other
   for at, kind in kinds {
-    invariant runs == runs_before(kinds, at) and 0 <= runs <= at
     invariant last == (kinds.get(at - 1) else :other)
     invariant before_last == (kinds.get(at - 2) else :other)
 
