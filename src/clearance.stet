@@ -5,7 +5,7 @@ import json { Json }
 import maps
 import smtp
 import sql { Row }
-import ./request { Fee, Request }
+import ./request { Fee, Request, Status }
 
 type Name = Text where it.char_count() <= 200 and not it.is_blank(), "must be 1 to 200 characters"
 type Email = Text where smtp.Address.parse_international(it) is not none, "must be an email address"
@@ -42,12 +42,25 @@ pub fn Holder.is_over_limit(self) -> Bool {
   @words() > @terms.word_limit or (@terms.line_limit is some(limit) and @lines() > limit)
 }
 
+// Whether a request that lists the quotation has this status. Claims use this, so that they don't
+// move with a slip in the two functions below.
+spec fn Holder.has_request(self, quotation_id: Int, status: Status) -> Bool {
+  any each in @requests {
+    each.status == status and each.quotation_ids.has(quotation_id)
+  }
+}
+
 pub fn Holder.has_refused(self, quotation_id: Int) -> Bool {
+  claim result == @has_request(quotation_id, :refused)
+
   @requests.any(each => each.status is :refused and each.quotation_ids.has(quotation_id))
 }
 
 // If a holder has answered two requests for one quotation differently, the refusal counts.
 pub fn Holder.has_granted(self, quotation_id: Int) -> Bool {
+  claim result
+    == (@has_request(quotation_id, :granted) and not @has_request(quotation_id, :refused))
+
   @requests.any(each => each.status is :granted and each.quotation_ids.has(quotation_id))
     and not @has_refused(quotation_id)
 }
@@ -72,6 +85,11 @@ pub fn Holder.blocks_press(self) -> Bool {
     }
   }
 
+  // Nor does anything that they've refused, whatever else they've said of it.
+  claim if not result and @is_over_limit() {
+    every id, _ in @quotations { not @has_request(id, :refused) }
+  }
+
   not @uncleared().is_empty()
 }
 
@@ -79,6 +97,16 @@ pub type Standing = within_limit | cleared | awaiting_answer | undeliverable | r
 pub Standing is Json
 
 pub fn Holder.standing(self) -> Standing {
+  claim (result is :within_limit) == not @is_over_limit()
+  claim (result is :within_limit | :cleared) == not @blocks_press()
+  claim (result is :refused)
+    == (@is_over_limit() and any id, _ in @quotations { @has_request(id, :refused) })
+
+  // Nobody is shown as awaited while their letters have stopped.
+  claim if result is :awaiting_answer | :undeliverable {
+    (result is :undeliverable) == (@requests.last() is some(last) and last.status is :undeliverable)
+  }
+
   if not @is_over_limit() { return :within_limit }
   uncleared = @uncleared()
   if uncleared.is_empty() { return :cleared }

@@ -213,6 +213,18 @@ test "a holder may change their mind, or answer a request that was withdrawn" {
   })
 }
 
+test "if two answers cover one quotation, the refusal wins" {
+  (granted, refused) = each((1, 2), (2, 1))
+  with_server(() => {
+    ann = start_book()
+    _ = (quote(ann, 11), ann.post("/holders/1/requests/1/reissue", ""))
+    expect answer(ann, refused, `{"outcome":"refused","quotation_ids":[1]}`) == 204
+    expect answer(ann, granted, `{"outcome":"granted","quotation_ids":[1]}`) == 204
+    expect standing() == "refused" and set_press_date(admin()) == 409
+    expect ann.get("/books/1/permissions.csv").contains(`"quotation","1","refused"`)
+  })
+}
+
 test "bad answers are refused" {
   with_server(() => {
     ann = start_book()
