@@ -500,6 +500,26 @@ test "the press date is lifted when a holder becomes uncleared" {
   })
 }
 
+test "a lifted date is shown until the production manager sets or clears the date" {
+  is_set_again = each(true, false)
+  with_server(() => {
+    ann = start_book()
+    expect set_press_date(admin()) == 204
+    _ = ann.delete("/quotations/{quote(ann, 11)}")
+    expect not has_press_date()
+    expect ann.get("/books/1").text_at("lifted_press_date") == "2027-09-01"
+
+    if is_set_again {
+      expect set_press_date(admin()) == 204
+    } else {
+      expect admin().delete("/books/1/press-date").status() == 204
+    }
+
+    expect has_press_date() == is_set_again
+    expect ann.get("/books/1").json_at("lifted_press_date") == "null"
+  })
+}
+
 test "two editors and the production manager act at once" {
   set_time_limit(5m)
   with_server(() => {
