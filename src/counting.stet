@@ -48,7 +48,12 @@ fn count_runs(kinds: [Kind]) -> Size {
   runs
 }
 
-pub fn words(text: Str) -> Size { count_runs(text.char_list().filter_map(kind_of)) }
+pub fn words(text: Str) -> Size {
+  spec kinds = text.char_list().filter_map(c => kind_of(c))
+  claim result == runs_before(kinds, kinds.size)
+
+  count_runs(text.char_list().filter_map(kind_of))
+}
 
 // Counts the lines that have a word, so not those that only part stanzas or mark an omission.
 pub fn lines(text: Str) -> Size {

@@ -10,6 +10,7 @@ import server/db { Page, PageRequest, Tx }
 import server/row
 import server/tables
 import ./clearance { Extent, Holder, Terms }
+import ./counting
 import ./letters
 import ./press { Press }
 import ./request { Request }
@@ -188,6 +189,11 @@ pub Quotation is Row
 
 // Returns the new quotation's id.
 pub fn add_quotation(edit tx: Tx, holder_id: Int, passage: Passage, extent: Extent) -> Int {
+  // The route measures the passage, so that the book isn't locked meanwhile.
+  proved require extent.words == counting.words(passage.text)
+  proved require extent.lines
+    == if passage.form is :verse { counting.lines(passage.text) } else { 0 }
+
   book = lock_book_of(edit tx, holder_id)
   count = row.required(tx.one<Int>("""
     select count(*) from {Quotations.rows()}
