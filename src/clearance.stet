@@ -117,8 +117,46 @@ pub fn Holder.standing(self) -> Standing {
 
 // ## Requests
 
+spec fn Holder.is_uncleared(self, id: Int) -> Bool {
+  @is_over_limit() and @quotations.has(id) and not @has_granted(id)
+}
+
+// Whether there's reason to go on with a request: it lists something that needs permission, and the
+// holder hasn't refused anything that's still in the book.
+spec fn Holder.has_use_for(self, request: Request) -> Bool {
+  (any id in request.quotation_ids { @is_uncleared(id) })
+    and every id, _ in @quotations { not @has_refused(id) }
+}
+
+// A pending request has a use, and until it's sent, it lists exactly what's uncleared.
+spec fn Holder.asks_for_what_is_needed(self) -> Bool {
+  if @requests.last() is some(last) and last.is_pending() {
+    @has_use_for(last)
+      and (last.is_sent() or every id: Int { last.quotation_ids.has(id) == @is_uncleared(id) })
+  } else {
+    true
+  }
+}
+
+// Requests are numbered from 1, and only the last can be pending.
+spec fn Holder.is_in_order(self) -> Bool {
+  every at, each in @requests {
+    each.number == at + 1 and (at == @requests.size - 1 or not each.is_pending())
+  }
+}
+
 // Opens, widens or withdraws the pending request, to suit the quotations as they now are.
 fn Holder.settle(edit self) {
+  claim @asks_for_what_is_needed()
+
+  // A sent request that still has a use is left alone, so its chasers keep their gaps.
+  claim if (old @requests).last() is some(was)
+      and was.is_pending()
+      and was.is_sent()
+      and (old self).has_use_for(was) {
+    identical(self, old self)
+  }
+
   claim if (old self).is_well_spaced() { @is_well_spaced() }
 
   var wanted = Set.of(@uncleared())
@@ -141,6 +179,15 @@ fn Holder.settle(edit self) {
 
 // Every change to a stored holder goes through here.
 pub fn Holder.apply(edit self, change: pure fn(edit Holder) fails error.Error) {
+  // The ledger saves only terms and requests, so nothing else may change.
+  claim identical(self, Holder { ..old self, terms: @terms, requests: @requests })
+  claim if (old self).is_in_order() { @is_in_order() }
+
+  // A request begins open and unsent, so none is granted or sent without its own step.
+  claim every at in (old @requests).size..@requests.size {
+    @requests[at].status is :open and not @requests[at].is_sent()
+  }
+
   // What a holder was asked can't change once it's been sent, answered or withdrawn.
   claim @requests.size >= (old @requests).size
   claim every at, was in old @requests {
@@ -164,6 +211,8 @@ pub fn Holder.apply(edit self, change: pure fn(edit Holder) fails error.Error) {
   claim if succeeds and @blocks_press() and every id, _ in @quotations { not @has_refused(id) } {
     @requests.last() is some(last) and last.is_pending()
   }
+
+  claim if succeeds { @asks_for_what_is_needed() }
 
   change(edit self)
   @settle()

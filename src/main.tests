@@ -286,6 +286,21 @@ test "a quotation that's entered after the letter goes in the next request" {
   })
 }
 
+test "a sent request ends once its quotations are all cut, and a later one is asked for" {
+  with_server(() => {
+    ann = start_book()
+    (first, second) = (quote(ann, 11), quote(ann, 1))
+    skip(10m)
+    since = checkpoint()
+    _ = (quote(ann, 11), ann.delete("/quotations/{first}"))
+    expect requests() == ["open [1,2]"]
+    _ = ann.delete("/quotations/{second}")
+    expect requests() == ["withdrawn [1,2]", "open [3]"]
+    skip(day * 7)
+    expect subjects(since) == ["Permission request 1-2: Tides"]
+  })
+}
+
 test "no letter goes for a quotation that was cut in time" {
   with_server(() => {
     (ann, since) = (start_book(), checkpoint())
