@@ -204,6 +204,13 @@ pub fn Holder.apply(edit self, change: pure fn(edit Holder) fails error.Error) {
     }
   }
 
+  // Letters aren't tried again at an address that has rejected them.
+  claim every at, was in old @requests {
+    if was.status is :undeliverable and @requests[at].status is :open {
+      @terms.email != (old @terms).email
+    }
+  }
+
   claim if (old self).is_well_spaced() { @is_well_spaced() }
 
   // A holder is asked only if they block the press date, and always is unless they've refused.
@@ -220,6 +227,14 @@ pub fn Holder.apply(edit self, change: pure fn(edit Holder) fails error.Error) {
 
 // A new address gives an undeliverable request another chance.
 pub fn Holder.set_terms(edit self, terms: Terms) {
+  claim @terms == terms and @requests.size == (old @requests).size
+  claim every at, was in old @requests {
+    is_reopened = at == @requests.size - 1
+      and was.status is :undeliverable
+      and terms.email != (old @terms).email
+    identical(@requests[at], if is_reopened { Request { ..was, status: :open } } else { was })
+  }
+
   if terms.email != @terms.email
       and edit @requests.last() is some(last)
       and last.status is :undeliverable {
@@ -338,5 +353,11 @@ pub fn Holder.take_back(edit self, handed_over_at: Moment) {
 
 // Stops the letters after one is rejected, unless it was already out of date.
 pub fn Holder.bounce(edit self, letter: Letter) {
+  claim if (old self).next_letter() == some(letter) {
+    @requests.last() is some(last) and last.status is :undeliverable
+  } else {
+    identical(self, old self)
+  }
+
   if @next_letter() == some(letter) { @requests[@requests.size - 1].status = :undeliverable }
 }

@@ -335,6 +335,10 @@ test "a rejected letter is reported, and goes again once the address is correcte
     expect ann.get("/holders/1").int_at("requests.0.sent_at.size") == 0
 
     set_peer("smtp", :ok)
+    _ = ann.patch("/holders/1", `{"name":"Faber","email":"faber@example.com","word_limit":9}`)
+    _ = quote(ann, 1)
+    expect requests() == ["undeliverable [1,2]"] and queued_jobs() == 0
+
     _ = ann.patch("/holders/1", `{"email":"rights@faber.example"}`)
     skip(10m)
     expect since.outgoing_calls("MAIL rights@faber.example").size == 1
