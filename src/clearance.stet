@@ -275,7 +275,27 @@ pub Answer is Json
 // Records the answer to a request, in place of any earlier one. It may have been withdrawn, since
 // an answer can cross with that.
 pub fn Holder.answer(edit self, number: Int, answer: Answer, now: Moment) {
-  claim if succeeds { @requests[number - 1].is_answered() }
+  // A grant can't reach a quotation that neither a letter nor the editor has named.
+  claim succeeds
+    == ((old @requests).get(number - 1) is some(asked)
+      and (answer.quotation_ids == some(asked.quotation_ids)
+        or (answer.quotation_ids is none and asked.is_sent()))
+      and (answer.outcome is :granted or answer.fee is none))
+
+  claim if succeeds {
+    answered = @requests[number - 1]
+    answered.is_answered()
+      and (answered.status is :granted) == (answer.outcome is :granted)
+      and (answered.answered_at, answered.fee) == (some(now), answer.fee)
+      and answered.note == answer.note
+  }
+
+  // No other request is answered by it.
+  claim every at, was in old @requests {
+    at == number - 1
+      or identical(@requests[at], was)
+      or (was.is_pending() and identical(@requests[at], Request { ..was, status: :withdrawn }))
+  }
 
   // A holder's first answer to any request stops all of their letters.
   claim if succeeds and not (old @requests)[number - 1].is_answered() { @open_request() is none }

@@ -213,6 +213,18 @@ test "a holder may change their mind, or answer a request that was withdrawn" {
   })
 }
 
+test "a new answer keeps nothing of the old one" {
+  with_server(() => {
+    ann = start_chase()
+    expect answer(ann, 1, `{"outcome":"granted","fee":150,"note":"Print only"}`) == 204
+    skip(day)
+    expect answer(ann, 1, `{"outcome":"refused"}`) == 204
+    holder = ann.get("/holders/1")
+    expect holder.text_at("requests.0.answered_at").starts_with("2027-03-02T")
+    expect not holder.contains("fee") and not holder.contains("Print only")
+  })
+}
+
 test "if two answers cover one quotation, the refusal wins" {
   (granted, refused) = each((1, 2), (2, 1))
   with_server(() => {
