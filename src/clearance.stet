@@ -177,8 +177,9 @@ fn Holder.settle(edit self) {
   }
 }
 
-// Every change to a stored holder goes through here.
-pub fn Holder.apply(edit self, change: pure fn(edit Holder) fails error.Error) {
+// Every change to a stored holder goes through here. `unsent` is the time of a letter to take back.
+// That isn't left to `change`, so that no other change can drop a letter.
+pub fn Holder.apply(edit self, change: pure fn(edit Holder) fails error.Error, unsent: Moment?) {
   // The ledger saves only terms and requests, so nothing else may change.
   claim identical(self, Holder { ..old self, terms: @terms, requests: @requests })
   claim if (old self).is_in_order() { @is_in_order() }
@@ -211,6 +212,12 @@ pub fn Holder.apply(edit self, change: pure fn(edit Holder) fails error.Error) {
     }
   }
 
+  // A request keeps its letters, so its gaps never start again.
+  claim every at, was in old @requests {
+    @requests[at].sent_at.starts_with(was.sent_at)
+      or (unsent is some(time) and was.sent_at == @requests[at].sent_at + [time])
+  }
+
   claim if (old self).is_well_spaced() { @is_well_spaced() }
 
   // A holder is asked only if they block the press date, and always is unless they've refused.
@@ -222,6 +229,7 @@ pub fn Holder.apply(edit self, change: pure fn(edit Holder) fails error.Error) {
   claim if succeeds { @asks_for_what_is_needed() }
 
   change(edit self)
+  if unsent is some(time) { @take_back(time) }
   @settle()
 }
 
@@ -363,7 +371,7 @@ pub fn Holder.hand_over(edit self, letter: Letter, now: Moment) {
 }
 
 // Undoes `hand_over`, for a letter that the relay didn't take.
-pub fn Holder.take_back(edit self, handed_over_at: Moment) {
+fn Holder.take_back(edit self, handed_over_at: Moment) {
   if edit @requests.last() is some(last)
       and last.is_pending()
       and last.sent_at.last() == some(handed_over_at) {

@@ -145,10 +145,24 @@ fn load_holders(edit tx: Tx, wanted: sql.Writable<Holders, sql.Everyone>) -> Lis
 
 // `change` may edit the holder's terms and requests, but not their quotations.
 pub fn change_holder(edit tx: Tx, id: Int, change: pure fn(edit Holder) fails error.Error) {
+  update_holder(edit tx, id, change, unsent: none)
+}
+
+// Forgets a letter that was recorded at that time, but that the relay didn't take.
+pub fn take_back_letter(edit tx: Tx, id: Int, handed_over_at: Moment) {
+  update_holder(edit tx, id, _ => {}, unsent: handed_over_at)
+}
+
+fn update_holder(
+  edit tx: Tx,
+  id: Int,
+  change: pure fn(edit Holder) fails error.Error,
+  unsent: Moment?,
+) {
   locked = lock_book_of(edit tx, id)
   before = holder(edit tx, id)
   var after = copy before
-  after.apply(change)
+  after.apply(change, unsent)
   save_holder(edit tx, before, after)
   save_press(edit tx, locked, locked.press.after_change_to(after))
   letters.update_queue(edit tx, before, after)

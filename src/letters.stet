@@ -81,6 +81,11 @@ fn send(
   holder: Holder,
   letter: Letter,
 ) -> error.Verdict<Text> {
+  // A letter that may have gone is never forgotten, since it would then go again.
+  claim before ledger.take_back_letter {
+    last mail.try_send_smtp_if returned outcome and outcome is :retry(_) | :busy(_) | :give_up(_, _)
+  }
+
   message = db.snapshot(tx => {
     book = ledger.book(edit tx, holder.book_id)
     excerpts = ledger.excerpts(edit tx, letter.request.quotation_ids.keys(), wording.excerpt_size)
@@ -97,7 +102,7 @@ fn send(
 
   may_have_gone = verdict is :done(_) | :outcome_unknown(_)
   if handed_over_at is some(at) and not may_have_gone {
-    change_holder(holder.id, stored => stored.take_back(at))
+    db.transaction(tx => ledger.take_back_letter(edit tx, holder.id, at))
   }
 
   verdict

@@ -17,6 +17,12 @@ import ./books
 import ./database
 import ./holders
 import ./letters
+import ./clearance
+import ./ledger
+
+// Only the code that sends a letter records one, or takes it back.
+claim never uses clearance.Holder.hand_over except [letters.send]
+claim never uses ledger.take_back_letter except [letters.send]
 
 fn add_routes(edit router: http.Router<Text>, relay: mail.Relay, sender: smtp.Address) {
   from relay
