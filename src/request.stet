@@ -50,6 +50,15 @@ pub fn Request.chaser_due_at(self) -> Moment? { @sent_at.last().map(last => last
 pub fn Request.is_letter_due(self, now: Moment) -> Bool {
   claim if @sent_at.last() is some(last) and now - last >= 24h * 56 { result }
 
+  // No letter is held back longer than the rule asks.
+  claim if @sent_at.is_empty() { result }
+  claim if @sent_at is [first] and now - first >= 24h * 7 { result }
+  claim if @sent_at is [.., previous, last] and now - last >= (last - previous) * 2 { result }
+
+  // The job sleeps until `chaser_due_at`, which is also the time that's shown. The instant itself
+  // is left out, since `due` stops at the last Moment there is.
+  claim if @chaser_due_at() is some(due) and now != due { result == (now > due) }
+
   last = @sent_at.last() else return true
   now - last >= @next_gap()
 }
