@@ -55,11 +55,21 @@ pub fn book(edit tx: Tx, id: Int) -> Book { error.found(tx.find<Book>(Books.rows
 
 // Fails with 409 if any holder blocks it.
 pub fn set_press_date(edit tx: Tx, id: Int, date: Date) {
+  // The holders are read under the book's lock, so none can become uncleared before the commit.
+  claim before holders_of(_, book) { last lock_book(_, id) returned found and found == book }
+  claim before save_press {
+    last holders_of returned all and every each in all { not each.blocks_press() }
+  }
+
   locked = lock_book(edit tx, id)
   save_press(edit tx, locked, press.schedule(date, holders_of(edit tx, locked)))
 }
 
 pub fn clear_press_date(edit tx: Tx, id: Int) {
+  claim before save_press(_, _, changed) {
+    changed.press_date is none and changed.lifted_press_date is none
+  }
+
   locked = lock_book(edit tx, id)
   save_press(edit tx, locked, Press { press_date: none, lifted_press_date: none })
 }
@@ -96,6 +106,8 @@ fn row_of(holder: Holder) -> HolderRow {
 
 // Returns the new holder's id.
 pub fn add_holder(edit tx: Tx, book_id: Int, terms: Terms) -> Int {
+  claim before Tx.one { lock_book(_, book_id) returned _ }
+
   _ = lock_book(edit tx, book_id)
   count =
     row.required(tx.one<Int>("select count(*) from {Holders.rows()} where book_id = {book_id}"))
@@ -159,6 +171,22 @@ fn update_holder(
   change: pure fn(edit Holder) fails error.Error,
   unsent: Moment?,
 ) {
+  // The holder is read under the book's lock, so no answer can land between that and the save.
+  claim before holder { lock_book_of(_, id) returned _ }
+
+  // What's saved is what `apply` left, so its claims hold of it.
+  claim before save_holder(_, _, saved) {
+    any Holder.apply(applied, _, _) returned _ { identical(applied, saved) }
+  }
+
+  // A holder who blocks the press date is never saved without lifting it.
+  claim if succeeds {
+    after save_holder(_, _, saved) returned _ {
+      last save_press(_, _, changed) returned _
+        and (changed.press_date is none or not saved.blocks_press())
+    }
+  }
+
   locked = lock_book_of(edit tx, id)
   before = holder(edit tx, id)
   var after = copy before
@@ -208,6 +236,11 @@ pub fn add_quotation(edit tx: Tx, holder_id: Int, passage: Passage, extent: Exte
   proved require extent.lines
     == if passage.form is :verse { counting.lines(passage.text) } else { 0 }
 
+  claim before Tx.execute_one { lock_book_of(_, holder_id) returned _ }
+  claim if succeeds {
+    after Tx.execute_one returned _ { settle_holder(_, holder_id) returned _ }
+  }
+
   book = lock_book_of(edit tx, holder_id)
   count = row.required(tx.one<Int>("""
     select count(*) from {Quotations.rows()}
@@ -228,6 +261,11 @@ pub fn add_quotation(edit tx: Tx, holder_id: Int, passage: Passage, extent: Exte
 }
 
 pub fn remove_quotation(edit tx: Tx, id: Int) {
+  claim before Tx.must_change { lock_book_of returned _ }
+  claim if succeeds {
+    after Tx.must_change returned _ { settle_holder returned _ }
+  }
+
   holder_id = error.found(tx.one<Int>("select holder_id from {Quotations.rows()} where id = {id}"))
   _ = lock_book_of(edit tx, holder_id)
   tx.must_change("delete from {Quotations.rows()} where id = {id}")

@@ -94,6 +94,10 @@ fn send(
 
   var handed_over_at: Moment? = none
   verdict = mail.try_send_smtp_if(relay, "", message, confirm: () => {
+    claim if succeeds {
+      change_holder(holder.id) returned _ and Holder.hand_over(_, letter) returned _
+    }
+
     now = Clock.now()
     handed_over_at = now
     change_holder(holder.id, stored => stored.hand_over(letter, now))

@@ -14,11 +14,25 @@ import server/mail
 import ./access { Role }
 import ./accounts
 import ./books
+import ./clearance
 import ./database
 import ./holders
-import ./letters
-import ./clearance
 import ./ledger
+import ./letters
+
+// These are all the writes, and the ledger's claims cover each that changes a book. A new one has
+// to lock the book first, and settle any holder whose quotations it changes.
+claim never uses Db.write except [
+  accounts.add_account,
+  accounts.replace_token,
+  ledger.add_book,
+  ledger.set_press_date,
+  ledger.clear_press_date,
+  ledger.add_holder,
+  ledger.update_holder,
+  ledger.add_quotation,
+  ledger.remove_quotation,
+]
 
 // Only the code that sends a letter records one, or takes it back.
 claim never uses clearance.Holder.hand_over except [letters.send]
