@@ -2,6 +2,7 @@
 import csv
 import json
 import keys { FakeKeys }
+import sql { Statement }
 import tasks
 import server/access_test { Customer }
 import server/db { Schema }
@@ -10,6 +11,7 @@ import server/scenarios {
   last_as_reply, mail_relay_address, move_clock, set_peer, start, wait,
 }
 import server/test_db
+import ./request { Status }
 
 with scenarios
 
@@ -574,6 +576,93 @@ test "the database itself refuses a press date for an uncleared book" {
       _ = quote(ann, 1)
       expect db.transaction(tx => tx.execute("update book set press_date = '2027-09-01'")) fails _
     }
+  })
+}
+
+// Has the database alone judge some writes, as it would a faulty build's or another program's.
+fn commits(writes: [Statement]) -> Bool {
+  with db.Pool = db.new_pool(), Db = test_db.of_scene() {
+    db.transaction(tx => {
+      for write in writes { tx.execute(write) }
+    }) catch e {
+      expect "{e.detail()}".contains("press_date_is_cleared")
+      return false
+    }
+  }
+
+  true
+}
+
+fn new_request(holder: Int, number: Int, status: Status, ids: [Int]) -> Statement {
+  answered_at = if status is :granted | :refused { some(Moment.epoch()) } else { none }
+  """
+    insert into request (holder_id, number, status, quotation_ids, answered_at)
+    values ({holder}, {number}, {status}, array[{ids}]::bigint[], {answered_at})
+    """
+}
+
+// Holder 1's quotations, 1 and 2, come to 10 words and 4 lines. Neither another holder's grant of
+// them nor an uncleared holder in another book should make any difference.
+fn start_verse_book() {
+  ann = start_book()
+  _ = post_passage(ann, "a b\nc d\ne f", "verse")
+  _ = post_passage(ann, "g h i j", "verse")
+  _ = ann.post("/books/1/holders", holder_json("picador", 0))
+  _ = ann.post("/books", `{"title":"Rivers"}`)
+  _ = ann.post("/books/2/holders", holder_json("virago", 0))
+  _ = post_passage(ann, "k", "verse", holder: 3)
+  expect commits([new_request(2, 1, :granted, [1, 2])])
+}
+
+test "the database judges a press date by both limits, and by every grant and refusal" {
+  limits: List<(Int, Int?, Bool)> = [(10, none, false), (10, 4, false), (9, 4, true), (10, 3, true)]
+  (word_limit, line_limit, is_over) = limits[each(0..limits.size)]
+  lists: List<List<Int>> = [[1], [2], [1, 2]]
+  with_server(() => {
+    start_verse_book()
+    for first in [Status.withdrawn, :granted, :refused] {
+      for second in Status.all {
+        for (first_ids, second_ids) in lists.flat_map(a => lists.map(b => (copy a, copy b))) {
+          is_cleared = [1, 2].all(id => {
+            said = [(first, first_ids.has(id)), (second, second_ids.has(id))]
+            said.has((:granted, true)) and not said.has((:refused, true))
+          })
+
+          is_accepted = commits([
+            "delete from request where holder_id = 1",
+            new_request(1, 1, first, first_ids),
+            new_request(1, 2, second, second_ids),
+            "update holder set word_limit = {word_limit}, line_limit = {line_limit} where id = 1",
+            "update book set press_date = '2027-09-01' where id = 1",
+          ])
+
+          expect is_accepted == (is_cleared or not is_over)
+        }
+      }
+    }
+  })
+}
+
+test "once a book has a press date, the database refuses each write that would unclear it" {
+  with_server(() => {
+    start_verse_book()
+    expect set_press_date(admin()) == 204
+    expect not commits(["update holder set line_limit = 3 where id = 1"])
+    expect not commits(["update quotation set words = 7 where id = 1"])
+    expect not commits(["update holder set book_id = 1 where id = 3"])
+
+    expect commits([new_request(1, 1, :granted, [1, 2])])
+    expect commits(["update holder set line_limit = 3 where id = 1"])
+    expect not commits([new_request(1, 2, :refused, [2])])
+    expect not commits(["update request set status = 'refused' where holder_id = 1"])
+    expect not commits(["update request set quotation_ids = array[1] where holder_id = 1"])
+    expect not commits(["delete from request where holder_id = 1"])
+    expect not commits([
+      """
+        insert into quotation (holder_id, source, form, text, words, lines)
+        values (1, 'The Sea', 'prose', 'wave', 1, 0)
+        """,
+    ])
   })
 }
 
