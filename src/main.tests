@@ -2,6 +2,7 @@
 import csv
 import json
 import keys { FakeKeys }
+import random
 import sql { Statement }
 import tasks
 import server/access_test { Customer }
@@ -11,6 +12,7 @@ import server/scenarios {
   last_as_reply, mail_relay_address, move_clock, set_peer, start, wait,
 }
 import server/test_db
+import ./model
 import ./request { Status }
 
 with scenarios
@@ -696,6 +698,150 @@ test "the log has each quotation and request, and each fee once" {
       "{picador}|request|1|refused||||||#3|2027-03-01|1|2027-03-08||",
       "virago|virago@example.com|quotation|4|within_limit|The Sea, p. 4|'=SUM(A1)|prose|2|0||||||",
     ]
+  })
+}
+
+// ## The server against a plain model
+
+// Each step is drawn as often as its weight says.
+table Step       | weight: Int {
+  quote          | 5
+  cut            | 4
+  set_limits     | 2
+  change_address | 1
+  answer         | 3
+  reissue        | 1
+  set_date       | 3
+  clear_date     | 1
+  pass_days      | 7
+  reject_letters | 1
+  crash          | 1
+}
+
+// Takes a step on both the server and the model.
+fn take_step(editor: TestClient, edit book: model.Book, edit rng: random.Rng) {
+  steps = Step.all.flat_map(step => List.filled(step.weight, step))
+  id = 1 + rng.below(book.holders.size)
+  edit holder = book.holders[id - 1]
+  match steps[rng.below(steps.size)] {
+    :quote => {
+      (words, form) = ([1, 4, 11][rng.below(3)], ["prose", "verse"][rng.below(2)])
+      book.last_quotation_id += 1
+      passage = json.object().put("source", "p. {book.last_quotation_id}").put("form", form)
+      body = passage.put("text", "wave\n".repeat(words)).finish()
+      expect editor.post("/holders/{id}/quotations", body).int_at("id") == book.last_quotation_id
+      lines = if form == "verse" { words } else { 0 }
+      holder.quotations.push(model.Quotation { id: book.last_quotation_id, words, lines })
+    }
+    :cut => {
+      cut = rng.choice(holder.quotations) else return
+      expect editor.delete("/quotations/{cut.id}").status() == 204
+      holder.quotations.retain(each => each != cut)
+    }
+    :set_limits => {
+      holder.word_limit = [4, 12, 30][rng.below(3)]
+      holder.line_limit = [none, some(4)][rng.below(2)]
+      limits = json.object()
+        .put("word_limit", holder.word_limit)
+        .raw("line_limit", json.encode(holder.line_limit))
+      expect editor.patch("/holders/{id}", limits.finish()).status() == 204
+    }
+    :change_address => {
+      holder.move_to("x{holder.email}")
+      expect editor.patch("/holders/{id}", json.object().put("email", holder.email).finish())
+          .status()
+        == 204
+    }
+    :answer => {
+      if holder.requests.is_empty() { return }
+      number = max(holder.requests.size - [0, 0, 1, 2][rng.below(4)], 1)
+      outcome = [model.Status.granted, :granted, :refused][rng.below(3)]
+      body = json.object()
+        .put("outcome", outcome.name)
+        .put("quotation_ids", holder.requests[number - 1].ids)
+      expect editor.put("/holders/{id}/requests/{number}/answer", body.finish()).status() == 204
+      holder.answer(number, outcome)
+    }
+    :reissue => {
+      is_pending = (holder.requests.last() else return).is_pending()
+      reply = editor.post("/holders/{id}/requests/{holder.requests.size}/reissue", "")
+      expect reply.status() == if is_pending { 204 } else { 409 }
+      holder.withdraw()
+    }
+    :set_date => {
+      expect set_press_date(admin()) == if book.is_blocked() { 409 } else { 204 }
+      if not book.is_blocked() { book.date = :set }
+    }
+    :clear_date => {
+      expect admin().delete("/books/1/press-date").status() == 204
+      book.date = :unset
+    }
+    :pass_days => pass_days(edit book, [1, 5, 9, 30][rng.below(4)], is_rejecting: false)
+    :reject_letters => pass_days(edit book, 9, is_rejecting: true)
+    :crash => {
+      kill()
+      start([])
+    }
+  }
+}
+
+fn pass_days(edit book: model.Book, days: Int, is_rejecting: Bool) {
+  (since, first_day) = (checkpoint(), book.today)
+  expected = book.pass(days, is_rejecting)
+  set_peer("smtp", if is_rejecting and not expected.is_empty() { :status(550) } else { :ok })
+  skip(day * (book.today - first_day))
+  if is_rejecting { return }
+
+  expect since.outgoing_calls("MAIL").size == expected.size
+  for letter in expected {
+    sent = last_as_reply(since.outgoing_calls("MAIL {letter.email}"))
+    listed =
+      sent.body.lines().filter_map(line => line.strip_prefix("From p. ")?.cut(' ').0.to_int())
+    expect sent.header("subject") == letter.subject and listed == letter.ids
+  }
+}
+
+fn expect_to_match(book: model.Book) {
+  report = admin().get("/books/1")
+  expect (report.json_at("press_date") != "null") == (book.date is :set)
+  expect (report.json_at("lifted_press_date") != "null") == (book.date is :lifted)
+
+  var listed = Map<Text, Int>()
+  for at, holder in book.holders {
+    list = if holder.uncleared().is_empty() { "other_holders" } else { "blockers" }
+    shown = "{list}.{listed.get(list) else 0}"
+    listed.increment(list)
+    expect report.int_at("{shown}.id") == at + 1
+    expect report.text_at("{shown}.standing") == holder.standing()
+    expect report.int_at("{shown}.words") == holder.quotations.sum(each => each.words)
+    expect report.int_at("{shown}.lines") == holder.quotations.sum(each => each.lines)
+    expect report.json_at("{shown}.uncleared_quotation_ids") == json.encode(holder.uncleared())
+    expect report.int_at("{shown}.requests.size") == holder.requests.size
+    for index, asked in holder.requests {
+      expect report.text_at("{shown}.requests.{index}.status") == asked.status.name
+      expect report.json_at("{shown}.requests.{index}.quotation_ids") == json.encode(asked.ids)
+      expect report.int_at("{shown}.requests.{index}.sent_at.size") == asked.sent_on.size
+    }
+  }
+
+  expect queued_jobs()
+    == book.holders.count(holder => holder.requests.any(each => each.status is :open))
+}
+
+// Generated lists are too short to reach a second request or a third chaser, so this draws its own.
+test "the server and its letters agree with a plain model" {
+  set_time_limit(5m)
+  var rng = random.new(each(0..12))
+  with_server(() => {
+    ann = start_book()
+    _ = ann.post("/books/1/holders", holder_json("picador", 10))
+    emails: List<Text> = ["faber@example.com", "picador@example.com"]
+    var book = model.Book { holders: emails.map(email => model.Holder { email, word_limit: 10 }) }
+    for _ in 0..80 {
+      take_step(ann, edit book, edit rng)
+      book.update()
+      expect_to_match(book)
+    }
   })
 }
 

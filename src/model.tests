@@ -1,0 +1,127 @@
+// A slow, plain version of one book, written from SPEC.md and NOTES.md. It shares no code with the
+// server, which main.tests compares it with. Time is in whole days.
+
+pub data Quotation { id: Int, words: Int, lines: Int }
+
+pub type Status = open | undeliverable | granted | refused | withdrawn
+
+pub data Request { ids: List<Int>, status: Status = :open, sent_on: List<Int> = [] }
+
+pub data Holder {
+  email: Text,
+  word_limit: Int,
+  line_limit: Int? = none,
+  quotations: List<Quotation> = [],
+  requests: List<Request> = [],
+}
+
+pub type PressDate = unset | set | lifted
+
+pub data Book {
+  holders: List<Holder>,
+  date: PressDate = :unset,
+  last_quotation_id: Int = 0,
+  today: Int = 0,
+}
+
+pub fn Request.is_pending(self) -> Bool { @status is :open | :undeliverable }
+
+// Returns none unless a chaser is to follow.
+pub fn Request.chaser_day(self) -> Int? {
+  if @status is not :open { return none }
+  match @sent_on {
+    [] => none
+    [first] => first + 7
+    [.., previous, last] => last + min(2 * (last - previous), 56)
+  }
+}
+
+fn Holder.is_over_limit(self) -> Bool {
+  @quotations.sum(each => each.words) > @word_limit
+    or (@line_limit is some(limit) and @quotations.sum(each => each.lines) > limit)
+}
+
+fn Holder.has_said(self, status: Status, id: Int) -> Bool {
+  @requests.any(each => each.status == status and each.ids.has(id))
+}
+
+pub fn Holder.uncleared(self) -> List<Int> {
+  @quotations
+    .map(each => each.id)
+    .filter(id => @is_over_limit() and (@has_said(:refused, id) or not @has_said(:granted, id)))
+}
+
+pub fn Holder.standing(self) -> Str {
+  if not @is_over_limit() { return "within_limit" }
+  if @uncleared().is_empty() { return "cleared" }
+  if @uncleared().any(id => @has_said(:refused, id)) { return "refused" }
+  if @requests.any(each => each.status is :undeliverable) { return "undeliverable" }
+  "awaiting_answer"
+}
+
+pub fn Holder.withdraw(edit self) {
+  for edit each in @requests {
+    if each.is_pending() { each.status = :withdrawn }
+  }
+}
+
+pub fn Holder.answer(edit self, number: Int, outcome: Status) {
+  if @requests[number - 1].status is not :granted | :refused { @withdraw() }
+  @requests[number - 1].status = outcome
+}
+
+pub fn Holder.move_to(edit self, email: Str) {
+  @email = email
+  for edit each in @requests {
+    if each.status is :undeliverable { each.status = :open }
+  }
+}
+
+fn Holder.update_requests(edit self) {
+  if @standing() is "within_limit" | "cleared" | "refused" { return @withdraw() }
+  needed = @uncleared()
+  for edit each in @requests {
+    if each.is_pending() and each.sent_on.is_empty() { each.ids = needed }
+  }
+
+  if not @requests.any(each => each.is_pending() and each.ids.any(id => needed.has(id))) {
+    @withdraw()
+    @requests.push(Request { ids: needed })
+  }
+}
+
+pub fn Book.is_blocked(self) -> Bool { @holders.any(holder => not holder.uncleared().is_empty()) }
+
+// Call this after each change.
+pub fn Book.update(edit self) {
+  for edit holder in @holders { holder.update_requests() }
+  if @date is :set and @is_blocked() { @date = :lifted }
+}
+
+pub data Letter { email: Text, subject: Text, ids: List<Int> }
+
+// Moves on by at least that many days, and returns the letters that are tried. It never stops on
+// the day that a chaser falls due, when a few seconds would decide.
+pub fn Book.pass(edit self, days: Int, is_rejecting: Bool) -> List<Letter> {
+  chaser_days = @holders.flat_map(holder => holder.requests.filter_map(each => each.chaser_day()))
+  @today += days
+  while chaser_days.has(@today) { @today += 1 }
+
+  var letters = List<Letter>()
+  for at, edit holder in @holders {
+    kept = holder.quotations.map(each => each.id)
+    for index, edit request in holder.requests {
+      if request.status is not :open or (request.chaser_day() else 0) > @today { continue }
+      reminder = if request.sent_on.is_empty() { "" } else { "Reminder {request.sent_on.size}: " }
+      letters.push(Letter {
+        email: holder.email,
+        subject: "{reminder}Permission request {at + 1}-{index + 1}: Tides",
+        ids: request.ids.filter(id => kept.has(id)),
+      })
+
+      if is_rejecting { request.status = :undeliverable } else { request.sent_on.push(@today) }
+    }
+  }
+
+  letters
+}
