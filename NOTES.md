@@ -39,5 +39,5 @@
 - A letter has the first 1,000 characters of each passage, and a chaser repeats the whole request.
 - Chasers never run out. After an outage, one late chaser goes, and the next gap doubles the one that really passed.
 - A letter counts as sent just before the relay gets its last line. So a crash at that instant loses it until the next chaser, and an answer that's recorded in that instant is too late to stop it.
-- If the relay is down, a letter waits for it. If the relay rejects it for good, or is still putting it off after 24 tries, the request is `undeliverable`, and isn't chased until the editor changes the address or reissues it.
+- If the relay is down, a letter waits for it. If the relay rejects it for good, or keeps putting it off for about half a day, which is 24 tries or at least 12 after an outage, the request is `undeliverable`, and isn't chased until the editor changes the address or reissues it.
 - Dates in letters and in the log are in UTC.

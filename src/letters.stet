@@ -61,6 +61,11 @@ fn send_next(relay: mail.Relay, sender: smtp.Address, job: jobs.Job<Chase>) {
   if letter.request.chaser_due_at() is some(due) and now < due { fail jobs.again_in(due - now) }
 
   verdict = send(relay, sender, holder, letter)
+
+  // The queue also counts the tries that found the relay down. Starting afresh keeps an outage from
+  // using up the later half, which are an hour apart.
+  if verdict is :busy(_) and job.earlier_tries >= max_tries / 2 { fail jobs.again_in(1m) }
+
   is_out_of_tries = job.earlier_tries >= max_tries - 1
   if verdict is :give_up(_, _) or (verdict is :retry(_) and is_out_of_tries) {
     change_holder(holder.id, stored => stored.bounce(letter))

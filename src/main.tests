@@ -374,6 +374,31 @@ test "a letter that the relay keeps putting off is reported" {
   })
 }
 
+// The queue pauses by the steady clock while the relay is down, so moving the date isn't enough.
+fn skip_tries(count: Int) {
+  for _ in 0..count {
+    skip(2h)
+    wait(25s)
+  }
+}
+
+test "an outage doesn't use up the tries of a letter that the relay then puts off" {
+  set_time_limit(2m)
+  with_server(() => {
+    ann = start_book()
+    set_peer("smtp", :down)
+    _ = quote(ann, 11)
+    skip_tries(30)
+    expect test_db.rows("select 1 from st_jobs where tries >= 24").size == 1
+
+    set_peer("smtp", :status(451))
+    skip_tries(11)
+    expect standing() == "awaiting_answer"
+    for _ in 0..15 { skip(2h) }
+    expect standing() == "undeliverable"
+  })
+}
+
 // ## Chasers
 
 // Like `start_book`, and has request 1 sent.
