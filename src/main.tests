@@ -484,6 +484,26 @@ test "an answer that races a chaser is never followed by one" {
   })
 }
 
+// Some of these quotations land while the first letter is being written or sent.
+test "a quotation that races the first letter is granted only if the letter has it" {
+  lag = 250ms * each(0..16)
+  with_server(() => {
+    (ann, since) = (start_book(), checkpoint())
+    _ = quote(ann, 11)
+    set_peer("sql", :slow(200ms))
+    move_clock(10m)
+    wait(lag)
+    _ = post_passage(ann, "gray stones")
+    expect becomes_true(1m, () => not subjects(since).is_empty())
+    wait(10s)
+    expect subjects(since).size == 1
+
+    was_asked = last_as_reply(since.outgoing_calls("MAIL")).contains("gray stones")
+    expect answer(ann, 1, `{"outcome":"granted"}`) == 204
+    expect requests() == if was_asked { ["granted [1,2]"] } else { ["granted [1]", "open [2]"] }
+  })
+}
+
 test "a kill before the relay confirms a chaser doesn't repeat it" {
   with_server(() => {
     (_, since) = (start_chase(), checkpoint())
@@ -505,6 +525,7 @@ test "whatever fails, the chase goes on" {
     simulate(() => skip(day * 7))
     expect becomes_true(15m, () => ann.get("/holders/1").int_at("requests.0.sent_at.size") == 2)
     skip(1h)
+    expect subjects(since).size <= 1  // A crash may lose the chaser, but mustn't repeat it.
     later = checkpoint()
     skip(day * 15)
     expect becomes_true(15m, () => subjects(later) == ["Reminder 2: Permission request 1-1: Tides"])
