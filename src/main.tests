@@ -58,6 +58,28 @@ test "only an admin hands out tokens, and a new token ends the last one" {
   })
 }
 
+test "the production manager can't hand out tokens, and nor can a stranger" {
+  with_server(() => {
+    max = hire("max", :production_manager)
+    for (client, status) in [(max, 403), (anonymous(), 401), (with_token("eve", "a guess"), 401)] {
+      expect client.post("/accounts", `{"name":"bo","role":"admin"}`).status() == status
+      expect client.post("/accounts/1/token", "").status() == status
+    }
+  })
+}
+
+test "a token is never stored or logged" {
+  with_server(() => {
+    since = checkpoint()
+    _ = admin().post("/accounts", `{"name":"Ann Ward","role":"editor"}`)
+    token =
+      admin().with_header("idempotency-key", "k1").post("/accounts/2/token", "").text_at("token")
+    expect with_token("ann", token).post("/books", `{"title":"Tides"}`).status() == 201
+    expect since.places_reached("Ann Ward") == [:peer("sql")]
+    expect since.places_reached(token).is_empty() and since.places_reached(admin_token).is_empty()
+  })
+}
+
 test "an editor adds a book, and the production manager sees it" {
   with_server(() => {
     (ann, max) = (hire("ann", :editor), hire("max", :production_manager))
@@ -151,6 +173,13 @@ test "bad holders and quotations are refused" {
     for text in [" ", "a\u{0}b"] { expect post_passage(ann, text).status() == 400 }
     expect post_passage(ann, "wave", holder: 9).status() == 404
     expect ann.get("/holders/9/quotations").status() == 404
+  })
+}
+
+test "a repeated request doesn't count a quotation twice" {
+  with_server(() => {
+    ann = start_book().with_header("idempotency-key", "k1")
+    expect quote(ann, 6) == quote(ann, 6) and not is_over_limit()
   })
 }
 
@@ -258,6 +287,25 @@ test "bad answers are refused" {
   })
 }
 
+test "each field takes up to its limit, and no more" {
+  (excess, created, changed) = each((0, 201, 204), (1, 400, 400))
+  with_server(() => {
+    ann = start_chase()
+    title = json.object().put("title", "é".repeat(500 + excess))
+    expect ann.post("/books", title.finish()).status() == created
+    name = json.object().put("name", "é".repeat(200 + excess))
+    expect ann.patch("/holders/1", name.finish()).status() == changed
+    passage = json.object().put("source", "é".repeat(500 + excess)).put("form", "prose")
+    expect ann.post("/holders/1/quotations", passage.put("text", "wave").finish()).status()
+      == created
+
+    note = json.object().put("outcome", "granted").put("note", "é".repeat(2_000 + excess))
+    expect answer(ann, 1, note.finish()) == changed
+    fee = json.object().put("outcome", "granted").raw("fee", "1000000000.0{excess}")
+    expect answer(ann, 1, fee.finish()) == changed
+  })
+}
+
 // ## Letters
 
 // Moves the clock, and gives the queue time to notice.
@@ -286,6 +334,39 @@ test "one letter asks for the quotations that were entered together" {
     expect letter.contains("From The Sea, p. 4 (11 words):")
     expect letter.contains("(2 lines of verse, 8 words):") and letter.contains("cold gray stones")
     expect letter.contains("(300 words):") and letter.contains("wave  […]")
+  })
+}
+
+test "a letter has the first 1,000 characters of a passage, and the log its first 100" {
+  with_server(() => {
+    (ann, since) = (start_book(), checkpoint())
+    _ = (post_passage(ann, "é ".repeat(500)), post_passage(ann, "ü ".repeat(500) + "x"))
+    skip(10m)
+    lines = last_as_reply(since.outgoing_calls("MAIL")).body.lines()
+    expect lines.has("é ".repeat(500)) and lines.has("ü ".repeat(500) + " […]")
+    expect ann.get("/books/1/permissions.csv").body.contains("\"{"é ".repeat(50)} […]\"")
+  })
+}
+
+test "an awkward title, name or address neither stops a letter nor sends it elsewhere" {
+  (title, name, email) = each(
+    ("Tides\r\nBcc: eve@example.com", "Faber\r\nCc: eve@example.com", "faber@example.com"),
+    ("Tides\u{7}", "Faber, \"& Co\" <eve@example.com>", "faber@example.com"),
+    ("Приливы", "Zoë", "zoë@example.com"),
+  )
+
+  with_server(() => {
+    (ann, since) = (hire("ann", :editor), checkpoint())
+    _ = ann.post("/books", json.object().put("title", title).finish())
+    terms = json.object().put("name", name).put("email", email).put("word_limit", 0)
+    _ = ann.post("/books/1/holders", terms.finish())
+    _ = post_passage(ann, "wave\r\n.\r\ngray stones")
+    skip(10m)
+    expect since.outgoing_calls("MAIL").size == 1
+    letter = since.outgoing_calls("MAIL {email}")[0]
+    expect letter.contains("gray stones")
+    (headers, _) = letter.text.cut_text("\r\n\r\n")
+    expect not headers.lines().any(line => line.starts_with("Bcc:") or line.starts_with("Cc:"))
   })
 }
 
