@@ -364,6 +364,8 @@ pub fn Holder.hand_over(edit self, letter: Letter, now: Moment) {
     @requests.last()?.sent_at == some(letter.request.sent_at + [now])
   }
 
+  claim if succeeds { @open_request() is not none and @terms == old @terms }
+
   claim if (old self).is_well_spaced() { @is_well_spaced() }
 
   if @next_letter() != some(letter) { fail error.conflict("the letter is out of date") }
@@ -382,7 +384,8 @@ fn Holder.take_back(edit self, handed_over_at: Moment) {
 // Stops the letters after one is rejected, unless it was already out of date.
 pub fn Holder.bounce(edit self, letter: Letter) {
   claim if (old self).next_letter() == some(letter) {
-    @requests.last() is some(last) and last.status is :undeliverable
+    @requests.last() == some(Request { ..letter.request, status: :undeliverable })
+      and @terms == old @terms
   } else {
     identical(self, old self)
   }

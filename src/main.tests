@@ -133,6 +133,7 @@ test "a short quotation pushes a holder's total over their limit" {
     report = ann.get("/books/1")
     expect report.int_at("blockers.0.words") == 11 and report.int_at("other_holders.0.words") == 50
     expect ann.get("/holders/1/quotations").int_at("items.size") == 3
+    expect ann.get("/holders/2/quotations").int_at("items.size") == 1
 
     expect ann.delete("/quotations/{last}").status() == 204
     expect ann.delete("/quotations/{last}").status() == 404
@@ -231,6 +232,16 @@ test "after a refusal, nothing more is asked until the passage is cut" {
     expect requests() == ["refused [1]"] and standing() == "refused"
     _ = ann.delete("/quotations/{refused}")
     expect requests() == ["refused [1]", "open [2]"]
+  })
+}
+
+test "a refusal stops blocking the press date once the holder is back within their limit" {
+  with_server(() => {
+    ann = start_chase()
+    expect answer(ann, 1, `{"outcome":"refused"}`) == 204
+    _ = ann.patch("/holders/1", `{"word_limit":11}`)
+    expect set_press_date(admin()) == 204
+    expect ann.get("/books/1/permissions.csv").contains(`"quotation","1","within_limit"`)
   })
 }
 
@@ -448,9 +459,9 @@ test "a letter that the relay keeps putting off is reported" {
     ann = start_book()
     set_peer("smtp", :status(451))
     _ = quote(ann, 11)
-    for _ in 0..20 { skip(2h) }
+    for _ in 0..23 { skip(2h) }
     expect standing() == "awaiting_answer"
-    for _ in 0..5 { skip(2h) }
+    skip(2h)
     expect standing() == "undeliverable"
   })
 }
@@ -531,7 +542,7 @@ test "an answer cancels the chasers" {
     since = checkpoint()
     expect queued_jobs() == 1
     expect answer(ann, 1, json.object().put("outcome", outcome).finish()) == 204
-    expect queued_jobs() == 0
+    expect queued_jobs() == 0 and not ann.get("/holders/1").contains("next_chaser_at")
     skip(day * 100)
     expect subjects(since).is_empty()
   })

@@ -26,6 +26,7 @@ def check():
     added = call("POST", "/holders/1/quotations", longest, 201)
     assert added == {"id": 5000, "words": 100_000, "lines": 100_000}, added
     call("POST", "/holders/1/quotations", longest, 409)
+    call("POST", "/holders/2/quotations", longest, 409)  # The quota is the book's.
     assert len(call("GET", "/holders/1/quotations")["items"]) == 100
 
     wait_for(lambda: call("GET", "/holders/1")["requests"][0]["sent_at"])
