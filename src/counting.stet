@@ -36,6 +36,7 @@ fn count_runs(kinds: [Kind]) -> Size {
 
   var runs = 0, last = Kind.other, before_last = Kind.other
   for at, kind in kinds {
+    // These two are all that's needed to tell whether a run begins here.
     invariant last == (kinds.get(at - 1) else :other)
     invariant before_last == (kinds.get(at - 2) else :other)
 
