@@ -54,15 +54,33 @@ Each takes a bearer token, and an admin may call them all. A field with `?` is o
 `GET /healthz` needs no token.
 
 ## What's proved, and what's only tested
-These are proved of the rules, given a book's holders as they were loaded:
-- A press date is accepted exactly when no holder is over their limit with an ungranted quotation, and a change that leaves a holder in that state lifts it.
+These are proved, given a book's holders as they were loaded. They hold for calls that return, and the rules on requests are proved again for each kind of change that's added.
+
+**Counting**
+- The word count that's stored with a quotation is the number of maximal runs in its text. Which characters are letters, digits, accents, apostrophes and hyphens is only tested, and so is counting lines.
 - A holder is over their limit exactly when the sum of all their quotations' words, or lines, is above it.
-- A word count is the number of maximal runs. Which characters are letters, digits, apostrophes and hyphens is only tested.
-- A request's list of quotations changes only while it's pending with no letter recorded, and one that's answered or withdrawn is never pending again.
-- After each change, a holder has a pending request only if they block the press date, and always has one if they block it and none of their quotations is refused.
-- A request's recorded letters are at least a week apart, and each gap is at least double the last, or 56 days.
+
+**The press date**
+- A holder blocks it exactly when they're over their limit, and have a quotation that no grant lists or that a refusal lists. So a refusal wins over a grant.
+- A date is accepted exactly when no holder blocks it. Saving a holder who blocks it lifts it.
+- `lifted_press_date` is the date that was lifted. It stays through later changes to holders, and setting or clearing the date ends it.
+- A holder's `standing` is `within_limit` or `cleared` exactly when they don't block it, and `refused` exactly when they're over their limit with a refused quotation.
+
+**Requests and answers**
+- After each change, a holder who blocks the press date has a pending request, unless one of their quotations is refused. Nobody else has one, and nobody has two.
+- A pending request lists something that needs permission, and until a letter is recorded, it lists exactly what does. The list can't change while it has a letter, or once it's answered or withdrawn.
+- One that's answered or withdrawn is never pending again, and an undeliverable one is only reopened by a new address.
+- An answer is accepted only if its request was sent or it names exactly that request's quotations. It records the outcome and the fee that were given, and answers no other request.
+
+**Letters**
+- A request's recorded letters are at least a week apart, and each gap is at least double the last, or 56 days. A letter is allowed as soon as its gap has passed.
 - An answered request stays answered, and no more letters are recorded for it.
+- A letter is recorded before the mail library is told to complete it. No change drops a recorded letter, except that the latest is taken back if the library reports a rejection or a failure, and never if it reports that the letter went or may have gone.
 
-Postgres also checks the press date rule at every commit.
+**Saving**
+- The function that locks a book is called before a holder is read for a change, before the holders are read for a press date, and before a quotation is added or deleted. Adding or deleting one then puts its holder through the rules above.
+- The compiler refuses a write to the database from any function but those listed in src/main.stet.
 
-The rest is only tested: loading, saving and locking; that a letter is recorded before it's sent, lists its request's quotations and goes when it's due; counting lines; roles; and the log. The tests include crashes, mail outages, an answer that races a chaser, a real SMTP exchange, and a book at its quotas.
+Postgres also checks the press date rule at run time, at every commit. That check is tested on both limits, on pairs of grants and refusals, and on writes to each table that it reads.
+
+The proofs stop at SQL and at the mail library. So it's only tested that the statements lock, load and save the right rows; that a letter lists its request's quotations, and goes to the right address when it's due; and that the replies, the log and the roles are right. Random runs compare the server and its letters with a plain model. Other tests have crashes, mail outages, an answer or a quotation that races a letter, a real SMTP exchange, and a book at its quotas. No test uses `SMTP_LOGIN`, or runs two copies of the service at once.
