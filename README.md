@@ -54,7 +54,7 @@ Each takes a bearer token, and an admin may call them all. A field with `?` is o
 `GET /healthz` needs no token.
 
 ## What's proved, and what's only tested
-These are proved, given a book's holders as they were loaded. They hold for calls that return, and the rules on requests are proved again for each kind of change that's added.
+These are proved, given a book's holders as they were loaded. They hold for calls that return, the rules on gaps and on a single pending request hold after a change if they held before it, and the rules on requests are proved again for each kind of change that's added.
 
 **Counting**
 - The word count that's stored with a quotation is the number of maximal runs in its text. Which characters are letters, digits, accents, apostrophes and hyphens is only tested, and so is counting lines.
@@ -78,9 +78,9 @@ These are proved, given a book's holders as they were loaded. They hold for call
 - A letter is recorded before the mail library is told to complete it. No change drops a recorded letter, except that the latest is taken back if the library reports a rejection or a failure, and never if it reports that the letter went or may have gone.
 
 **Saving**
-- The function that locks a book is called before a holder is read for a change, before the holders are read for a press date, and before a quotation is added or deleted. Adding or deleting one then puts its holder through the rules above.
+- The function that locks a book is called before a holder is read for a change, before the holders are read for a press date, and before a quotation is added or deleted. Adding or deleting one is then followed by the rules above, and what they give is what's passed on to be saved.
 - The compiler refuses a write to the database from any function but those listed in src/main.stet.
 
 Postgres also checks the press date rule at run time, at every commit. That check is tested on both limits, on pairs of grants and refusals, and on writes to each table that it reads.
 
-The proofs stop at SQL and at the mail library. So it's only tested that the statements lock, load and save the right rows; that a letter lists its request's quotations, and goes to the right address when it's due; and that the replies, the log and the roles are right. Random runs compare the server and its letters with a plain model. Other tests have crashes, mail outages, an answer or a quotation that races a letter, a real SMTP exchange, and a book at its quotas. No test uses `SMTP_LOGIN`, or runs two copies of the service at once.
+The proofs stop at SQL and at the mail library. So it's only tested that the statements find, lock, load and save the right rows; that a letter lists its request's quotations, and goes to the right address when it's due; and that the replies, the log and the roles are right. Random runs compare the server and its letters with a plain model. Other tests have crashes, mail outages, an answer or a quotation that races a letter, a real SMTP exchange, and a book at its quotas. No test uses `SMTP_LOGIN`, or runs two copies of the service at once.

@@ -61,6 +61,10 @@ pub fn set_press_date(edit tx: Tx, id: Int, date: Date) {
     last holders_of returned all and every each in all { not each.blocks_press() }
   }
 
+  claim before save_press(_, _, changed) {
+    last press.schedule(date) returned made and made == changed
+  }
+
   locked = lock_book(edit tx, id)
   save_press(edit tx, locked, press.schedule(date, holders_of(edit tx, locked)))
 }
@@ -174,9 +178,16 @@ fn update_holder(
   // The holder is read under the book's lock, so no answer can land between that and the save.
   claim before holder { lock_book_of(_, id) returned _ }
 
-  // What's saved is what `apply` left, so its claims hold of it.
+  // What's saved is what the rules gave, so their claims hold of it.
+  claim if succeeds { save_holder returned _ }
   claim before save_holder(_, _, saved) {
     any Holder.apply(applied, _, _) returned _ { identical(applied, saved) }
+  }
+
+  claim before save_press(_, _, changed) {
+    last lock_book_of returned found
+      and last save_holder(_, _, saved) returned _
+      and changed == found.press.after_change_to(saved)
   }
 
   // A holder who blocks the press date is never saved without lifting it.
@@ -238,7 +249,7 @@ pub fn add_quotation(edit tx: Tx, holder_id: Int, passage: Passage, extent: Exte
 
   claim before Tx.execute_one { lock_book_of(_, holder_id) returned _ }
   claim if succeeds {
-    after Tx.execute_one returned _ { settle_holder(_, holder_id) returned _ }
+    after Tx.execute_one returned _ { update_holder(_, holder_id) returned _ }
   }
 
   book = lock_book_of(edit tx, holder_id)
@@ -263,7 +274,7 @@ pub fn add_quotation(edit tx: Tx, holder_id: Int, passage: Passage, extent: Exte
 pub fn remove_quotation(edit tx: Tx, id: Int) {
   claim before Tx.must_change { lock_book_of returned _ }
   claim if succeeds {
-    after Tx.must_change returned _ { settle_holder returned _ }
+    after Tx.must_change returned _ { update_holder returned _ }
   }
 
   holder_id = error.found(tx.one<Int>("select holder_id from {Quotations.rows()} where id = {id}"))
