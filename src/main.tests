@@ -164,6 +164,19 @@ test "a holder can't be entered twice in one book" {
   })
 }
 
+fn add_named(editor: TestClient, name: Str) -> Int {
+  terms = json.object().put("name", name).put("email", "rights@example.com").put("word_limit", 10)
+  editor.post("/books/1/holders", terms.finish()).status()
+}
+
+test "a pasted name doesn't give a holder a second limit" {
+  with_server(() => {
+    ann = start_book()
+    expect add_named(ann, "O'Reilly Media") == 201
+    expect add_named(ann, "O’Reilly\u{a0}Media") == 409
+  })
+}
+
 test "bad holders and quotations are refused" {
   with_server(() => {
     ann = start_book()
