@@ -5,6 +5,7 @@ import keys { FakeKeys }
 import random
 import sql { Statement }
 import tasks
+import unicode
 import server/access_test { Customer }
 import server/db { Schema }
 import server/scenarios {
@@ -174,6 +175,40 @@ test "a pasted name doesn't give a holder a second limit" {
     ann = start_book()
     expect add_named(ann, "O'Reilly Media") == 201
     expect add_named(ann, "O’Reilly\u{a0}Media") == 409
+  })
+}
+
+// Returns the first and last character of each range that Unicode gives this property.
+fn samples_of(property: Str) -> List<Char> {
+  ends = unicode.property_ranges(property) else panic("it's a property")
+  ends.filter_map(code => Char.of(u32(code)))
+}
+
+test "two names are one holder's if they read the same, and not otherwise" {
+  name: Str = "\"Zoë\" O'Neil-Roy"
+  var same: List<Text> = ["“ZOE\u{308}” o’neil-roy", "\"Zoë\" O‘Neil-Roy", "\"Zoë\" OʼNeil-Roy"]
+  for space in samples_of("White_Space") {
+    same.push(name.replace(" ", "{space}"))
+    same.push("{space}{name.replace(" ", " {space}")}{space}")
+  }
+
+  for hidden in samples_of("Default_Ignorable_Code_Point") {
+    same.push("{hidden} {name.replace("ë", "e{hidden}\u{308}")} {hidden}")
+  }
+
+  for dash in samples_of("Dash_Punctuation") { same.push(name.replace("-", "{dash}")) }
+
+  with_server(() => {
+    ann = start_book()
+    expect add_named(ann, name) == 201
+    for other in same {
+      expect (other, add_named(ann, other)) == (other, 409)
+      expect ann.patch("/holders/1", json.object().put("name", other).finish()).status() == 409
+    }
+
+    for (old_part, new_part) in [("ë", "e"), (" ", ""), ("'", ""), ("-", " "), ("Roy", "Ray")] {
+      expect add_named(ann, name.replace(old_part, new_part)) == 201
+    }
   })
 }
 
