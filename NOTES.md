@@ -22,7 +22,7 @@
 
 **Books and holders**
 - All accounts belong to one publisher, and can read every book.
-- A holder and their limits belong to one book. Two of a book's holders can't have the same name, whatever its case, but may share an address.
+- A holder and their limits belong to one book. Two of a book's holders can't have the same name, whatever its case, its kind of quotes and dashes, its extra spaces or its invisible characters. They may share an address.
 - A quotation can't be edited. Delete it and enter it again, which needs permission afresh.
 - A lifted press date is shown as `lifted_press_date` until the production manager sets or clears the date. It doesn't come back by itself.
 - A book can have 1,000 holders and 5,000 quotations, and a passage 200,000 bytes. A title or a source can have 500 characters, a holder's name 200, and a note 2,000.

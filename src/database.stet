@@ -1,4 +1,5 @@
 // The tables. `stet test` checks every statement in the program against them.
+import sql
 import server/db
 import server/db_rules
 import server/idempotency_sql
@@ -97,5 +98,21 @@ pub Migrations is db.Schema {
                 where request.holder_id = holder.id and status = 'refused')))
         """,
     ),
+    // Brings the stored keys into line with names.key, for the characters that are often pasted. If
+    // a book already has two holders with one name, only one gets the new key.
+    db.step("rekey_holder_names", rekey_holder_names).ignorable(),
   ]
 }
+
+const rekey_holder_names: Sql = """
+  update holder set name_key = rekeyed.key
+  from (
+    select distinct on (book_id, key) id, key
+    from holder,
+      regexp_replace(name_key, '[\\u00ad\\u200b-\\u200f\\u202a-\\u202e\\u2060-\\u206f\\ufeff]', '', 'g') seen,
+      translate(seen, '‘’ʼ“”‐‑‒–—', '''''''""-----') typed,
+      btrim(regexp_replace(typed, '[\\t-\\r \\u00a0\\u2000-\\u200a\\u202f\\u3000]+', ' ', 'g')) key
+    order by book_id, key, name_key = key desc, id
+  ) rekeyed
+  where holder.id = rekeyed.id and name_key <> rekeyed.key
+  """

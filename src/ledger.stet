@@ -5,13 +5,13 @@ import error
 import json { Json }
 import sql { Row }
 import time { Date }
-import unicode
 import server/db { Page, PageRequest, Tx }
 import server/row
 import server/tables
 import ./clearance { Extent, Holder, Terms }
 import ./counting
 import ./letters
+import ./names
 import ./press { Press }
 import ./request { Request }
 
@@ -103,7 +103,7 @@ fn row_of(holder: Holder) -> HolderRow {
   HolderRow {
     id: holder.id,
     book_id: holder.book_id,
-    name_key: unicode.name_key(holder.terms.name),
+    name_key: names.key(holder.terms.name),
     terms: holder.terms,
   }
 }
@@ -121,7 +121,7 @@ pub fn add_holder(edit tx: Tx, book_id: Int, terms: Terms) -> Int {
 
   row.required(tx.execute_one<Int>("""
     insert into {Holders.rows()} (book_id, name, name_key, email, word_limit, line_limit)
-    values ({book_id}, {terms.name}, {unicode.name_key(terms.name)}, {terms.email},
+    values ({book_id}, {terms.name}, {names.key(terms.name)}, {terms.email},
       {terms.word_limit}, {terms.line_limit})
     returning id
     """))

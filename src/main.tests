@@ -24,12 +24,16 @@ const admin_token: Str = "the admin's token for tests"
 with Keys, KeyChecks =
   FakeKeys.with_keys([("DATABASE_URL", "".bytes), ("ADMIN_TOKEN", admin_token.bytes)])
 
-fn with_server(scene: fn()) {
+fn with_server(scene: fn()) { with_database(database.Migrations.steps.size, [], scene) }
+
+// The server starts on a database that has had that many migrations, and runs the rest.
+fn with_database(migrations: Size, inserts: [Sql], scene: fn()) {
   relay = "SMTP={mail_relay_address("smtp")}"
   test_db.run(
     main,
-    database.Migrations.steps,
+    database.Migrations.steps[..migrations],
     settings: [relay, "MAIL_FROM=rights@press.example"],
+    inserts: inserts,
     scene,
   )
 }
@@ -208,6 +212,25 @@ test "two names are one holder's if they read the same, and not otherwise" {
 
     for (old_part, new_part) in [("ë", "e"), (" ", ""), ("'", ""), ("-", " "), ("Roy", "Ray")] {
       expect add_named(ann, name.replace(old_part, new_part)) == 201
+    }
+  })
+}
+
+test "a name that an older build stored is still found, even if it was stored twice" {
+  rows: Sql = """
+    insert into book (title) values ('Tides');
+    insert into holder (book_id, name, name_key, email, word_limit)
+    select 1, name, name, 'rights@example.com', 10 from unnest(array[
+      '“o’reilly”\u{a0} me\u{ad}dia–x \u{200e}', 'faber  co', 'faber co', 'a  b', 'a\u{a0}b']) name
+    """
+
+  with_database(10, [rows], () => {
+    for name in ["\"O'Reilly\" Media-X", "Faber Co", "A B"] {
+      expect add_named(admin(), name) == 409
+    }
+
+    for id in 1..=5 {
+      expect admin().patch("/holders/{id}", `{"word_limit":9}`).status() == 204
     }
   })
 }
