@@ -63,6 +63,13 @@ test "only an admin hands out tokens, and a new token ends the last one" {
   })
 }
 
+test "the first admin isn't told that their token was replaced while it still works" {
+  with_server(() => {
+    expect admin().post("/accounts/1/token", "").status() == 409
+    expect admin().get("/books").status() == 200
+  })
+}
+
 test "the production manager can't hand out tokens, and nor can a stranger" {
   with_server(() => {
     max = hire("max", :production_manager)
