@@ -101,6 +101,15 @@ pub Migrations is db.Schema {
     // Brings the stored keys into line with names.key, for the characters that are often pasted. If
     // a book already has two holders with one name, only one gets the new key.
     db.step("rekey_holder_names", rekey_holder_names).ignorable(),
+    // The first admin signs in by ADMIN_TOKEN, and a stored token would outlive a change to that.
+    db.step(
+      "first_admin_has_no_stored_token",
+      """
+        update account set token_hash = null where id = 1;
+        alter table account add constraint first_admin_has_no_stored_token
+          check (id <> 1 or token_hash is null)
+        """,
+    ).ignorable(),
   ]
 }
 

@@ -70,6 +70,13 @@ test "the first admin isn't told that their token was replaced while it still wo
   })
 }
 
+test "a token that an older build gave the first admin stops working" {
+  stored: Sql = "update account set token_hash = sha256('0123456789abcdef0123456789abcdef')"
+  with_database(11, [stored], () => {
+    expect with_token("eve", "0123456789abcdef0123456789abcdef").get("/books").status() == 401
+  })
+}
+
 test "the production manager can't hand out tokens, and nor can a stranger" {
   with_server(() => {
     max = hire("max", :production_manager)
