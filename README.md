@@ -36,7 +36,7 @@ Each takes a bearer token, and an admin may call them all. A field with `?` is o
 | Route | Who | Body or reply |
 |-|-|-|
 | `POST /accounts` | admin | `name`, and a `role` of `editor`, `production_manager` or `admin` |
-| `POST /accounts/:id/token` | admin | Replies with a new `token`, and ends the last |
+| `POST /accounts/:id/token` | admin | Replies with a new `token`, and ends the last. It gets 409 for account 1, whose token is `ADMIN_TOKEN` |
 | `POST /books` | editor | `title` |
 | `POST /books/:id/holders` | editor | `name`, `email`, `word_limit`, `line_limit?` |
 | `PATCH /holders/:id` | editor | Any of the same |
