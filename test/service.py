@@ -17,8 +17,15 @@ def call(method, path, body=None, expect=200):
     return json.loads(text) if "json" in reply.headers.get("content-type", "") else text
 
 
-def wait_for(condition):
-    deadline = time.monotonic() + 60
+def add_uncleared_holder(name):
+    terms = {"name": name, "email": f"{name}@example.com", "word_limit": 0}
+    holder = call("POST", "/books/1/holders", terms, 201)["id"]
+    call("POST", f"/holders/{holder}/quotations", {"source": "Sea", "form": "prose", "text": "wave"}, 201)
+    return holder
+
+
+def wait_for(condition, seconds=60):
+    deadline = time.monotonic() + seconds
     while not condition():
         assert time.monotonic() < deadline, "timed out"
         time.sleep(0.2)
