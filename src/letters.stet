@@ -45,6 +45,11 @@ pub fn update_queue(edit tx: Tx, before: Holder, after: Holder) {
 }
 
 pub fn run(relay: mail.Relay, sender: smtp.Address) {
+  // The queue never cuts off a try that the mail library would still wait for.
+  claim before jobs_sql.Queue.run_calls(_, _, _, options) {
+    options.try_timeout >= mail.try_timeout
+  }
+
   Chases {}.run_calls(
     :one_peer,
     (_: Text, job: jobs.Job<Chase>) => send_next(relay, sender, job),
