@@ -53,7 +53,11 @@ pub fn run(relay: mail.Relay, sender: smtp.Address) {
   Chases {}.run_calls(
     :one_peer,
     (_: Text, job: jobs.Job<Chase>) => send_next(relay, sender, job),
-    jobs.Options { waits: jobs.doubling(1s, 1h), give_up: :not_ever },
+    jobs.Options {
+      waits: jobs.doubling(1s, 1h),
+      give_up: :not_ever,
+      try_timeout: mail.try_timeout,
+    },
   )
 }
 
