@@ -39,6 +39,19 @@ test "only the letter that the relay didn't take is taken back" {
   expect holder == asked_holder()
 }
 
+test "a letter that the relay didn't take is taken back, even if its request has since ended" {
+  var holder = asked_holder()
+  holder.hand_over(holder.letter(), start + day * 7)
+  if each(true, false) {
+    holder.apply(stored => stored.reissue(1), unsent: none)
+  } else {
+    holder.apply(stored => stored.answer(1, Answer { outcome: :granted }, start), unsent: none)
+  }
+
+  holder.apply(_ => {}, unsent: start + day * 7)
+  expect holder.requests[0].sent_at == [start]
+}
+
 test "a bounce from an old address doesn't stop the letters to a new one" {
   var holder = asked_holder()
   letter = holder.letter()

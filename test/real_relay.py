@@ -19,5 +19,13 @@ def check():
     expected = [("awaiting_answer", 1), ("awaiting_answer", 0), ("undeliverable", 0)]
     wait_for(lambda: [state(holder) for holder in (1, 2, 3)] == expected)
 
+    # A request is withdrawn while the relay is deciding on its letter, which it then rejects.
+    relay.may_decide.clear()
+    call("POST", "/holders/3/requests/1/reissue", expect=204)
+    wait_for(lambda: relay.received.count("rejects") == 2)
+    call("DELETE", "/quotations/3", expect=204)
+    relay.may_decide.set()
+    wait_for(lambda: call("GET", "/holders/3")["requests"][1]["sent_at"] == [])
+
 
 run(check, **relay.start())

@@ -5,6 +5,10 @@ import os, socketserver, ssl, subprocess, threading, time
 VERDICTS = {"accepts": b"250 ok", "defers": b"451 4.3.0 later", "rejects": b"552 5.3.4 too big"}
 received = []
 
+# The relay holds back that reply while this is clear.
+may_decide = threading.Event()
+may_decide.set()
+
 
 class Relay(socketserver.BaseRequestHandler):
     def say(self, reply):
@@ -26,6 +30,7 @@ class Relay(socketserver.BaseRequestHandler):
                 if b".\r\n" not in lines:
                     return
                 received.append(name)
+                may_decide.wait()
                 self.say(VERDICTS.get(name, b"250 ok"))
             else:
                 if line.startswith(b"RCPT"):
