@@ -218,6 +218,7 @@ pub fn Holder.apply(edit self, change: pure fn(edit Holder) fails error.Error, u
       or (unsent is some(time) and was.sent_at == @requests[at].sent_at + [time])
   }
 
+  claim if succeeds and unsent is some(time) { Holder.take_back(_, time) returned _ }
   claim if (old self).is_well_spaced() { @is_well_spaced() }
 
   // A holder is asked only if they block the press date, and always is unless they've refused.
@@ -374,6 +375,13 @@ pub fn Holder.hand_over(edit self, letter: Letter, now: Moment) {
 
 // Undoes `hand_over`, for a letter that the relay didn't take.
 fn Holder.take_back(edit self, handed_over_at: Moment) {
+  // The letter is never left on record, whatever has become of its request.
+  claim every at, was in old @requests {
+    if was.sent_at.last() == some(handed_over_at) {
+      was.sent_at == @requests[at].sent_at + [handed_over_at]
+    }
+  }
+
   if edit @requests.last() is some(last)
       and last.is_pending()
       and last.sent_at.last() == some(handed_over_at) {
