@@ -201,7 +201,7 @@ pub fn Holder.apply(edit self, change: pure fn(edit Holder) fails error.Error, u
   // An answered request stays answered, and gets no more letters.
   claim every at, was in old @requests {
     if was.is_answered() {
-      @requests[at].is_answered() and @requests[at].sent_at == was.sent_at
+      @requests[at].is_answered() and was.sent_at.starts_with(@requests[at].sent_at)
     }
   }
 
@@ -382,10 +382,18 @@ fn Holder.take_back(edit self, handed_over_at: Moment) {
     }
   }
 
-  if edit @requests.last() is some(last)
-      and last.is_pending()
-      and last.sent_at.last() == some(handed_over_at) {
-    _ = last.sent_at.pop()
+  // Nothing else changes.
+  claim identical(self, Holder { ..old self, requests: @requests })
+  claim @requests.size == (old @requests).size
+  claim every at, was in old @requests {
+    identical(@requests[at], Request { ..was, sent_at: @requests[at].sent_at })
+      and (was.sent_at.last() == some(handed_over_at) or @requests[at].sent_at == was.sent_at)
+  }
+
+  claim if (old self).is_well_spaced() { @is_well_spaced() }
+
+  for edit each in @requests {
+    if each.sent_at.last() == some(handed_over_at) { _ = each.sent_at.pop() }
   }
 }
 
