@@ -1,11 +1,7 @@
 #!/usr/bin/env python3
 # Takes a book that's at its quotas through the built program, from quotations to press date.
-import csv, io, os, subprocess
-from service import call, run, wait_for
-
-
-def sql(statement):
-    subprocess.run(["psql", os.environ["DATABASE_URL"], "-qc", statement], check=True)
+import csv, io
+from service import call, run, sql, wait_for
 
 
 def check():

@@ -17,6 +17,10 @@ def call(method, path, body=None, expect=200):
     return json.loads(text) if "json" in reply.headers.get("content-type", "") else text
 
 
+def sql(statement):
+    subprocess.run(["psql", os.environ["DATABASE_URL"], "-qc", statement], check=True)
+
+
 def add_uncleared_holder(name):
     terms = {"name": name, "email": f"{name}@example.com", "word_limit": 0}
     holder = call("POST", "/books/1/holders", terms, 201)["id"]

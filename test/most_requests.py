@@ -1,0 +1,23 @@
+#!/usr/bin/env python3
+# Gives one holder as many requests as they can have, each of which lists all of a book's quotations.
+from service import add_uncleared_holder, call, run, sql
+
+
+def check():
+    call("POST", "/books", {"title": "Tides"}, 201)
+    add_uncleared_holder("faber")
+    sql("""
+        insert into quotation (holder_id, source, form, text, words, lines)
+        select 1, 'Sea', 'prose', 'wave', 1, 0 from generate_series(2, 5000)""")
+    for number in range(1, 100):
+        call("POST", f"/holders/1/requests/{number}/reissue", expect=204)
+    call("POST", "/holders/1/requests/100/reissue", expect=409)
+
+    ids = call("GET", "/books/1")["blockers"][0]["uncleared_quotation_ids"]
+    assert len(ids) == 5000
+    call("PUT", "/holders/1/requests/100/answer", {"outcome": "granted", "quotation_ids": ids}, 204)
+    call("PUT", "/books/1/press-date", {"date": "2027-09-01"}, 204)
+    assert len(call("GET", "/books/1/permissions.csv").splitlines()) == 1 + 5000 + 100
+
+
+run(check, SMTP="log", REQUEST_DELAY="1h")
