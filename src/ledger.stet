@@ -190,6 +190,9 @@ fn update_holder(
       and changed == found.press.after_change_to(saved)
   }
 
+  // No change of any kind makes a holder too large to load again.
+  claim before save_holder(_, was, saved) { saved.requests.size <= max(was.requests.size, 100) }
+
   // A holder who blocks the press date is never saved without lifting it.
   claim if succeeds {
     after save_holder(_, _, saved) returned _ {
