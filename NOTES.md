@@ -29,6 +29,7 @@
 
 **Requests**
 - A holder has at most one pending request, which lists all that's uncleared when its first letter goes. A quotation that's entered later waits for the answer, unless the editor reissues the request.
+- A holder can have 100 requests, counting withdrawn ones. After that, a new quotation or a change that needs another request is refused.
 - A request is withdrawn when nothing that it lists needs permission any more.
 - A refused quotation blocks the press date until it's deleted, the holder is back within their limit, or the answer is changed. Meanwhile the holder is asked for nothing more.
 - A new answer to a request replaces the old one. A withdrawn request can still be answered, which withdraws any later one that's pending. If two answers cover one quotation, a refusal wins.

@@ -18,6 +18,7 @@ import ./request { Request }
 // Quotas for one book, which keep it small enough to load at once.
 const max_holders = 1_000
 const max_quotations = 5_000
+const max_requests_per_holder = 100
 
 type Books {}
 Books is tables.Shared { name = "book" }
@@ -205,14 +206,18 @@ fn update_holder(
   before = holder(edit tx, id)
   var after = copy before
   after.apply(change, unsent)
+  if after.requests.size > before.requests.size { require_room_for_request(before) }
   save_holder(edit tx, before, after)
   save_press(edit tx, locked, locked.press.after_change_to(after))
   letters.update_queue(edit tx, before, after)
 }
 
-// Brings what's stored up to date with a change to the holder's quotations.
-fn settle_holder(edit tx: Tx, id: Int) {
-  change_holder(edit tx, id, _ => {})
+fn require_room_for_request(holder: Holder) {
+  claim succeeds == (holder.requests.size < max_requests_per_holder)
+
+  if holder.requests.size >= max_requests_per_holder {
+    fail error.conflict("the holder has too many requests", code: "quota")
+  }
 }
 
 fn save_holder(edit tx: Tx, before: Holder, after: Holder) {
@@ -270,7 +275,10 @@ pub fn add_quotation(edit tx: Tx, holder_id: Int, passage: Passage, extent: Exte
       {extent.lines})
     returning id
     """))
-  settle_holder(edit tx, holder_id)
+
+  // The quotation may have to wait for the next request. If there were no room for that, the answer
+  // to this one would be refused.
+  change_holder(edit tx, holder_id, holder => require_room_for_request(holder))
   id
 }
 
@@ -283,7 +291,7 @@ pub fn remove_quotation(edit tx: Tx, id: Int) {
   holder_id = error.found(tx.one<Int>("select holder_id from {Quotations.rows()} where id = {id}"))
   _ = lock_book_of(edit tx, holder_id)
   tx.must_change("delete from {Quotations.rows()} where id = {id}")
-  settle_holder(edit tx, holder_id)
+  change_holder(edit tx, holder_id, _ => {})  // This settles their requests.
 }
 
 pub fn quotations(edit tx: Tx, holder_id: Int, wanted: PageRequest) -> Page<Quotation> {

@@ -645,6 +645,27 @@ test "a reissued request lists all that's uncleared, and the old one isn't chase
   })
 }
 
+test "a holder's hundredth request is their last, and can still be answered" {
+  with_server(() => {
+    ann = start_book()
+    _ = quote(ann, 11)
+    for number in 1..99 { _ = ann.post("/holders/1/requests/{number}/reissue", "") }
+    skip(10m)
+    _ = quote(ann, 1)
+    expect answer(ann, 99, `{"outcome":"granted"}`) == 204
+    skip(10m)
+    expect requests()[98..] == ["granted [1]", "open [2]"]
+
+    expect ann.post("/holders/1/requests/100/reissue", "").text_at("code") == "quota"
+    expect post_passage(ann, "wave").text_at("code") == "quota"
+    expect ann.patch("/holders/1", `{"word_limit":12}`).status() == 204
+    expect ann.patch("/holders/1", `{"word_limit":11}`).text_at("code") == "quota"
+    expect answer(ann, 100, `{"outcome":"granted"}`) == 204
+    expect ann.patch("/holders/1", `{"word_limit":11}`).status() == 204
+    expect standing() == "cleared" and set_press_date(admin()) == 204
+  })
+}
+
 // With a slow database, some of these answers land while the chaser is being written or sent.
 test "an answer that races a chaser is never followed by one" {
   lag = 250ms * each(0..16)
