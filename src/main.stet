@@ -42,8 +42,13 @@ fn add_routes(edit router: http.Router<Text>, relay: mail.Relay, sender: smtp.Ad
   from relay
 
   accounts.add_routes(edit router)
-  books.add_routes(edit router)
-  holders.add_routes(edit router)
+
+  // A book at its quotas can take most of the usual 250 ms, and more on a slow machine.
+  router.with(http.Options { cpu: 2s }, group => {
+    books.add_routes(edit group)
+    holders.add_routes(edit group)
+  })
+
   router.background(() => letters.run(relay, sender))
   router.health("/healthz", () => true)
 }
