@@ -149,6 +149,11 @@ spec fn Holder.is_in_order(self) -> Bool {
 fn Holder.settle(edit self) {
   claim @asks_for_what_is_needed()
 
+  // Settling never answers for the holder.
+  claim every at, was in old @requests {
+    @requests[at].status == was.status or (was.is_pending() and @requests[at].status is :withdrawn)
+  }
+
   // A sent request that still has a use is left alone, so its chasers keep their gaps.
   claim if (old @requests).last() is some(was)
       and was.is_pending()
@@ -260,6 +265,12 @@ fn Holder.index_of(self, number: Int) -> Size {
 
 // Withdraws a pending request, so that a new one lists all that's now uncleared.
 pub fn Holder.reissue(edit self, number: Int) {
+  claim succeeds == ((old @requests).get(number - 1) is some(asked) and asked.is_pending())
+  claim every at, was in old @requests {
+    is_withdrawn = succeeds and at + 1 == number
+    identical(@requests[at], if is_withdrawn { Request { ..was, status: :withdrawn } } else { was })
+  }
+
   at = @index_of(number)
   if not @requests[at].is_pending() { fail error.conflict("the request has ended", code: "ended") }
   @requests[at].withdraw()

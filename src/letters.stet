@@ -62,6 +62,9 @@ pub fn run(relay: mail.Relay, sender: smtp.Address) {
 }
 
 fn send_next(relay: mail.Relay, sender: smtp.Address, job: jobs.Job<Chase>) {
+  // A job that was canceled as it ran can't send the next request's letter before its delay is up.
+  claim before send(_, _, _, letter) { letter.request.number == job.value.number }
+
   chase = job.value
   holder = db.snapshot(tx => ledger.holder(edit tx, chase.holder_id))
   letter = holder.next_letter() else return
@@ -98,6 +101,11 @@ fn send(
   // A letter that may have gone is never forgotten, since it would then go again.
   claim before ledger.take_back_letter {
     last mail.try_send_smtp_if returned outcome and outcome is :retry(_) | :busy(_) | :give_up(_, _)
+  }
+
+  // One that was recorded, and is known not to have gone, is always taken back.
+  claim if succeeds and result is :retry(_) | :busy(_) | :give_up(_, _) {
+    change_holder never called or ledger.take_back_letter returned _
   }
 
   message = db.snapshot(tx => {
