@@ -1,9 +1,10 @@
 # A mail relay for the scripts, which speaks SMTP and TLS on this machine.
-import os, socketserver, ssl, subprocess, threading, time
+import base64, os, socketserver, ssl, subprocess, threading, time
 
 # After a letter's last line, the relay replies by its recipient's name. It accepts any other.
 VERDICTS = {"accepts": b"250 ok", "defers": b"451 4.3.0 later", "rejects": b"552 5.3.4 too big"}
 received = []
+logins = set()
 
 # The relay holds back that reply while this is clear.
 may_decide = threading.Event()
@@ -20,11 +21,14 @@ class Relay(socketserver.BaseRequestHandler):
         self.say(b"220 ready")
         while (line := lines.readline()) and not line.startswith(b"QUIT"):
             if line.startswith(b"EHLO"):
-                self.say(b"250-hello\r\n250 STARTTLS")
+                self.say(b"250-hello\r\n250-AUTH PLAIN\r\n250 STARTTLS")
             elif line.startswith(b"STARTTLS"):
                 self.say(b"220 go on")
                 self.peer = self.server.tls.wrap_socket(self.peer, server_side=True)
                 lines = self.peer.makefile("rb")
+            elif line.startswith(b"AUTH PLAIN"):
+                logins.add(base64.b64decode(line.split()[2]))
+                self.say(b"235 ok")
             elif line.startswith(b"DATA"):
                 self.say(b"354 go on")
                 if b".\r\n" not in lines:

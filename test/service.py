@@ -4,10 +4,10 @@ import json, os, subprocess, time, urllib.error, urllib.request
 TOKEN = "the admin's token for this script"
 
 
-def call(method, path, body=None, expect=200):
+def call(method, path, body=None, expect=200, url=None):
     data = None if body is None else json.dumps(body).encode()
     headers = {"authorization": f"Bearer {TOKEN}", "content-type": "application/json"}
-    request = urllib.request.Request(os.environ["URL"] + path, data, headers, method=method)
+    request = urllib.request.Request((url or os.environ["URL"]) + path, data, headers, method=method)
     try:
         reply = urllib.request.urlopen(request, timeout=60)
     except urllib.error.HTTPError as refusal:
@@ -35,19 +35,23 @@ def wait_for(condition, seconds=60):
         time.sleep(0.2)
 
 
-def is_up():
+def is_up(url):
     try:
-        return call("GET", "/books") is not None
+        return call("GET", "/books", url=url) is not None
     except urllib.error.URLError:
         return False
 
 
+def environment(**settings):
+    return {**os.environ, "ADMIN_TOKEN": TOKEN, "MAIL_FROM": "rights@press.example", "REQUEST_DELAY": "0s", **settings}
+
+
 def run(check, **settings):
-    env = {**os.environ, "ADMIN_TOKEN": TOKEN, "MAIL_FROM": "rights@press.example", "REQUEST_DELAY": "0s"}
-    with open("server.log", "wb") as log:
-        server = subprocess.Popen([os.environ["PROGRAM"]], env={**env, **settings}, stdout=log, stderr=log)
+    env = environment(**settings)
+    with open("server.log", "ab") as log:
+        server = subprocess.Popen([os.environ["PROGRAM"]], env=env, stdout=log, stderr=log)
     try:
-        wait_for(is_up)
+        wait_for(lambda: is_up(env["URL"]))
         check()
     except BaseException:
         for line in open("server.log", errors="replace").readlines()[-20:]:
