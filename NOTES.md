@@ -4,6 +4,9 @@
 - **Does verse count toward a holder's word limit?** The spec speaks of "words of prose or lines of verse", but also says that a total is the sum over all quotations. We take the safer reading: every quotation counts toward the word limit, and verse also counts toward the line limit, if the holder has one.
 - **What does a grant cover?** Only the quotations that its request listed. One that's entered later needs a new request, with its own chasers, even though the holder has answered the earlier one.
 - **What if a holder becomes uncleared after the press date is set?** The change is accepted and the date is lifted, since refusing a quotation wouldn't take it out of the manuscript.
+- **Should a corrected address get the request at once?** If the relay accepted a letter to the wrong address, the right one hears nothing until the next chaser, which can be 56 days off, unless the editor reissues the request. We don't read bounces that come back by mail.
+- **How are words counted in Chinese, Japanese or Thai?** By the spec's rule, so a clause with no spaces is one word, and a long passage can stay within its limit. Only the Latin apostrophes and hyphens join words, so the Hebrew maqaf splits one.
+- **When are two holders the same?** Only if their names read the same. "Faber & Faber" and "Faber and Faber" each get a whole limit. A holder who is renamed keeps their grants, even if the new name is someone else's.
 
 ## Rules that must always hold
 1. A book never has a press date while a holder who is over their limit is uncleared.
@@ -39,6 +42,6 @@
 **Letters**
 - A letter has the first 1,000 characters of each passage, and a chaser repeats the whole request.
 - Chasers never run out. After an outage, one late chaser goes, and the next gap doubles the one that really passed.
-- A letter counts as sent just before the relay gets its last line. So a crash at that instant loses it until the next chaser, and an answer that's recorded in that instant is too late to stop it.
+- A letter counts as sent just before the relay gets its last line. So a crash at that instant loses it until the next chaser, and an answer that's recorded in that instant is too late to stop it. If the relay then doesn't take it, it stops counting, unless the service or its database fails before that's saved.
 - If the relay is down, a letter waits for it. If the relay rejects it for good, or keeps putting it off for about half a day, which is 24 tries or at least 12 after an outage, the request is `undeliverable`, and isn't chased until the editor changes the address or reissues it.
 - Dates in letters and in the log are in UTC.

@@ -58,7 +58,7 @@ These are proved, given a book's holders as they were loaded. They hold for call
 
 **Counting**
 - The word count that's stored with a quotation is the number of maximal runs in its text. Which characters are letters, digits, accents, apostrophes and hyphens is only tested, and so is counting lines.
-- A holder is over their limit exactly when the sum of all their quotations' words, or lines, is above it.
+- A holder is over their limit exactly when the sum of all their quotations' words, or lines, is above it. Telling that two names are one holder's is only tested.
 
 **The press date**
 - A holder blocks it exactly when they're over their limit, and have a quotation that no grant lists or that a refusal lists. So a refusal wins over a grant.
@@ -70,12 +70,13 @@ These are proved, given a book's holders as they were loaded. They hold for call
 - After each change, a holder who blocks the press date has a pending request, unless one of their quotations is refused. Nobody else has one, and nobody has two.
 - A pending request lists something that needs permission, and until a letter is recorded, it lists exactly what does. The list can't change while it has a letter, or once it's answered or withdrawn.
 - One that's answered or withdrawn is never pending again, and an undeliverable one is only reopened by a new address.
-- An answer is accepted only if its request was sent or it names exactly that request's quotations. It records the outcome and the fee that were given, and answers no other request.
+- An answer is accepted only if its request was sent or it names exactly that request's quotations. It records the outcome and the fee that were given, and answers no other request. Withdrawing or reissuing a request, or changing a holder's terms, never answers one.
+- No change takes a holder past 100 requests.
 
 **Letters**
 - A request's recorded letters are at least a week apart, and each gap is at least double the last, or 56 days. A letter is allowed as soon as its gap has passed.
 - An answered request stays answered, and no more letters are recorded for it.
-- A letter is recorded before the mail library is told to complete it. No change drops a recorded letter, except that the latest is taken back if the library reports a rejection or a failure, and never if it reports that the letter went or may have gone.
+- A letter is recorded before the mail library is told to complete it. If the library reports a rejection or a failure, the letter is taken back, even from a request that has since ended. No other change drops a recorded letter, so one that went or may have gone stays.
 
 **Saving**
 - The function that locks a book is called before a holder is read for a change, before the holders are read for a press date, and before a quotation is added or deleted. Adding or deleting one is then followed by the rules above, and what they give is what's passed on to be saved.
@@ -83,4 +84,4 @@ These are proved, given a book's holders as they were loaded. They hold for call
 
 Postgres also checks the press date rule at run time, at every commit. That check is tested on both limits, on pairs of grants and refusals, and on writes to each table that it reads.
 
-The proofs stop at SQL and at the mail library. So it's only tested that the statements find, lock, load and save the right rows; that a letter lists its request's quotations, and goes to the right address when it's due; and that the replies, the log and the roles are right. Random runs compare the server and its letters with a plain model. Other tests have crashes, mail outages, an answer or a quotation that races a letter, a real SMTP exchange, and a book at its quotas. No test uses `SMTP_LOGIN`, or runs two copies of the service at once.
+The proofs stop at SQL and at the mail library. So it's only tested that the statements find, lock, load and save the right rows; that a letter lists its request's quotations, and goes to the right address when it's due; and that the replies, the log and the roles are right. Random runs compare the server and its letters with a plain model. Other tests have crashes, mail outages, an answer or a quotation that races a letter, a real SMTP exchange with a login, two copies of the service at once, bad settings, and a book at its quotas. slow/slow_relay.py, which the gate doesn't run, has a relay that takes over a minute.
