@@ -1,12 +1,7 @@
 # Notes
 
 ## Open questions about the spec
-- **Does verse count toward a holder's word limit?** The spec speaks of "words of prose or lines of verse", but also says that a total is the sum over all quotations. We take the safer reading: every quotation counts toward the word limit, and verse also counts toward the line limit, if the holder has one.
-- **What does a grant cover?** Only the quotations that its request listed. One that's entered later needs a new request, with its own chasers, even though the holder has answered the earlier one.
-- **What if a holder becomes uncleared after the press date is set?** The change is accepted and the date is lifted, since refusing a quotation wouldn't take it out of the manuscript.
 - **Should a corrected address get the request at once?** If the relay accepted a letter to the wrong address, the right one hears nothing until the next chaser, which can be 56 days off, unless the editor reissues the request. We don't read bounces that come back by mail.
-- **How are words counted in Chinese, Japanese or Thai?** By the spec's rule, so a clause with no spaces is one word, and a long passage can stay within its limit. Only the Latin apostrophes and hyphens join words, so the Hebrew maqaf splits one.
-- **When are two holders the same?** Only if their names read the same. "Faber & Faber" and "Faber and Faber" each get a whole limit. A holder who is renamed keeps their grants, even if the new name is someone else's.
 
 ## Rules that must always hold
 1. A book never has a press date while a holder who is over their limit is uncleared.
@@ -20,18 +15,23 @@
 ## Other rules
 **Counting**
 - A total that equals its limit needs no permission.
+- Verse counts toward the word limit, and also toward the line limit if the holder has one.
 - Letters and digits are those of any script, and an accent belongs to its letter. "COVID-19" and "1990's" are two words each, since a digit isn't a letter. A dash always splits.
+- The rule is the same in every script, so a clause with no spaces is one word. Only the Latin apostrophes and hyphens join words, so the Hebrew maqaf splits one.
 - A line of verse ends at a line break, not at a slash, and counts if it has a word.
 
 **Books and holders**
 - All accounts belong to one publisher, and can read every book.
 - A holder and their limits belong to one book. Two of a book's holders can't have the same name, whatever its case, its kind of quotes and dashes, its extra spaces or its invisible characters. They may share an address.
+- Holders are the same only if their names read the same. One who is renamed keeps their grants, even if the new name is someone else's.
 - A quotation can't be edited. Delete it and enter it again, which needs permission afresh.
+- A change that leaves a holder uncleared is accepted, and lifts the press date.
 - A lifted press date is shown as `lifted_press_date` until the production manager sets or clears the date. It doesn't come back by itself.
 - A book can have 1,000 holders and 5,000 quotations, and a passage 200,000 bytes. A title or a source can have 500 characters, a holder's name 200, and a note 2,000.
 
 **Requests**
 - A holder has at most one pending request, which lists all that's uncleared when its first letter goes. A quotation that's entered later waits for the answer, unless the editor reissues the request.
+- A grant covers only the quotations that its request listed. One that's entered later needs a new request, with its own chasers.
 - A holder can have 100 requests, counting withdrawn ones. After that, a new quotation or a change that needs another request is refused.
 - A request is withdrawn when nothing that it lists needs permission any more.
 - A refused quotation blocks the press date until it's deleted, the holder is back within their limit, or the answer is changed. Meanwhile the holder is asked for nothing more.
@@ -42,6 +42,7 @@
 **Letters**
 - A letter has the first 1,000 characters of each passage, and a chaser repeats the whole request.
 - Chasers never run out. After an outage, one late chaser goes, and the next gap doubles the one that really passed.
-- A letter counts as sent just before the relay gets its last line. So a crash at that instant loses it until the next chaser, and an answer that's recorded in that instant is too late to stop it. If the relay then doesn't take it, it stops counting, unless the service or its database fails before that's saved.
+- A letter counts as sent just before the relay gets its last line. So a crash at that instant loses it until the next chaser, and an answer that's recorded in that instant is too late to stop it. If the relay then doesn't take it, it stops counting.
+- A letter that may have gone is never sent again, even if the service or its database failed before a rejection was saved.
 - If the relay is down, a letter waits for it. If the relay rejects it for good, or keeps putting it off for about half a day, which is 24 tries or at least 12 after an outage, the request is `undeliverable`, and isn't chased until the editor changes the address or reissues it.
 - Dates in letters and in the log are in UTC.

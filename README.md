@@ -1,6 +1,10 @@
 # Quotation Permissions Chaser
 
-An HTTP service on Postgres for a nonfiction publisher. An editor enters a book's rights holders and quotations. The service totals each holder's words and lines of verse, mails a request to any who are over their limit, and chases them after 7, 14, 28 and then every 56 days until the editor records an answer. The production manager sees who blocks the press date, can't set it until they're cleared, and exports the permissions log. NOTES.md has the open questions and the finer rules.
+An HTTP service on Postgres for a nonfiction publisher. An editor enters a book's rights holders and quotations. The service totals each holder's words and lines of verse, mails a request to any who are over their limit, and chases them after 7, 14, 28 and then every 56 days until the editor records an answer. The production manager sees who blocks the press date, can't set it until they're cleared, and exports the permissions log. NOTES.md has the finer rules.
+
+Two things can let a book past a holder's limit unnoticed:
+- **Chinese, Japanese and Thai passages come out far too short.** A clause with no spaces counts as one word, so check those against the limit by hand.
+- **Two spellings of a holder's name get two limits.** "Faber & Faber" and "Faber and Faber" are two holders, so enter each holder once.
 
 ## Running it
 This builds the program and runs it on a development database, with letters printed to the log. Postgres 14 or later has to be installed.
