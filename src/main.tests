@@ -730,6 +730,151 @@ test "whatever fails, the chase goes on" {
   })
 }
 
+// ## A corrected address
+
+// Holder 1, at old@faber.example, allows 5 words, and quotation 1 has 6. Returns the editor.
+fn start_at_old_address() -> TestClient {
+  ann = start_book()
+  _ = ann.patch("/holders/1", `{"email":"old@faber.example","word_limit":5}`)
+  _ = quote(ann, 6)
+  ann
+}
+
+fn set_address(editor: TestClient, email: Str) {
+  expect editor.patch("/holders/1", json.object().put("email", email).finish()).status() == 204
+}
+
+// Expects no letter until that much time has nearly passed, and then just this one.
+fn expect_letter_after(time: Duration, email: Str, subject: Str) {
+  since = checkpoint()
+  skip(time - 1m)
+  expect subjects(since).is_empty()
+  expect becomes_true(2m, () => not subjects(since).is_empty())
+  wait(1s)
+  expect subjects(since) == [some(subject)] and since.outgoing_calls("MAIL {email}").size == 1
+}
+
+test "a corrected address gets a new request, whose chasers start again" {
+  with_server(() => {
+    ann = start_at_old_address()
+    skip(10m)
+    for at, days in [7, 14, 28] { expect_chaser_after(days, at + 1) }
+    skip(day)
+    since = checkpoint()
+    set_address(ann, "new@faber.example")
+    expect requests() == ["withdrawn [1]", "open [1]"]
+    log = csv.rows(ann.get("/books/1/permissions.csv").body, ',')
+    expect log[2][2..].join("|") == "request|1|withdrawn||||||#1|2027-03-01|3|||"
+
+    expect_letter_after(10m, "new@faber.example", "Permission request 1-2: Tides")
+    expect not last_as_reply(since.outgoing_calls("MAIL")).contains("We wrote")
+    expect_letter_after(day * 7, "new@faber.example", "Reminder 1: Permission request 1-2: Tides")
+    expect_letter_after(day * 14, "new@faber.example", "Reminder 2: Permission request 1-2: Tides")
+    skip(day * 100)
+    expect since.outgoing_calls("MAIL old@faber.example").is_empty()
+  })
+}
+
+test "a corrected address is asked for all that's uncleared, and the old one can still answer" {
+  with_server(() => {
+    ann = start_at_old_address()
+    skip(10m)
+    _ = quote(ann, 1)
+    set_address(ann, "new@faber.example")
+    expect requests() == ["withdrawn [1]", "open [1,2]"]
+    expect_letter_after(10m, "new@faber.example", "Permission request 1-2: Tides")
+
+    expect answer(ann, 1, `{"outcome":"granted","fee":150}`) == 204
+    expect requests() == ["granted [1]", "withdrawn [1,2]", "open [2]"]
+    expect ann.get("/holders/1").json_at("requests.0.fee") == "150.00"
+  })
+}
+
+test "a corrected address replaces an undeliverable request only if it has a letter" {
+  has_letter = each(true, false)
+  with_server(() => {
+    ann = start_at_old_address()
+    if has_letter { skip(10m) }
+    set_peer("smtp", :status(550))
+    skip(day * 7)
+    expect becomes_true(1m, () => standing() == "undeliverable")
+
+    set_peer("smtp", :ok)
+    set_address(ann, "new@faber.example")
+    expect requests() == if has_letter { ["withdrawn [1]", "open [1]"] } else { ["open [1]"] }
+    expect ann.get("/holders/1").int_at("requests.0.sent_at.size") == if has_letter { 1 } else { 0 }
+    expect_letter_after(10m, "new@faber.example", "Permission request 1-{requests().size}: Tides")
+  })
+}
+
+test "no request opens for a change of case, or for a holder who is put within their limit" {
+  with_server(() => {
+    ann = start_at_old_address()
+    skip(10m)
+    skip(day * 2)
+    set_address(ann, "Old@Faber.example")
+    expect requests() == ["open [1]"]
+    expect_chaser_after(5, 1)
+
+    skip(day)
+    since = checkpoint()
+    expect ann.patch("/holders/1", `{"email":"new@faber.example","word_limit":6}`).status() == 204
+    expect requests() == ["withdrawn [1]"]
+    skip(day * 100)
+    expect subjects(since).is_empty()
+  })
+}
+
+test "case is ignored in an address of any script, but an accent isn't" {
+  with_server(() => {
+    ann = start_at_old_address()
+    set_address(ann, "zoë@faber.example")
+    skip(10m)
+    set_address(ann, "ZOË@faber.example")
+    expect requests() == ["open [1]"]
+    set_address(ann, "ZOE@faber.example")
+    expect requests() == ["withdrawn [1]", "open [1]"]
+  })
+}
+
+test "a holder's hundredth request carries on at a corrected address" {
+  is_undeliverable = each(false, true)
+  with_server(() => {
+    ann = start_at_old_address()
+    for number in 1..100 { _ = ann.post("/holders/1/requests/{number}/reissue", "") }
+    skip(10m)
+    if is_undeliverable {
+      set_peer("smtp", :status(550))
+      skip(day * 7)
+      expect becomes_true(1m, () => standing() == "undeliverable")
+      set_peer("smtp", :ok)
+    }
+
+    set_address(ann, "new@faber.example")
+    expect requests()[99..] == ["open [1]"]
+    chaser: Str = "Reminder 1: Permission request 1-100: Tides"
+    expect_letter_after(if is_undeliverable { 10m } else { day * 7 }, "new@faber.example", chaser)
+  })
+}
+
+// Some of these changes land while the first letter is being written or sent.
+test "an address that's corrected as a letter goes still gets a first letter" {
+  lag = 500ms * each(0..16)
+  with_server(() => {
+    (ann, since) = (start_at_old_address(), checkpoint())
+    set_peer("sql", :slow(200ms))
+    move_clock(10m)
+    wait(lag)
+    set_address(ann, "new@faber.example")
+    wait(10s)
+    skip(10m)
+    wait(10s)
+    number = 1 + since.outgoing_calls("MAIL old@faber.example").size
+    expect since.outgoing_calls("MAIL new@faber.example").map(letter => letter.header("subject"))
+      == ["Permission request 1-{number}: Tides"]
+  })
+}
+
 // ## The press date
 
 fn set_press_date(client: TestClient) -> Int {
