@@ -5,6 +5,7 @@ import json { Json }
 import maps
 import smtp
 import sql { Row }
+import unicode
 import ./request { Fee, Request, Status }
 
 type Name = Text where it.char_count() <= 200 and not it.is_blank(), "must be 1 to 200 characters"
@@ -215,6 +216,15 @@ pub fn Holder.apply(edit self, change: pure fn(edit Holder) fails error.Error, u
     if was.status is :undeliverable and @requests[at].status is :open {
       @terms.email != (old @terms).email
     }
+  }
+
+  // Nobody at a new address waits on letters that went elsewhere, unless they're out of requests.
+  claim if succeeds
+      and not unicode.equals_no_case(@terms.email, (old @terms).email)
+      and (old @requests).size < 100
+      and @requests.last() is some(last)
+      and last.is_pending() {
+    last.status is :open and not last.is_sent()
   }
 
   // A request keeps its letters, so its gaps never start again.

@@ -1097,7 +1097,7 @@ table Step       | weight: Int {
   quote          | 5
   cut            | 4
   set_limits     | 2
-  change_address | 1
+  change_address | 3
   answer         | 3
   reissue        | 1
   set_date       | 3
@@ -1136,7 +1136,9 @@ fn take_step(editor: TestClient, edit book: model.Book, edit rng: random.Rng) {
       expect editor.patch("/holders/{id}", limits.finish()).status() == 204
     }
     :change_address => {
-      holder.move_to("x{holder.email}")
+      is_lower = holder.email == holder.email.lower_ascii()
+      recased = if is_lower { holder.email.upper_ascii() } else { holder.email.lower_ascii() }
+      holder.move_to(if rng.below(3) == 0 { recased } else { "x{holder.email}" })
       expect editor.patch("/holders/{id}", json.object().put("email", holder.email).finish())
           .status()
         == 204

@@ -71,6 +71,9 @@ pub fn Holder.answer(edit self, number: Int, outcome: Status) {
 }
 
 pub fn Holder.move_to(edit self, email: Str) {
+  is_new = email.lower_ascii() != @email.lower_ascii()
+  has_letter = @requests.any(each => each.is_pending() and not each.sent_on.is_empty())
+  if is_new and has_letter and @requests.size < 100 { @withdraw() }
   @email = email
   for edit each in @requests {
     if each.status is :undeliverable { each.status = :open }
