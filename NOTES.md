@@ -1,7 +1,7 @@
 # Notes
 
 ## Open questions about the spec
-- **Should a corrected address get the request at once?** If the relay accepted a letter to the wrong address, the right one hears nothing until the next chaser, which can be 56 days off, unless the editor reissues the request. We don't read bounces that come back by mail.
+None.
 
 ## Rules that must always hold
 1. A book never has a press date while a holder who is over their limit is uncleared.
@@ -9,8 +9,10 @@
 3. Every quotation counts toward its holder's total, however short it is.
 4. A grant never clears a quotation that the holder wasn't asked about.
 5. A holder whose permission we need is asked for it, and nobody else is.
-6. Each gap between chasers is at least double the one before, up to the cap.
+6. Each gap between a request's chasers is at least double the one before, up to the cap.
 7. Nobody is chased about a request that they have answered.
+8. A holder whose permission we need is asked at the address that we now have, without waiting out the old address's chasers, save for the exceptions under "A corrected address".
+9. Correcting an address never changes an answer, a fee, or who blocks the press date.
 
 ## Other rules
 **Counting**
@@ -30,7 +32,7 @@
 - A book can have 1,000 holders and 5,000 quotations, and a passage 200,000 bytes. A title or a source can have 500 characters, a holder's name 200, and a note 2,000.
 
 **Requests**
-- A holder has at most one pending request, which lists all that's uncleared when its first letter goes. A quotation that's entered later waits for the answer, unless the editor reissues the request.
+- A holder has at most one pending request, which lists all that's uncleared when its first letter goes. A quotation that's entered later waits for the answer, unless the editor reissues the request or corrects the address.
 - A grant covers only the quotations that its request listed. One that's entered later needs a new request, with its own chasers.
 - A holder can have 100 requests, counting withdrawn ones. After that, a new quotation or a change that needs another request is refused.
 - A request is withdrawn when nothing that it lists needs permission any more.
@@ -38,6 +40,11 @@
 - A new answer to a request replaces the old one. A withdrawn request can still be answered, which withdraws any later one that's pending. If two answers cover one quotation, a refusal wins.
 - An answer to a request that hasn't been sent has to give its `quotation_ids`, so that it can't cover one that was entered a moment ago.
 - Only a grant has a fee. It's from 0 to 1,000,000,000, with up to two places, in the publisher's own currency.
+
+**A corrected address**
+- Changing a holder's `email` while their pending request has a letter on record works as a reissue does, whether it's open or undeliverable. The old request is withdrawn and keeps its letters. A new one lists all that's uncleared, goes as a first letter after the delay, and is chased from 7 days. None opens if the same change puts the holder within their limit.
+- The request carries on instead if it has no letter on record, if the address differs only in case, in any script, or if the holder already has 100 requests. Its next letter goes to the address as it now is. If it was undeliverable, it's reopened, and waits for the delay again.
+- We don't read bounces that come back by mail.
 
 **Letters**
 - A letter has the first 1,000 characters of each passage, and a chaser repeats the whole request.

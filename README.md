@@ -43,7 +43,7 @@ Each takes a bearer token, and an admin may call them all. A field with `?` is o
 | `POST /accounts/:id/token` | admin | Replies with a new `token`, and ends the last. It gets 409 for account 1, whose token is `ADMIN_TOKEN` |
 | `POST /books` | editor | `title` |
 | `POST /books/:id/holders` | editor | `name`, `email`, `word_limit`, `line_limit?` |
-| `PATCH /holders/:id` | editor | Any of the same |
+| `PATCH /holders/:id` | editor | Any of the same. A new `email` reissues a pending request that has had a letter |
 | `POST /holders/:id/quotations` | editor | `source`, `text`, and a `form` of `prose` or `verse`. Replies with its `words` and `lines` |
 | `DELETE /quotations/:id` | editor | |
 | `PUT /holders/:id/requests/:number/answer` | editor | An `outcome` of `granted` or `refused`, `fee?`, `note?`, `quotation_ids?`. A letter's reference is `id-number` |

@@ -118,6 +118,11 @@ pub fn Holder.standing(self) -> Standing {
 
 // ## Requests
 
+// A quota, which keeps a holder small enough to load at once.
+const max_requests = 100
+
+pub fn Holder.has_room_for_request(self) -> Bool { @requests.size < max_requests }
+
 spec fn Holder.is_uncleared(self, id: Int) -> Bool {
   @is_over_limit() and @quotations.has(id) and not @has_granted(id)
 }
@@ -227,6 +232,21 @@ pub fn Holder.apply(edit self, change: pure fn(edit Holder) fails error.Error, u
     last.status is :open and not last.is_sent()
   }
 
+  // Correcting an address never changes an answer, a fee or who blocks the press date.
+  claim if @terms.email != (old @terms).email {
+    every at, was in old @requests {
+      kept = @requests[at]
+      (kept.status == was.status or not (was.is_answered() or kept.is_answered()))
+        and (kept.answered_at, kept.fee, kept.note) == (was.answered_at, was.fee, was.note)
+    }
+  }
+
+  claim if @terms.email != (old @terms).email
+      and (@terms.word_limit, @terms.line_limit)
+        == ((old @terms).word_limit, (old @terms).line_limit) {
+    @blocks_press() == (old self).blocks_press()
+  }
+
   // A request keeps its letters, so its gaps never start again.
   claim every at, was in old @requests {
     @requests[at].sent_at.starts_with(was.sent_at)
@@ -249,20 +269,26 @@ pub fn Holder.apply(edit self, change: pure fn(edit Holder) fails error.Error, u
   @settle()
 }
 
-// A new address gives an undeliverable request another chance.
+// A new address hasn't had the pending request's letters, so that's withdrawn, as for a reissue. If
+// it isn't, any change to the address gives an undeliverable request another chance.
 pub fn Holder.set_terms(edit self, terms: Terms) {
   claim @terms == terms and @requests.size == (old @requests).size
   claim every at, was in old @requests {
-    is_reopened = at == @requests.size - 1
-      and was.status is :undeliverable
-      and terms.email != (old @terms).email
-    identical(@requests[at], if is_reopened { Request { ..was, status: :open } } else { was })
+    is_readdressed = at == @requests.size - 1 and terms.email != (old @terms).email
+    is_replaced = was.is_sent()
+      and @requests.size < 100
+      and not unicode.equals_no_case(terms.email, (old @terms).email)
+    status: Status = if is_replaced { :withdrawn } else { :open }
+    identical(
+      @requests[at],
+      if is_readdressed and was.is_pending() { Request { ..was, status } } else { was },
+    )
   }
 
-  if terms.email != @terms.email
-      and edit @requests.last() is some(last)
-      and last.status is :undeliverable {
-    last.status = :open
+  may_replace = @has_room_for_request() and not unicode.equals_no_case(terms.email, @terms.email)
+  if terms.email != @terms.email and edit @requests.last() is some(last) {
+    if may_replace and last.is_sent() { last.withdraw() }
+    if last.status is :undeliverable { last.status = :open }
   }
 
   @terms = terms

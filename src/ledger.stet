@@ -18,7 +18,6 @@ import ./request { Request }
 // Quotas for one book, which keep it small enough to load at once.
 const max_holders = 1_000
 const max_quotations = 5_000
-const max_requests_per_holder = 100
 
 type Books {}
 Books is tables.Shared { name = "book" }
@@ -213,9 +212,9 @@ fn update_holder(
 }
 
 fn require_room_for_request(holder: Holder) {
-  claim succeeds == (holder.requests.size < max_requests_per_holder)
+  claim succeeds == (holder.requests.size < 100)
 
-  if holder.requests.size >= max_requests_per_holder {
+  if not holder.has_room_for_request() {
     fail error.conflict("the holder has too many requests", code: "quota")
   }
 }
