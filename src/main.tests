@@ -878,6 +878,8 @@ test "an address that's corrected as a letter goes still gets a first letter" {
 
 // ## Overdue letters
 
+fn parse_time(text: Str) -> Moment { time.parse(text) else panic("it's a time") }
+
 // Returns holder 1's `letter_overdue_since`, which their book has to show too.
 fn overdue_since() -> Moment? {
   (holder, book) = (admin().get("/holders/1"), admin().get("/books/1"))
@@ -885,7 +887,7 @@ fn overdue_since() -> Moment? {
   if not holder.contains("letter_overdue_since") { return none }
   shown = holder.text_at("letter_overdue_since")
   expect book.text_at("blockers.0.letter_overdue_since") == shown
-  time.parse(shown) else panic("it's a time")
+  parse_time(shown)
 }
 
 // The scenes begin just after 09:00 on their first day.
@@ -1193,6 +1195,7 @@ table Step       | weight: Int {
   clear_date     | 1
   pass_days      | 7
   reject_letters | 1
+  delay_letters  | 3
   crash          | 1
 }
 
@@ -1227,7 +1230,7 @@ fn take_step(editor: TestClient, edit book: model.Book, edit rng: random.Rng) {
     :change_address => {
       is_lower = holder.email == holder.email.lower_ascii()
       recased = if is_lower { holder.email.upper_ascii() } else { holder.email.lower_ascii() }
-      holder.move_to(if rng.below(3) == 0 { recased } else { "x{holder.email}" })
+      holder.move_to(if rng.below(3) == 0 { recased } else { "x{holder.email}" }, book.today)
       expect editor.patch("/holders/{id}", json.object().put("email", holder.email).finish())
           .status()
         == 204
@@ -1256,8 +1259,9 @@ fn take_step(editor: TestClient, edit book: model.Book, edit rng: random.Rng) {
       expect admin().delete("/books/1/press-date").status() == 204
       book.date = :unset
     }
-    :pass_days => pass_days(edit book, [1, 5, 9, 30][rng.below(4)], is_rejecting: false)
-    :reject_letters => pass_days(edit book, 9, is_rejecting: true)
+    :pass_days => pass_days(edit book, [1, 5, 9, 30][rng.below(4)], :accepts)
+    :reject_letters => pass_days(edit book, 9, :rejects)
+    :delay_letters => pass_days(edit book, [1, 9][rng.below(2)], :puts_off)
     :crash => {
       kill()
       start([])
@@ -1265,12 +1269,17 @@ fn take_step(editor: TestClient, edit book: model.Book, edit rng: random.Rng) {
   }
 }
 
-fn pass_days(edit book: model.Book, days: Int, is_rejecting: Bool) {
+fn pass_days(edit book: model.Book, days: Int, relay: model.Relay) {
   (since, first_day) = (checkpoint(), book.today)
-  expected = book.pass(days, is_rejecting)
-  set_peer("smtp", if is_rejecting and not expected.is_empty() { :status(550) } else { :ok })
+  expected = book.pass(days, relay)
+  set_peer("smtp", match relay {
+    :rejects if not expected.is_empty() => :status(550)
+    :puts_off if not expected.is_empty() => :status(451)
+    else => :ok
+  })
+
   skip(day * (book.today - first_day))
-  if is_rejecting { return }
+  if relay is not :accepts { return }
 
   expect since.outgoing_calls("MAIL").size == expected.size
   for letter in expected {
@@ -1279,6 +1288,13 @@ fn pass_days(edit book: model.Book, days: Int, is_rejecting: Bool) {
       sent.body.lines().filter_map(line => line.strip_prefix("From p. ")?.cut(' ').0.to_int())
     expect sent.header("subject") == letter.subject and listed == letter.ids
   }
+}
+
+// Returns a holder's field as the model's day, or none if it's left out.
+fn day_at(report: Reply, holder: Str, field: Str) -> Int? {
+  if not report.json_at(holder).contains(field) { return none }
+  (shown, first_day) = (report.text_at("{holder}.{field}"), "2027-03-01T00:00:00Z")
+  (parse_time(shown) - parse_time(first_day)).seconds() / day.seconds()
 }
 
 fn expect_to_match(book: model.Book) {
@@ -1296,6 +1312,7 @@ fn expect_to_match(book: model.Book) {
     expect report.int_at("{shown}.words") == holder.quotations.sum(each => each.words)
     expect report.int_at("{shown}.lines") == holder.quotations.sum(each => each.lines)
     expect report.json_at("{shown}.uncleared_quotation_ids") == json.encode(holder.uncleared())
+    expect day_at(report, shown, "letter_overdue_since") == holder.overdue_since(book.today)
     expect report.int_at("{shown}.requests.size") == holder.requests.size
     for index, asked in holder.requests {
       expect report.text_at("{shown}.requests.{index}.status") == asked.status.name

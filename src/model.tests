@@ -5,7 +5,7 @@ pub data Quotation { id: Int, words: Int, lines: Int }
 
 pub type Status = open | undeliverable | granted | refused | withdrawn
 
-pub data Request { ids: List<Int>, status: Status = :open, sent_on: List<Int> = [] }
+pub data Request { ids: List<Int>, opened_on: Int, status: Status = :open, sent_on: List<Int> = [] }
 
 pub data Holder {
   email: Text,
@@ -34,6 +34,13 @@ pub fn Request.chaser_day(self) -> Int? {
     [first] => first + 7
     [.., previous, last] => last + min(2 * (last - previous), 56)
   }
+}
+
+// The day that a letter should have gone, if that has passed.
+pub fn Holder.overdue_since(self, today: Int) -> Int? {
+  open = try @requests.first_where(each => each.status is :open)
+  due_on = open.chaser_day() else open.opened_on
+  if due_on < today { due_on } else { none }
 }
 
 fn Holder.is_over_limit(self) -> Bool {
@@ -70,17 +77,20 @@ pub fn Holder.answer(edit self, number: Int, outcome: Status) {
   @requests[number - 1].status = outcome
 }
 
-pub fn Holder.move_to(edit self, email: Str) {
+pub fn Holder.move_to(edit self, email: Str, today: Int) {
   is_new = email.lower_ascii() != @email.lower_ascii()
   has_letter = @requests.any(each => each.is_pending() and not each.sent_on.is_empty())
   if is_new and has_letter and @requests.size < 100 { @withdraw() }
   @email = email
   for edit each in @requests {
-    if each.status is :undeliverable { each.status = :open }
+    if each.status is :undeliverable {
+      each.status = :open
+      each.opened_on = today
+    }
   }
 }
 
-fn Holder.update_requests(edit self) {
+fn Holder.update_requests(edit self, today: Int) {
   if @standing() is "within_limit" | "cleared" | "refused" { return @withdraw() }
   needed = @uncleared()
   for edit each in @requests {
@@ -89,7 +99,7 @@ fn Holder.update_requests(edit self) {
 
   if not @requests.any(each => each.is_pending() and each.ids.any(id => needed.has(id))) {
     @withdraw()
-    @requests.push(Request { ids: needed })
+    @requests.push(Request { ids: needed, opened_on: today })
   }
 }
 
@@ -97,15 +107,17 @@ pub fn Book.is_blocked(self) -> Bool { @holders.any(holder => not holder.unclear
 
 // Call this after each change.
 pub fn Book.update(edit self) {
-  for edit holder in @holders { holder.update_requests() }
+  for edit holder in @holders { holder.update_requests(@today) }
   if @date is :set and @is_blocked() { @date = :lifted }
 }
 
 pub data Letter { email: Text, subject: Text, ids: List<Int> }
 
+pub type Relay = accepts | rejects | puts_off
+
 // Moves on by at least that many days, and returns the letters that are tried. It never stops on
 // the day that a chaser falls due, when a few seconds would decide.
-pub fn Book.pass(edit self, days: Int, is_rejecting: Bool) -> List<Letter> {
+pub fn Book.pass(edit self, days: Int, relay: Relay) -> List<Letter> {
   chaser_days = @holders.flat_map(holder => holder.requests.filter_map(each => each.chaser_day()))
   @today += days
   while chaser_days.has(@today) { @today += 1 }
@@ -122,7 +134,11 @@ pub fn Book.pass(edit self, days: Int, is_rejecting: Bool) -> List<Letter> {
         ids: request.ids.filter(id => kept.has(id)),
       })
 
-      if is_rejecting { request.status = :undeliverable } else { request.sent_on.push(@today) }
+      match relay {
+        :accepts => request.sent_on.push(@today)
+        :rejects => request.status = :undeliverable
+        :puts_off => {}
+      }
     }
   }
 
