@@ -13,6 +13,7 @@ None.
 7. Nobody is chased about a request that they have answered.
 8. A holder whose permission we need is asked at the address that we now have, without waiting out the old address's chasers, save for the exceptions under "A corrected address".
 9. Correcting an address never changes an answer, a fee, or who blocks the press date.
+10. A letter that's more than an hour late always shows on its book, and no other letter does.
 
 ## Other rules
 **Counting**
@@ -53,3 +54,8 @@ None.
 - A letter that may have gone is never sent again, even if the service or its database failed before a rejection was saved.
 - If the relay is down, a letter waits for it. If the relay rejects it for good, or keeps putting it off for about half a day, which is 24 tries or at least 12 after an outage, the request is `undeliverable`, and isn't chased until the editor changes the address or reissues it.
 - Dates in letters and in the log are in UTC.
+
+**Overdue letters**
+- A holder's `letter_overdue_since` is when their open request's next letter fell due. It's shown only while that's more than an hour ago and the letter doesn't count as sent, whatever the cause. An undeliverable, answered or withdrawn request has no letter due.
+- A chaser falls due at `next_chaser_at`. A first letter falls due when the delay ends, counted from when its request opened, or was reopened by a change of address. Failed tries, more quotations and a restart don't move that time, even if `REQUEST_DELAY` has changed.
+- A first letter that had already been tried when the service was upgraded to show this counts as due at the upgrade.

@@ -52,7 +52,7 @@ Each takes a bearer token, and an admin may call them all. A field with `?` is o
 | `DELETE /books/:id/press-date` | production manager | |
 | `GET /books`, `GET /holders/:id/quotations` | any account | Lists |
 | `GET /books/:id` | any account | The press date, its `blockers` and the `other_holders` |
-| `GET /holders/:id` | any account | Their totals, their requests, and a `standing` of `within_limit`, `cleared`, `awaiting_answer`, `undeliverable` or `refused` |
+| `GET /holders/:id` | any account | Their totals, their requests, and a `standing` of `within_limit`, `cleared`, `awaiting_answer`, `undeliverable` or `refused`. While a letter is over an hour late, `letter_overdue_since` says when it fell due, here and in the book. The server's log says why |
 | `GET /books/:id/permissions.csv` | any account | The log, with a row for each quotation and each request |
 
 `GET /healthz` needs no token.

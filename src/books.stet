@@ -56,13 +56,16 @@ Report is Json { writes_null = true }
 fn show_book(_: SignedIn<Text>, edit tx: Tx, id: Int) -> Report {
   book = ledger.book(edit tx, id)
   all = ledger.holders_of(edit tx, book)
+  now = Clock.now()
   Report {
     id,
     title: book.title,
     press_date: book.press.press_date,
     lifted_press_date: book.press.lifted_press_date,
-    blockers: all.filter(holder => holder.blocks_press()).map(holders.summary),
-    other_holders: all.filter(holder => not holder.blocks_press()).map(holders.summary),
+    blockers: all.filter(each => each.blocks_press()).map(each => holders.summary(each, now)),
+    other_holders: all
+      .filter(each => not each.blocks_press())
+      .map(each => holders.summary(each, now)),
   }
 }
 

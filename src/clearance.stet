@@ -189,8 +189,14 @@ fn Holder.settle(edit self) {
 }
 
 // Every change to a stored holder goes through here. `unsent` is the time of a letter to take back.
-// That isn't left to `change`, so that no other change can drop a letter.
-pub fn Holder.apply(edit self, change: pure fn(edit Holder) fails error.Error, unsent: Moment?) {
+// That isn't left to `change`, so that no other change can drop a letter. `delay_ends_at` is for
+// a request that the change opens or reopens.
+pub fn Holder.apply(
+  edit self,
+  change: pure fn(edit Holder) fails error.Error,
+  unsent: Moment?,
+  delay_ends_at: Moment,
+) {
   // The ledger saves only terms and requests, so nothing else may change.
   claim identical(self, Holder { ..old self, terms: @terms, requests: @requests })
   claim if (old self).is_in_order() { @is_in_order() }
@@ -247,6 +253,16 @@ pub fn Holder.apply(edit self, change: pure fn(edit Holder) fails error.Error, u
     @blocks_press() == (old self).blocks_press()
   }
 
+  // A request's delay starts when it opens or is reopened, and nothing else moves it.
+  claim if succeeds and (old self).is_in_order() {
+    every at, each in @requests {
+      each.delay_ends_at == match (old @requests).get(at) {
+        some(was) if was.status is :open or each.status is not :open => was.delay_ends_at
+        else => delay_ends_at
+      }
+    }
+  }
+
   // A request keeps its letters, so its gaps never start again.
   claim every at, was in old @requests {
     @requests[at].sent_at.starts_with(was.sent_at)
@@ -264,9 +280,13 @@ pub fn Holder.apply(edit self, change: pure fn(edit Holder) fails error.Error, u
 
   claim if succeeds { @asks_for_what_is_needed() }
 
+  was_open = @open_request()?.number
   change(edit self)
   if unsent is some(time) { @take_back(time) }
   @settle()
+  if edit @requests.last() is some(last) and last.status is :open and was_open != last.number {
+    last.delay_ends_at = delay_ends_at
+  }
 }
 
 // A new address hasn't had the pending request's letters, so that's withdrawn, as for a reissue. If
@@ -399,6 +419,29 @@ pub fn Holder.open_request(self) -> read Request? {
 
 pub fn Holder.next_letter(self) -> Letter? {
   Letter { email: @terms.email, request: try @open_request() }
+}
+
+// Returns when the next letter fell due, if that's more than an hour ago.
+pub fn Holder.letter_overdue_since(self, now: Moment) -> Moment? {
+  // A late letter always shows, with the time that it fell due, and no other letter does.
+  claim every due: Moment {
+    (result == some(due))
+      == (@requests.last() is some(last)
+        and last.status is :open
+        and (if last.is_sent() {
+          last.chaser_due_at() == some(due)
+        } else {
+          last.delay_ends_at == due
+        })
+        and now - due > 1h)
+  }
+
+  // Nobody is warned about a chaser that isn't yet allowed to go.
+  claim if result is not none { @requests.last() is some(last) and last.is_letter_due(now) }
+
+  open = try @open_request()
+  due = open.chaser_due_at() else open.delay_ends_at
+  if now - due > 1h { due } else { none }
 }
 
 // Records that the letter is going, or fails if it mustn't go.

@@ -43,12 +43,16 @@ test "a letter that the relay didn't take is taken back, even if its request has
   var holder = asked_holder()
   holder.hand_over(holder.letter(), start + day * 7)
   if each(true, false) {
-    holder.apply(stored => stored.reissue(1), unsent: none)
+    holder.apply(stored => stored.reissue(1), unsent: none, delay_ends_at: start)
   } else {
-    holder.apply(stored => stored.answer(1, Answer { outcome: :granted }, start), unsent: none)
+    holder.apply(
+      stored => stored.answer(1, Answer { outcome: :granted }, start),
+      unsent: none,
+      delay_ends_at: start,
+    )
   }
 
-  holder.apply(_ => {}, unsent: start + day * 7)
+  holder.apply(_ => {}, unsent: start + day * 7, delay_ends_at: start)
   expect holder.requests[0].sent_at == [start]
 }
 
@@ -58,4 +62,18 @@ test "a bounce from an old address doesn't stop the letters to a new one" {
   holder.set_terms(Terms { ..holder.terms, email: "rights@faber.example" })
   holder.bounce(letter)
   expect holder.standing() == :awaiting_answer
+}
+
+test "a letter is overdue after an hour, and again if the relay doesn't take it" {
+  var holder = asked_holder()
+  due = start + day
+  holder.apply(stored => stored.reissue(1), unsent: none, delay_ends_at: due)
+  expect holder.letter_overdue_since(due + each(-day, 0s, 1h)) is none
+  expect holder.letter_overdue_since(due + 1h + 1ms) == due
+
+  tried = due + 2h
+  holder.hand_over(holder.letter(), tried)
+  expect holder.letter_overdue_since(tried) is none
+  holder.apply(_ => {}, unsent: tried, delay_ends_at: tried + 10m)
+  expect holder.letter_overdue_since(tried) == due
 }

@@ -110,6 +110,17 @@ pub Migrations is db.Schema {
           check (id <> 1 or token_hash is null)
         """,
     ).ignorable(),
+    // A job that hasn't been tried still has the end of its delay. Any other counts from now.
+    db.step(
+      "add_request_delay_ends_at",
+      """
+        alter table request add column delay_ends_at timestamptz not null default now();
+        update request set delay_ends_at = job.due_at
+        from st_jobs job
+        where job.queue = 'letters' and job.owner = request.holder_id::text
+          and job.tries = 0 and job.due_at is not null and request.status = 'open'
+        """,
+    ).ignorable(),
   ]
 }
 

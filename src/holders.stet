@@ -37,11 +37,12 @@ pub data Summary {
   uncleared_quotation_ids: List<Int>,
   requests: List<Request>,
   next_chaser_at: Moment?,
+  letter_overdue_since: Moment?,
 }
 
 pub Summary is Json
 
-pub fn summary(holder: Holder) -> Summary {
+pub fn summary(holder: Holder, now: Moment) -> Summary {
   Summary {
     id: holder.id,
     terms: holder.terms,
@@ -51,11 +52,12 @@ pub fn summary(holder: Holder) -> Summary {
     uncleared_quotation_ids: holder.uncleared(),
     requests: holder.requests,
     next_chaser_at: holder.open_request()?.chaser_due_at(),
+    letter_overdue_since: holder.letter_overdue_since(now),
   }
 }
 
 fn show_holder(_: SignedIn<Text>, edit tx: Tx, id: Int) -> Summary {
-  summary(ledger.holder(edit tx, id))
+  summary(ledger.holder(edit tx, id), Clock.now())
 }
 
 fn change_terms(_: Editor, edit tx: Tx, id: Int, patch: http.Patch<Terms>) {

@@ -181,7 +181,7 @@ fn update_holder(
   // What's saved is what the rules gave, so their claims hold of it.
   claim if succeeds { save_holder returned _ }
   claim before save_holder(_, _, saved) {
-    any Holder.apply(applied, _, _) returned _ { identical(applied, saved) }
+    any Holder.apply(applied, _, _, _) returned _ { identical(applied, saved) }
   }
 
   claim before save_press(_, _, changed) {
@@ -204,7 +204,7 @@ fn update_holder(
   locked = lock_book_of(edit tx, id)
   before = holder(edit tx, id)
   var after = copy before
-  after.apply(change, unsent)
+  after.apply(change, unsent, letters.end_of_delay())
   if after.requests.size > before.requests.size { require_room_for_request(before) }
   save_holder(edit tx, before, after)
   save_press(edit tx, locked, locked.press.after_change_to(after))

@@ -17,6 +17,9 @@ import ./wording
 // several in a row doesn't send a letter for each.
 pub data RequestDelay { wait: Duration }
 
+// For a request that opens now.
+pub fn end_of_delay() -> Moment { Clock.now() + settings.Given<RequestDelay>.get().wait }
+
 // A relay may put a letter off for ever, so after this many tries, which take about half a day,
 // it counts as rejected.
 const max_tries = 24
@@ -33,14 +36,14 @@ Chases is jobs_sql.Queue<Text> {
 
 // Call this in the transaction that changes the holder.
 pub fn update_queue(edit tx: Tx, before: Holder, after: Holder) {
-  (was_open, open) = (before.open_request()?.number, after.open_request()?.number)
-  if was_open == open { return }
+  (was_open, open) = (before.open_request()?.number, after.open_request())
+  if was_open == open?.number { return }
 
   owner = "{after.id}"
   if was_open is not none { Chases {}.remove_for(edit tx, owner) }
-  if open is some(number) {
-    at = Clock.now() + settings.Given<RequestDelay>.get().wait
-    Chases {}.add(edit tx, owner, Chase { holder_id: after.id, number }, at)
+  if open is some(request) {
+    chase = Chase { holder_id: after.id, number: request.number }
+    Chases {}.add(edit tx, owner, chase, request.delay_ends_at)
   }
 }
 

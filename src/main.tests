@@ -966,6 +966,30 @@ test "a new address moves the time that a first letter is due only if it reopens
   })
 }
 
+// Stops the server, and leaves its data as the build before `letter_overdue_since` would have.
+fn undo_upgrade() {
+  kill()
+  with db.Pool = db.new_pool(), Db = test_db.of_scene() {
+    db.transaction(tx => {
+      tx.execute("alter table request drop column delay_ends_at")
+      tx.execute("delete from st_step where name = 'add_request_delay_ends_at'")
+    })
+  }
+}
+
+test "a letter that an older build queued is overdue too, and never early" {
+  (upgraded_after, due) = each((5m, "2027-03-01T09:10:"), (2h, "2027-03-01T11:00:"))
+  with_server(() => {
+    set_peer("smtp", :down)
+    _ = start_at_old_address()
+    skip(upgraded_after)
+    undo_upgrade()
+    start([])
+    skip(2h)
+    expect is_overdue_since(due) and not admin().get("/holders/1").contains("delay_ends_at")
+  })
+}
+
 // ## The press date
 
 fn set_press_date(client: TestClient) -> Int {

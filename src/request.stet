@@ -15,18 +15,19 @@ pub Status is Row
 pub type Fee = Decimal(2) where 0 <= it <= 1_000_000_000
 
 // A holder's requests are numbered from 1. `sent_at` has the time of its first letter, and
-// then of each chaser.
+// then of each chaser. `delay_ends_at` is set by `Holder.apply`, each time that it becomes open.
 pub data Request {
   number: Int,
   quotation_ids: Set<Int>,
   status: Status = :open,
+  delay_ends_at: Moment = Moment.epoch(),
   sent_at: List<Moment> = [],
   answered_at: Moment? = none,
   fee: Fee? = none,
   note: Text? = none,
 }
 
-pub Request is Json
+pub Request is Json { skip delay_ends_at }
 pub Request is Row
 
 pub fn Request.is_pending(self) -> Bool { @status is :open | :undeliverable }
