@@ -9,8 +9,15 @@ def check():
     sql("""
         insert into quotation (holder_id, source, form, text, words, lines)
         select 1, 'Sea', 'prose', 'wave', 1, 0 from generate_series(2, 5000)""")
-    for number in range(1, 100):
+    for number in range(1, 99):
         call("POST", f"/holders/1/requests/{number}/reissue", expect=204)
+
+    # A corrected address opens the last request, and the next correction has to make do with it.
+    for email in ["second@example.com", "third@example.com"]:
+        sql("update request set sent_at = array[now()] where status = 'open'")
+        call("PATCH", "/holders/1", {"email": email}, 204)
+        requests = call("GET", "/holders/1")["requests"]
+        assert [request["status"] for request in requests] == ["withdrawn"] * 99 + ["open"]
     call("POST", "/holders/1/requests/100/reissue", expect=409)
 
     ids = call("GET", "/books/1")["blockers"][0]["uncleared_quotation_ids"]

@@ -10,6 +10,10 @@ logins = set()
 may_decide = threading.Event()
 may_decide.set()
 
+# It refuses every login while this is clear.
+takes_logins = threading.Event()
+takes_logins.set()
+
 
 class Relay(socketserver.BaseRequestHandler):
     def say(self, reply):
@@ -28,7 +32,7 @@ class Relay(socketserver.BaseRequestHandler):
                 lines = self.peer.makefile("rb")
             elif line.startswith(b"AUTH PLAIN"):
                 logins.add(base64.b64decode(line.split()[2]))
-                self.say(b"235 ok")
+                self.say(b"235 ok" if takes_logins.is_set() else b"535 5.7.8 bad login")
             elif line.startswith(b"DATA"):
                 self.say(b"354 go on")
                 if b".\r\n" not in lines:
