@@ -45,6 +45,7 @@ None.
 **A corrected address**
 - Changing a holder's `email` while their pending request has a letter on record works as a reissue does, whether it's open or undeliverable. The old request is withdrawn and keeps its letters. A new one lists all that's uncleared, goes as a first letter after the delay, and is chased from 7 days. None opens if the same change puts the holder within their limit.
 - The request carries on instead if it has no letter on record, if the address differs only in case, in any script, or if the holder already has 100 requests. Its next letter goes to the address as it now is. If it was undeliverable, it's reopened, and waits for the delay again.
+- An address that was corrected before this rule came in still waits for the next chaser, unless the editor reissues the request.
 - We don't read bounces that come back by mail.
 
 **Letters**

@@ -77,10 +77,15 @@ These are proved, given a book's holders as they were loaded. They hold for call
 - An answer is accepted only if its request was sent or it names exactly that request's quotations. It records the outcome and the fee that were given, and answers no other request. Withdrawing or reissuing a request, or changing a holder's terms, never answers one.
 - No change takes a holder past 100 requests.
 
+**A corrected address**
+- After a change of address, the holder's pending request is open and has no letter, so their next is a first letter. That leaves out a change of case, and a holder who already has 100 requests. Telling that two addresses differ only in case is only tested.
+- It never changes an answer or a fee, nor whether the holder blocks the press date, unless their limits change with it.
+
 **Letters**
 - A request's recorded letters are at least a week apart, and each gap is at least double the last, or 56 days. A letter is allowed as soon as its gap has passed.
 - An answered request stays answered, and no more letters are recorded for it.
 - A letter is recorded before the mail library is told to complete it. If the library reports a rejection or a failure, the letter is taken back, even from a request that has since ended. No other change drops a recorded letter, so one that went or may have gone stays.
+- `letter_overdue_since` is given exactly when an open request's next letter fell due over an hour ago, and is that time. A first letter's time is set when its request opens or is reopened, and no other change moves it. That it's set to the end of `REQUEST_DELAY` is only tested.
 
 **Saving**
 - The function that locks a book is called before a holder is read for a change, before the holders are read for a press date, and before a quotation is added or deleted. Adding or deleting one is then followed by the rules above, and what they give is what's passed on to be saved.
@@ -88,4 +93,4 @@ These are proved, given a book's holders as they were loaded. They hold for call
 
 Postgres also checks the press date rule at run time, at every commit. That check is tested on both limits, on pairs of grants and refusals, and on writes to each table that it reads.
 
-The proofs stop at SQL and at the mail library. So it's only tested that the statements find, lock, load and save the right rows; that a letter lists its request's quotations, and goes to the right address when it's due; and that the replies, the log and the roles are right. Random runs compare the server and its letters with a plain model. Other tests have crashes, mail outages, an answer or a quotation that races a letter, a real SMTP exchange with a login, two copies of the service at once, bad settings, and a book at its quotas. slow/slow_relay.py, which the gate doesn't run, has a relay that takes over a minute.
+The proofs stop at SQL and at the mail library. So it's only tested that the statements find, lock, load and save the right rows; that a letter lists its request's quotations, and goes to the right address when it's due; and that the replies, the log and the roles are right. Random runs compare the server and its letters with a plain model. Other tests have crashes, mail outages, an answer, a quotation or a new address that races a letter, an upgrade with a letter waiting, a real SMTP exchange with a login, two copies of the service at once, bad settings, and a book at its quotas. The scripts in slow/, which the gate doesn't run, have a relay that takes over a minute and one that refuses our login.
