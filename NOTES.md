@@ -4,7 +4,7 @@
 None.
 
 ## Rules that must always hold
-1. A book never has a press date while a holder who is over their limit is uncleared.
+1. A book never has a press date while a holder who is over their limit is uncleared, and so never while they have a quotation with no grant that covers its edition.
 2. A word is a maximal run of letters and digits, and an apostrophe or a hyphen between letters doesn't split it.
 3. Every quotation counts toward its holder's total, however short it is.
 4. A grant never clears a quotation that the holder wasn't asked about.
@@ -14,6 +14,8 @@ None.
 8. A holder whose permission we need is asked at the address that we now have, without waiting out the old address's chasers, save for the exceptions under "A corrected address".
 9. Correcting an address never changes an answer, a fee, or who blocks the press date.
 10. A letter that's more than an hour late always shows on its book, and no other letter does.
+11. Changing the edition never alters what a sent or ended request asked, or what was granted.
+12. No request opens for a quotation if its holder has answered one that lists it and asked for enough to cover the edition.
 
 ## Other rules
 **Counting**
@@ -32,15 +34,31 @@ None.
 - A lifted press date is shown as `lifted_press_date` until the production manager sets or clears the date. It doesn't come back by itself.
 - A book can have 1,000 holders and 5,000 quotations, and a passage 200,000 bytes. A title or a source can have 500 characters, a holder's name 200, and a note 2,000.
 
+**The edition**
+- Its author has 1 to 200 characters, and can't be blank. It can be replaced, but not removed.
+- Rights are a print run of 1 to 100,000,000, territories and formats. A territory is any two capitals, A to Z, or `world` alone. A format is `audio`, `ebook` or `print`. Neither list can be empty, and each is shown in alphabetical order, without repeats.
+- Rights *cover* others when their print run is at least as large, and they include all the others' territories and formats. `world` includes every territory, and no list of codes includes `world`. Absent rights are covered by anything, and cover only absent rights.
+- A new edition applies to all the book's holders at once, and lifts the press date if anyone becomes uncleared.
+- If anyone would need a 101st request, new rights get 409, and nothing changes. That includes a quotation that would have to wait for the answer to request 100.
+- In letters and in the log, rights are written as `print run 3000; GB, IE; ebook, print`.
+
 **Requests**
-- A holder has at most one pending request, which lists all that's uncleared when its first letter goes. A quotation that's entered later waits for the answer, unless the editor reissues the request or corrects the address.
+- A request asks for the edition's rights. They follow the edition only while it's pending with no letter on record, and that doesn't restart its delay.
+- A pending request that has a letter, whether it's open or undeliverable, is reissued if what it asked doesn't cover a new edition. Otherwise it carries on, with its chasers.
+- A holder has at most one pending request, which lists all that's uncleared when its first letter goes. A quotation that's entered or becomes uncleared later waits for the answer, unless the request is reissued or the address is corrected.
 - A grant covers only the quotations that its request listed. One that's entered later needs a new request, with its own chasers.
 - A holder can have 100 requests, counting withdrawn ones. After that, a new quotation or a change that needs another request is refused.
 - A request is withdrawn when nothing that it lists needs permission any more.
-- A refused quotation blocks the press date until it's deleted, the holder is back within their limit, or the answer is changed. Meanwhile the holder is asked for nothing more.
-- A new answer to a request replaces the old one. A withdrawn request can still be answered, which withdraws any later one that's pending. If two answers cover one quotation, a refusal wins.
+
+**Answers**
+- A quotation is cleared only by a single grant that lists it, covers the edition and isn't overridden. Grants don't add up. In the log, only such a quotation is `granted`, and the others of a holder within their limit are `within_limit`.
+- A refusal overrides a grant of the same quotation only if that grant covers what the refused request asked. So refusing a larger edition leaves the smaller one cleared, and a refusal of a request that asked for no rights overrides every grant.
+- An uncleared quotation is `refused` if any refusal lists it. If none does, it's `insufficient` if a granted request lists it, and what that request asked covers the edition. Any other is asked for, even if it was granted with no rights before the book had an edition.
+- A refused or insufficient quotation blocks the press date until it's deleted, the holder is back within their limit, or a changed answer or edition clears it. While a holder has one, they're asked for nothing more. If they have both, their standing is `refused`.
+- A new answer to a request replaces the old one. A withdrawn request can still be answered, which withdraws any later one that's pending.
 - An answer to a request that hasn't been sent has to give its `quotation_ids`, so that it can't cover one that was entered a moment ago.
-- Only a grant has a fee. It's from 0 to 1,000,000,000, with up to two places, in the publisher's own currency.
+- A grant may give rights that are narrower or wider than was asked. If it gives none, it grants what was asked, but that gets 409 if the request asks for rights and hasn't been sent.
+- Only a grant has rights, a credit line or a fee. A credit line has up to 500 characters. A fee is from 0 to 1,000,000,000, with up to two places, in the publisher's own currency.
 
 **A corrected address**
 - Changing a holder's `email` while their pending request has a letter on record works as a reissue does, whether it's open or undeliverable. The old request is withdrawn and keeps its letters. A new one lists all that's uncleared, goes as a first letter after the delay, and is chased from 7 days. None opens if the same change puts the holder within their limit.
@@ -50,6 +68,7 @@ None.
 
 **Letters**
 - A letter has the first 1,000 characters of each passage, and a chaser repeats the whole request.
+- Each letter gives the rights that its request asked, and the edition's author as it is when the letter goes.
 - Chasers never run out. After an outage, one late chaser goes, and the next gap doubles the one that really passed.
 - A letter counts as sent just before the relay gets its last line. So a crash at that instant loses it until the next chaser, and an answer that's recorded in that instant is too late to stop it. If the relay then doesn't take it, it stops counting.
 - A letter that may have gone is never sent again, even if the service or its database failed before a rejection was saved.
