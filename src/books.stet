@@ -1,4 +1,4 @@
-// The routes for books, their press dates and their permissions logs.
+// The routes for books, their editions, their press dates and their permissions logs.
 
 import json { Json }
 import time { Date }
@@ -11,11 +11,13 @@ import ./access { Editor, ProductionManager }
 import ./holders { Summary }
 import ./ledger
 import ./permissions_log
+import ./rights { Edition }
 
 pub fn add_routes(edit router: http.Router<Text>) {
   router.change("POST /books", add_book)
   router.query("GET /books", list_books)
   router.query("GET /books/:id", show_book)
+  router.change("PUT /books/:id/edition", set_edition)
   router.change("PUT /books/:id/press-date", set_press_date)
   router.change("DELETE /books/:id/press-date", clear_press_date)
   router.query("GET /books/:id/permissions.csv", export_log)
@@ -45,6 +47,7 @@ fn list_books(_: SignedIn<Text>, edit tx: Tx, paging: owned.Wanted<100>) -> Page
 data Report {
   id: Int,
   title: Text,
+  edition: Edition?,
   press_date: Date?,
   lifted_press_date: Date?,
   blockers: List<Summary>,
@@ -60,6 +63,7 @@ fn show_book(_: SignedIn<Text>, edit tx: Tx, id: Int) -> Report {
   Report {
     id,
     title: book.title,
+    edition: book.edition?.value,
     press_date: book.press.press_date,
     lifted_press_date: book.press.lifted_press_date,
     blockers: all.filter(each => each.blocks_press()).map(each => holders.summary(each, now)),
@@ -67,6 +71,10 @@ fn show_book(_: SignedIn<Text>, edit tx: Tx, id: Int) -> Report {
       .filter(each => not each.blocks_press())
       .map(each => holders.summary(each, now)),
   }
+}
+
+fn set_edition(_: Editor, edit tx: Tx, id: Int, edition: Edition) {
+  ledger.set_edition(edit tx, id, edition)
 }
 
 data PressDate is Json { date: Date }

@@ -121,6 +121,7 @@ pub Migrations is db.Schema {
           and job.tries = 0 and job.due_at is not null and request.status = 'open'
         """,
     ).ignorable(),
+    db.step("add_edition", "alter table book add column edition jsonb"),
   ]
 }
 

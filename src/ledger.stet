@@ -14,6 +14,7 @@ import ./letters
 import ./names
 import ./press { Press }
 import ./request { Request }
+import ./rights { Edition }
 
 // Quotas for one book, which keep it small enough to load at once.
 const max_holders = 1_000
@@ -37,7 +38,7 @@ Requests is tables.Shared { name = "request" }
 
 // ## Books
 
-pub data Book { id: Int, title: Text, press: Press }
+pub data Book { id: Int, title: Text, edition: json.AsText<Edition>?, press: Press }
 pub Book is Row
 
 // Returns the new book's id.
@@ -52,6 +53,11 @@ pub fn books(edit tx: Tx, wanted: PageRequest) -> Page<Book> {
 }
 
 pub fn book(edit tx: Tx, id: Int) -> Book { error.found(tx.find<Book>(Books.rows(), id)) }
+
+pub fn set_edition(edit tx: Tx, id: Int, edition: Edition) {
+  locked = lock_book(edit tx, id)
+  tx.save(Books.rows(), locked, Book { ..locked, edition: json.as_text(edition) })
+}
 
 // Fails with 409 if any holder blocks it.
 pub fn set_press_date(edit tx: Tx, id: Int, date: Date) {

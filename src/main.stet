@@ -26,6 +26,7 @@ claim never uses Db.write except [
   accounts.add_account,
   accounts.replace_token,
   ledger.add_book,
+  ledger.set_edition,
   ledger.set_press_date,
   ledger.clear_press_date,
   ledger.add_holder,

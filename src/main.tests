@@ -1172,6 +1172,68 @@ test "once a book has a press date, the database refuses each write that would u
   })
 }
 
+// ## Editions
+
+const small: Str = `{"print_run":3000,"territories":["GB","IE"],"formats":["print"]}`
+const large: Str = `{"print_run":10000,"territories":["world"],"formats":["ebook","print"]}`
+
+fn edition_json(rights: Str, author: Str = "Anon") -> Text {
+  json.object().put("author", author).raw("rights", rights).finish()
+}
+
+fn set_edition(editor: TestClient, rights: Str, author: Str = "Anon") -> Int {
+  editor.put("/books/1/edition", edition_json(rights, author)).status()
+}
+
+fn edition() -> Text { admin().get("/books/1").json_at("edition") }
+
+test "an editor sets an edition, whose lists are shown in order and without repeats" {
+  with_server(() => {
+    ann = start_book()
+    _ = ann.post("/books", `{"title":"Rivers"}`)
+    expect edition() == "null"
+    expect set_edition(ann, small.replace(`"GB","IE"`, `"IE","GB","IE"`)) == 204
+    expect edition() == edition_json(small)
+
+    repeated = large.replace(`"world"`, `"world","world"`).replace(`"ebook"`, `"print","ebook"`)
+    expect set_edition(ann, repeated, "é".repeat(200)) == 204
+    expect edition() == edition_json(large, "é".repeat(200))
+    expect ann.get("/books/2").json_at("edition") == "null"
+  })
+}
+
+test "bad editions are refused" {
+  with_server(() => {
+    ann = start_book()
+    for run in ["0", "100000001", "1.5", "null"] {
+      expect set_edition(ann, small.replace("3000", run)) == 400
+    }
+
+    for codes in ["", `"gb"`, `"world","GB"`, `"G"`, `"GBR"`, `"G1"`, `"É"`, `"WORLD"`, `"@["`] {
+      expect set_edition(ann, small.replace(`"GB","IE"`, codes)) == 400
+    }
+
+    for formats in [`["film"]`, "[]", "null"] {
+      expect set_edition(ann, small.replace(`["print"]`, formats)) == 400
+    }
+
+    for field in [`"print_run":3000,`, `"territories":["GB","IE"],`, `,"formats":["print"]`] {
+      expect set_edition(ann, small.replace(field, "")) == 400
+    }
+
+    for author in ["", " ", "a\u{0}b", "é".repeat(201)] {
+      expect set_edition(ann, small, author) == 400
+    }
+
+    expect set_edition(ann, "null") == 400
+    expect ann.put("/books/1/edition", json.object().raw("rights", small).finish()).status() == 400
+    expect set_edition(hire("max", :production_manager), small) == 403
+    expect ann.put("/books/9/edition", edition_json(small)).status() == 404
+    expect edition() == "null"
+    for run in ["1", "100000000"] { expect set_edition(ann, small.replace("3000", run)) == 204 }
+  })
+}
+
 // ## The permissions log
 
 test "the log has each quotation and request, and each fee once" {
@@ -1380,6 +1442,7 @@ fn set_up_staff(name: Str) -> Customer {
   _ = editor.put("/holders/{holder}/requests/2/answer", refusal.finish())
   _ = editor.put("/holders/{holder}/requests/2/answer", grant.put("fee", 5).finish())
   _ = editor.patch("/holders/{holder}", `{"line_limit":5}`)
+  _ = editor.put("/books/{book}/edition", edition_json(small, name))
 
   Customer {
     people: [editor, manager],
