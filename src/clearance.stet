@@ -7,6 +7,7 @@ import smtp
 import sql { Row }
 import unicode
 import ./request { Fee, Request, Status }
+import ./rights { Edition, Rights, covers }
 
 type Name = Text where it.char_count() <= 200 and not it.is_blank(), "must be 1 to 200 characters"
 type Email = Text where smtp.Address.parse_international(it) is not none, "must be an email address"
@@ -20,16 +21,19 @@ pub Terms is Row
 pub data Extent { words: Size, lines: Size }
 pub Extent is Row
 
-// Requests are in order of number, and only the last can be pending.
+// `edition` is their book's. Requests are in order of number, and only the last can be pending.
 pub data Holder {
   id: Int,
   book_id: Int,
   terms: Terms,
+  edition: Edition? = none,
   quotations: Map<Int, Extent> = Map(),
   requests: List<Request> = [],
 }
 
 // ## Who is cleared
+
+fn Holder.rights_needed(self) -> Rights? { @edition?.rights }
 
 pub fn Holder.words(self) -> i128 { maps.sum(@quotations, quotation => quotation.words) }
 pub fn Holder.lines(self) -> i128 { maps.sum(@quotations, quotation => quotation.lines) }
@@ -127,17 +131,20 @@ spec fn Holder.is_uncleared(self, id: Int) -> Bool {
   @is_over_limit() and @quotations.has(id) and not @has_granted(id)
 }
 
-// Whether there's reason to go on with a request: it lists something that needs permission, and the
-// holder hasn't refused anything that's still in the book.
+// Whether there's reason to go on with a request: it lists something that needs permission, it asks
+// for enough, and the holder hasn't refused anything that's still in the book.
 spec fn Holder.has_use_for(self, request: Request) -> Bool {
   (any id in request.quotation_ids { @is_uncleared(id) })
+    and covers(request.rights_asked, @edition?.rights)
     and every id, _ in @quotations { not @has_refused(id) }
 }
 
-// A pending request has a use, and until it's sent, it lists exactly what's uncleared.
+// A pending request has a use. Until it's sent, it lists exactly what's uncleared, and asks for
+// exactly the edition's rights.
 spec fn Holder.asks_for_what_is_needed(self) -> Bool {
   if @requests.last() is some(last) and last.is_pending() {
     @has_use_for(last)
+      and (last.is_sent() or last.rights_asked == @edition?.rights)
       and (last.is_sent() or every id: Int { last.quotation_ids.has(id) == @is_uncleared(id) })
   } else {
     true
@@ -151,7 +158,7 @@ spec fn Holder.is_in_order(self) -> Bool {
   }
 }
 
-// Opens, widens or withdraws the pending request, to suit the quotations as they now are.
+// Opens, widens or withdraws the pending request, to suit the quotations and the edition.
 fn Holder.settle(edit self) {
   claim @asks_for_what_is_needed()
 
@@ -175,16 +182,24 @@ fn Holder.settle(edit self) {
   // After a refusal it's the editor's turn, and cutting the passage may leave nothing to ask for.
   if wanted.any(id => @has_refused(id)) { wanted = Set() }
 
+  needed = @rights_needed()
   if edit @requests.last() is some(last) and last.is_pending() {
-    if not last.is_sent() and not wanted.is_empty() { last.quotation_ids = wanted }
+    if not last.is_sent() and not wanted.is_empty() {
+      last.quotation_ids = wanted
+      last.rights_asked = needed
+    }
 
     // Quotations that a sent request doesn't list have to wait for the next one.
-    if last.quotation_ids.has_any(wanted) { return }
+    if last.quotation_ids.has_any(wanted) and covers(last.rights_asked, needed) { return }
     last.withdraw()
   }
 
   if not wanted.is_empty() {
-    @requests.push(Request { number: @requests.size + 1, quotation_ids: wanted })
+    @requests.push(Request {
+      number: @requests.size + 1,
+      quotation_ids: wanted,
+      rights_asked: needed,
+    })
   }
 }
 
@@ -209,7 +224,8 @@ pub fn Holder.apply(
   // What a holder was asked can't change once it's been sent, answered or withdrawn.
   claim @requests.size >= (old @requests).size
   claim every at, was in old @requests {
-    @requests[at].quotation_ids == was.quotation_ids
+    (@requests[at].quotation_ids == was.quotation_ids
+        and @requests[at].rights_asked == was.rights_asked)
       or (@requests[at].is_pending() and not @requests[at].is_sent())
   }
 
@@ -406,7 +422,7 @@ pub fn Holder.answer(edit self, number: Int, answer: Answer, now: Moment) {
 // ## Letters
 
 // What a letter is written from.
-pub data Letter { email: Text, request: Request }
+pub data Letter { email: Text, author: Text?, request: Request }
 
 spec fn Holder.is_well_spaced(self) -> Bool {
   every each in @requests { each.is_well_spaced() }
@@ -418,7 +434,7 @@ pub fn Holder.open_request(self) -> read Request? {
 }
 
 pub fn Holder.next_letter(self) -> Letter? {
-  Letter { email: @terms.email, request: try @open_request() }
+  Letter { email: @terms.email, author: @edition?.author, request: try @open_request() }
 }
 
 // Returns when the next letter fell due, if that's more than an hour ago.
@@ -450,6 +466,7 @@ pub fn Holder.hand_over(edit self, letter: Letter, now: Moment) {
     == ((old @requests).last() == some(letter.request)
       and letter.request.status is :open
       and letter.email == @terms.email
+      and letter.author == @edition?.author
       and letter.request.is_letter_due(now))
   claim if succeeds {
     @requests.last()?.sent_at == some(letter.request.sent_at + [now])

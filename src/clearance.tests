@@ -64,6 +64,38 @@ test "a bounce from an old address doesn't stop the letters to a new one" {
   expect holder.standing() == :awaiting_answer
 }
 
+fn edition_by(author: Str, print_run: Int) -> Edition {
+  wanted =
+    json.object().put("print_run", print_run).put("territories", ["GB"]).put("formats", ["print"])
+  json.decode<Edition>(json.object().put("author", author).object("rights", wanted).finish())
+}
+
+// The ledger loads the holder with the new edition, and applies an empty change.
+fn Holder.move_to_edition(edit self, edition: Edition) {
+  @edition = edition
+  @apply(_ => {}, unsent: none, delay_ends_at: start)
+}
+
+test "a letter that was written before the edition changed doesn't go" {
+  var holder = asked_holder()
+  holder.move_to_edition(edition_by("Anon", 3_000))
+  letter = holder.letter()
+  holder.move_to_edition(each(edition_by("Ann Ward", 3_000), edition_by("Anon", 2_000)))
+  expect holder.hand_over(letter, start) fails _
+  holder.hand_over(holder.letter(), start)
+}
+
+test "a request follows the edition again if its only letter is taken back" {
+  var holder = asked_holder()
+  (larger, smaller) = (edition_by("Anon", 3_000), edition_by("Anon", 2_000))
+  holder.move_to_edition(larger)
+  holder.hand_over(holder.letter(), start + day)
+  holder.move_to_edition(smaller)
+  expect holder.requests[1].rights_asked == larger.rights
+  holder.apply(_ => {}, unsent: start + day, delay_ends_at: start)
+  expect holder.requests.size == 2 and holder.requests[1].rights_asked == smaller.rights
+}
+
 test "a letter is overdue after an hour, and again if the relay doesn't take it" {
   var holder = asked_holder()
   due = start + day

@@ -122,6 +122,7 @@ pub Migrations is db.Schema {
         """,
     ).ignorable(),
     db.step("add_edition", "alter table book add column edition jsonb"),
+    db.step("add_request_rights_asked", "alter table request add column rights_asked jsonb"),
   ]
 }
 

@@ -54,9 +54,13 @@ pub fn books(edit tx: Tx, wanted: PageRequest) -> Page<Book> {
 
 pub fn book(edit tx: Tx, id: Int) -> Book { error.found(tx.find<Book>(Books.rows(), id)) }
 
+// Fails with 409 if any holder would need more requests than they can have.
 pub fn set_edition(edit tx: Tx, id: Int, edition: Edition) {
   locked = lock_book(edit tx, id)
   tx.save(Books.rows(), locked, Book { ..locked, edition: json.as_text(edition) })
+  for stored in holders_of(edit tx, locked) {
+    _ = apply_and_save(edit tx, stored, _ => {}, unsent: none)
+  }
 }
 
 // Fails with 409 if any holder blocks it.
@@ -101,6 +105,7 @@ fn lock_book_of(edit tx: Tx, holder_id: Int) -> Book {
 
 // `name_key` is unique in a book, so that two spellings of a name can't split a holder's total.
 data HolderRow is Row { id: Int, book_id: Int, name_key: Text, terms: Terms }
+data HolderWithEdition is Row { holder: HolderRow, edition: json.AsText<Edition>? }
 data ExtentRow is Row { id: Int, holder_id: Int, extent: Extent }
 data RequestRow { holder_id: Int, request: Request }
 RequestRow is Row { keyed_by = ["holder_id", "number"] }
@@ -144,8 +149,12 @@ pub fn holders_of(edit tx: Tx, book: Book) -> List<Holder> {
 
 fn load_holders(edit tx: Tx, wanted: sql.Writable<Holders, sql.Everyone>) -> List<Holder> {
   var holders = Map<Int, Holder>()
-  for found in tx.all<HolderRow>("select * from {wanted} order by id") {
-    holders[found.id] = Holder { id: found.id, book_id: found.book_id, terms: found.terms }
+  for found in tx.all<HolderWithEdition>("""
+    select holder.*, book.edition from {wanted} join {Books.rows()} on book.id = holder.book_id
+    order by holder.id
+    """) {
+    HolderRow { id, book_id, terms, .. } = found.holder
+    holders[id] = Holder { id, book_id, terms, edition: found.edition?.value }
   }
 
   ids = holders.keys()
@@ -184,20 +193,12 @@ fn update_holder(
   // The holder is read under the book's lock, so no answer can land between that and the save.
   claim before holder { lock_book_of(_, id) returned _ }
 
-  // What's saved is what the rules gave, so their claims hold of it.
   claim if succeeds { save_holder returned _ }
-  claim before save_holder(_, _, saved) {
-    any Holder.apply(applied, _, _, _) returned _ { identical(applied, saved) }
-  }
-
   claim before save_press(_, _, changed) {
     last lock_book_of returned found
       and last save_holder(_, _, saved) returned _
       and changed == found.press.after_change_to(saved)
   }
-
-  // No change of any kind makes a holder too large to load again.
-  claim before save_holder(_, was, saved) { saved.requests.size <= max(was.requests.size, 100) }
 
   // A holder who blocks the press date is never saved without lifting it.
   claim if succeeds {
@@ -208,13 +209,35 @@ fn update_holder(
   }
 
   locked = lock_book_of(edit tx, id)
-  before = holder(edit tx, id)
+  after = apply_and_save(edit tx, holder(edit tx, id), change, unsent)
+  save_press(edit tx, locked, locked.press.after_change_to(after))
+}
+
+// The caller has locked the book, and has to lift its press date if the result blocks that.
+fn apply_and_save(
+  edit tx: Tx,
+  before: Holder,
+  change: pure fn(edit Holder) fails error.Error,
+  unsent: Moment?,
+) -> Holder {
+  // What's saved is what the rules gave, so their claims hold of it.
+  claim if succeeds {
+    last save_holder(_, _, saved) returned _ and identical(saved, result)
+  }
+
+  claim before save_holder(_, _, saved) {
+    any Holder.apply(applied, _, _, _) returned _ { identical(applied, saved) }
+  }
+
+  // No change of any kind makes a holder too large to load again.
+  claim before save_holder(_, was, saved) { saved.requests.size <= max(was.requests.size, 100) }
+
   var after = copy before
   after.apply(change, unsent, letters.end_of_delay())
   if after.requests.size > before.requests.size { require_room_for_request(before) }
   save_holder(edit tx, before, after)
-  save_press(edit tx, locked, locked.press.after_change_to(after))
   letters.update_queue(edit tx, before, after)
+  after
 }
 
 fn require_room_for_request(holder: Holder) {

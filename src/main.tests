@@ -1177,6 +1177,9 @@ test "once a book has a press date, the database refuses each write that would u
 const small: Str = `{"print_run":3000,"territories":["GB","IE"],"formats":["print"]}`
 const large: Str = `{"print_run":10000,"territories":["world"],"formats":["ebook","print"]}`
 
+const small_text: Str = "print run 3000; GB, IE; print"
+const large_text: Str = "print run 10000; world; ebook, print"
+
 fn edition_json(rights: Str, author: Str = "Anon") -> Text {
   json.object().put("author", author).raw("rights", rights).finish()
 }
@@ -1231,6 +1234,113 @@ test "bad editions are refused" {
     expect ann.put("/books/9/edition", edition_json(small)).status() == 404
     expect edition() == "null"
     for run in ["1", "100000000"] { expect set_edition(ann, small.replace("3000", run)) == 204 }
+  })
+}
+
+// Sets any edition. Each of that many holders allows 5 words, and has one quotation of 6, whose id
+// is the same as theirs. Returns the editor.
+fn start_edition(rights: Str?, holders: Int = 1) -> TestClient {
+  ann = hire("ann", :editor)
+  _ = ann.post("/books", `{"title":"Tides"}`)
+  if rights is some(first) { expect set_edition(ann, first) == 204 }
+  for name in ["faber", "picador"][..holders] {
+    _ = quote(ann, 6, holder: ann.post("/books/1/holders", holder_json(name, 5)).int_at("id"))
+  }
+
+  ann
+}
+
+fn request_field(number: Int, field: Str, holder: Int = 1) -> Text {
+  admin().get("/holders/{holder}").json_at("requests.{number - 1}.{field}")
+}
+
+// Expects just this letter to holder 1 after that time, and returns its text.
+fn letter_after(time: Duration, subject: Str) -> Text {
+  since = checkpoint()
+  expect_letter_after(time, "faber@example.com", "{subject}: Tides")
+  last_as_reply(since.outgoing_calls("MAIL")).body
+}
+
+test "a request follows the edition until its letter goes, and each letter has the current author" {
+  with_server(() => {
+    ann = start_edition(none)
+    expect not ann.get("/holders/1").contains("rights_asked")
+    skip(4m)
+    for rights in [small, large, small] {
+      expect set_edition(ann, rights) == 204
+      expect requests() == ["open [1]"] and request_field(1, "rights_asked") == rights
+    }
+
+    first = letter_after(6m, "Permission request 1-1")
+    expect first.contains(`"Tides" by Anon.`) and first.lines().has(small_text)
+    expect set_edition(ann, small, "Ann Ward") == 204
+    chaser = letter_after(day * 7, "Reminder 1: Permission request 1-1")
+    expect chaser.contains(`"Tides" by Ann Ward.`) and chaser.lines().has(small_text)
+  })
+}
+
+test "a first edition reissues a request that was sent without one, even if it's undeliverable" {
+  is_undeliverable = each(false, true)
+  with_server(() => {
+    ann = start_edition(none)
+    first = letter_after(10m, "Permission request 1-1")
+    expect first.contains(`in "Tides".`) and not first.contains("rights")
+    if is_undeliverable {
+      set_peer("smtp", :status(550))
+      skip(day * 7)
+      expect becomes_true(1m, () => standing() == "undeliverable")
+      set_peer("smtp", :ok)
+    }
+
+    expect set_edition(ann, small) == 204
+    expect requests() == ["withdrawn [1]", "open [1]"]
+    expect not ann.get("/holders/1").json_at("requests.0").contains("rights_asked")
+    expect letter_after(10m, "Permission request 1-2").contains(small_text)
+  })
+}
+
+// Holder 1 is asked for Large, which is more than Small but doesn't have audio.
+fn shrink_and_then_change_format() -> TestClient {
+  ann = start_edition(large)
+  skip(10m)
+  skip(day * 2)
+  expect set_edition(ann, small) == 204
+  expect requests() == ["open [1]"]
+  expect letter_after(day * 5, "Reminder 1: Permission request 1-1").contains(large_text)
+
+  skip(day)
+  expect set_edition(ann, small.replace(`"print"`, `"audio"`)) == 204
+  expect requests() == ["withdrawn [1]", "open [1]"]
+  expect letter_after(10m, "Permission request 1-2").contains("print run 3000; GB, IE; audio")
+  ann
+}
+
+test "a sent request carries on while what it asked covers the edition" {
+  with_server(() => {
+    _ = shrink_and_then_change_format()
+    expect request_field(1, "rights_asked") == large
+  })
+}
+
+// Some of these editions land while the first letter is being written or sent.
+test "an edition that races the first letter leaves each request asking what its letter did" {
+  lag = 500ms * each(0..16)
+  with_server(() => {
+    (ann, since) = (start_edition(small), checkpoint())
+    set_peer("sql", :slow(200ms))
+    move_clock(10m)
+    wait(lag)
+    expect set_edition(ann, large) == 204
+    wait(10s)
+    skip(10m)
+    wait(10s)
+
+    letters = since.outgoing_calls("MAIL")
+    expect letters.size == requests().size and letters[letters.size - 1].contains(large_text)
+    expect request_field(letters.size, "rights_asked") == large
+    if letters.size > 1 {
+      expect letters[0].contains(small_text) and request_field(1, "rights_asked") == small
+    }
   })
 }
 

@@ -3,6 +3,7 @@
 import error
 import json { Json }
 import sql { Row }
+import ./rights { Rights }
 
 const first_gap = 24h * 7
 const longest_gap = 24h * 56
@@ -19,6 +20,7 @@ pub type Fee = Decimal(2) where 0 <= it <= 1_000_000_000
 pub data Request {
   number: Int,
   quotation_ids: Set<Int>,
+  rights_asked: Rights? = none,
   status: Status = :open,
   delay_ends_at: Moment = Moment.epoch(),
   sent_at: List<Moment> = [],

@@ -78,6 +78,30 @@ fn Rights.territories(self) -> List<Territory> {
 
 fn Rights.format_list(self) -> List<Format> { Format.all.filter(format => @formats[Int(format)]) }
 
+pub Rights is Shown {
+  fn text(self) -> Text {
+    formats = @format_list().map(format => format.name)
+    "print run {@print_run}; {@territories().join(", ")}; {formats.join(", ")}"
+  }
+}
+
+// Whether `held` is enough for `needed`. Rights are absent where a book had no edition.
+pub fn covers(held: Rights?, needed: Rights?) -> Bool {
+  wanted = needed else return true
+  given = held else return false
+  given.print_run >= wanted.print_run
+    and (given.is_world or (not wanted.is_world and given.has_codes_of(wanted)))
+    and Format.all.all(format => given.formats[Int(format)] or not wanted.formats[Int(format)])
+}
+
+fn Rights.has_codes_of(self, other: Rights) -> Bool {
+  for first, row in other.codes {
+    if (@codes[first] & row) != row { return false }
+  }
+
+  true
+}
+
 type Author = Text where it.char_count() <= 200 and not it.is_blank(), "must be 1 to 200 characters"
 
 pub data Edition { author: Author, rights: Rights }

@@ -26,7 +26,12 @@ pub fn write(
     text.add("We wrote on {time.date(first)}, and haven't yet had your answer.\n\n")
   }
 
-  text.add("We ask your permission to quote these passages in \"{title}\".\n\n")
+  byline = if holder.edition is some(edition) { " by {edition.author}" } else { "" }
+  text.add("We ask your permission to quote these passages in \"{title}\"{byline}.\n\n")
+  if request.rights_asked is some(rights) {
+    text.add("The rights that we ask for are:\n{rights}\n\n")
+  }
+
   for excerpt in excerpts { text.add("{describe(excerpt)}\n\n") }
   text.add("Please reply to say whether you grant it, and for what fee, ")
   text.add("giving the reference {reference}.\n")
