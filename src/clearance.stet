@@ -260,6 +260,7 @@ pub fn Holder.apply(
       kept = @requests[at]
       (kept.status == was.status or not (was.is_answered() or kept.is_answered()))
         and (kept.answered_at, kept.fee, kept.note) == (was.answered_at, was.fee, was.note)
+        and (kept.rights_granted, kept.credit_line) == (was.rights_granted, was.credit_line)
     }
   }
 
@@ -352,13 +353,17 @@ pub type Outcome = granted | refused
 pub Outcome is Json
 
 type Note = Text where it.char_count() <= 2_000, "must be at most 2,000 characters"
+type CreditLine = Text where it.char_count() <= 500, "must be at most 500 characters"
 
 // `quotation_ids` are those that the editor takes the request to be about. They're needed
-// unless it has been sent, since until then it can gain quotations at any moment.
+// unless it has been sent, since until then it can gain quotations at any moment. The rights that
+// it asks for can change too, so a grant of it has to give its own.
 pub data Answer {
   outcome: Outcome,
   fee: Fee? = none,
   note: Note? = none,
+  rights: Rights? = none,
+  credit_line: CreditLine? = none,
   quotation_ids: Set<Int>? = none,
 }
 
@@ -367,12 +372,16 @@ pub Answer is Json
 // Records the answer to a request, in place of any earlier one. It may have been withdrawn, since
 // an answer can cross with that.
 pub fn Holder.answer(edit self, number: Int, answer: Answer, now: Moment) {
-  // A grant can't reach a quotation that neither a letter nor the editor has named.
+  // A grant can't reach a quotation or a right that neither a letter nor the editor has named.
   claim succeeds
     == ((old @requests).get(number - 1) is some(asked)
       and (answer.quotation_ids == some(asked.quotation_ids)
         or (answer.quotation_ids is none and asked.is_sent()))
-      and (answer.outcome is :granted or answer.fee is none))
+      and if answer.outcome is :granted {
+        answer.rights is not none or asked.rights_asked is none or asked.is_sent()
+      } else {
+        answer.fee is none and answer.rights is none and answer.credit_line is none
+      })
 
   claim if succeeds {
     answered = @requests[number - 1]
@@ -380,6 +389,17 @@ pub fn Holder.answer(edit self, number: Int, answer: Answer, now: Moment) {
       and (answered.status is :granted) == (answer.outcome is :granted)
       and (answered.answered_at, answered.fee) == (some(now), answer.fee)
       and answered.note == answer.note
+      and answered.credit_line == answer.credit_line
+  }
+
+  // What's granted is what the editor gave, or else what was asked.
+  claim if succeeds {
+    @requests[number - 1].rights_granted
+      == if answer.outcome is :granted and answer.rights is none {
+        (old @requests)[number - 1].rights_asked
+      } else {
+        answer.rights
+      }
   }
 
   // No other request is answered by it.
@@ -397,12 +417,21 @@ pub fn Holder.answer(edit self, number: Int, answer: Answer, now: Moment) {
     fail error.bad_request("a refusal has no fee")
   }
 
+  if answer.outcome is :refused and (answer.rights is not none or answer.credit_line is not none) {
+    fail error.bad_request("a refusal has no rights or credit_line")
+  }
+
   if answer.quotation_ids is none and not @requests[at].is_sent() {
     fail error.conflict("the request hasn't been sent, so give its quotation_ids", code: "not_sent")
   }
 
   if answer.quotation_ids is some(ids) and ids != @requests[at].quotation_ids {
     fail error.conflict("quotation_ids must be the request's", code: "other_quotations")
+  }
+
+  grants_as_asked = answer.outcome is :granted and answer.rights is none
+  if grants_as_asked and @requests[at].rights_asked is not none and not @requests[at].is_sent() {
+    fail error.conflict("the request hasn't been sent, so give the rights", code: "not_sent")
   }
 
   // A later request may ask for what this answer settles, so it mustn't be chased as it stands.
@@ -417,6 +446,8 @@ pub fn Holder.answer(edit self, number: Int, answer: Answer, now: Moment) {
   answered.answered_at = now
   answered.fee = answer.fee
   answered.note = answer.note
+  answered.rights_granted = if grants_as_asked { answered.rights_asked } else { answer.rights }
+  answered.credit_line = answer.credit_line
 }
 
 // ## Letters

@@ -123,6 +123,14 @@ pub Migrations is db.Schema {
     ).ignorable(),
     db.step("add_edition", "alter table book add column edition jsonb"),
     db.step("add_request_rights_asked", "alter table request add column rights_asked jsonb"),
+    db.step(
+      "add_request_rights_granted",
+      """
+        alter table request add column rights_granted jsonb, add column credit_line text,
+          add constraint only_a_grant_has_rights
+            check (status = 'granted' or (rights_granted is null and credit_line is null))
+        """,
+    ),
   ]
 }
 

@@ -398,6 +398,8 @@ test "each field takes up to its limit, and no more" {
 
     note = json.object().put("outcome", "granted").put("note", "é".repeat(2_000 + excess))
     expect answer(ann, 1, note.finish()) == changed
+    credit = json.object().put("outcome", "granted").put("credit_line", "é".repeat(500 + excess))
+    expect answer(ann, 1, credit.finish()) == changed
     fee = json.object().put("outcome", "granted").raw("fee", "1000000000.0{excess}")
     expect answer(ann, 1, fee.finish()) == changed
   })
@@ -765,7 +767,7 @@ test "a corrected address gets a new request, whose chasers start again" {
     set_address(ann, "new@faber.example")
     expect requests() == ["withdrawn [1]", "open [1]"]
     log = csv.rows(ann.get("/books/1/permissions.csv").body, ',')
-    expect log[2][2..].join("|") == "request|1|withdrawn||||||#1|2027-03-01|3|||"
+    expect log[2][2..].join("|") == "request|1|withdrawn||||||#1|2027-03-01|3||||||"
 
     expect_letter_after(10m, "new@faber.example", "Permission request 1-2: Tides")
     expect not last_as_reply(since.outgoing_calls("MAIL")).contains("We wrote")
@@ -1322,6 +1324,65 @@ test "a sent request carries on while what it asked covers the edition" {
   })
 }
 
+fn grant_of(rights: Str) -> Text {
+  json.object().put("outcome", "granted").raw("rights", rights).put("quotation_ids", [1]).finish()
+}
+
+// Returns the cells of the log's row for a quotation or a request, in a book with one holder.
+fn log_row(entry: Str, number: Int) -> List<Text> {
+  rows = csv.rows(admin().get("/books/1/permissions.csv").body, ',')
+  rows.first_where(row => row[2] == entry and row[3] == "{number}") else panic("it's in the log")
+}
+
+test "a grant without rights grants what was asked, and the log has both and the credit line" {
+  with_server(() => {
+    ann = start_edition(small.replace(`"GB","IE"`, `"IE","GB","IE"`))
+    first = letter_after(10m, "Permission request 1-1")
+    chaser = letter_after(day * 7, "Reminder 1: Permission request 1-1")
+    for letter in [first, chaser] {
+      expect letter.contains("Anon") and letter.contains(small_text)
+    }
+
+    expect log_row("request", 1)[16..] == [small_text, "", ""]
+
+    grant: Str = `{"outcome":"granted","fee":150,"credit_line":"By permission of Faber"}`
+    expect answer(ann, 1, grant) == 204
+    expect request_field(1, "rights_granted") == small and standing() == "cleared"
+    expect request_field(1, "credit_line") == `"By permission of Faber"`
+    expect log_row("request", 1)[16..] == [small_text, small_text, "By permission of Faber"]
+    expect log_row("quotation", 1)[16..] == ["", "", ""]
+  })
+}
+
+test "a grant may give other rights, and a refusal has neither rights nor a credit line" {
+  with_server(() => {
+    ann = start_edition(small)
+    skip(10m)
+    expect answer(ann, 1, `{"outcome":"granted","credit_line":"Faber"}`) == 204
+    expect answer(ann, 1, grant_of(large)) == 204
+    expect log_row("request", 1)[16..] == [small_text, large_text, ""]
+
+    expect answer(ann, 1, grant_of(large).replace("granted", "refused")) == 400
+    expect answer(ann, 1, `{"outcome":"refused","credit_line":""}`) == 400
+    expect answer(ann, 1, grant_of(large.replace("10000", "0"))) == 400
+    expect request_field(1, "rights_granted") == large
+
+    expect answer(ann, 1, `{"outcome":"refused"}`) == 204
+    holder = ann.get("/holders/1")
+    expect not holder.contains("rights_granted") and not holder.contains("credit_line")
+  })
+}
+
+test "a request that hasn't been sent can be refused, but a grant of it has to give its rights" {
+  with_server(() => {
+    ann = start_edition(small)
+    expect answer(ann, 1, `{"outcome":"granted","quotation_ids":[1]}`) == 409
+    expect answer(ann, 1, `{"outcome":"refused","quotation_ids":[1]}`) == 204
+    expect answer(ann, 1, `{"outcome":"granted","quotation_ids":[1]}`) == 409
+    expect answer(ann, 1, grant_of(small)) == 204 and standing() == "cleared"
+  })
+}
+
 // Some of these editions land while the first letter is being written or sent.
 test "an edition that races the first letter leaves each request asking what its letter did" {
   lag = 500ms * each(0..16)
@@ -1364,15 +1425,15 @@ test "the log has each quotation and request, and each fee once" {
     (faber, picador) = ("faber|faber@example.com", "picador|picador@example.com")
     expect csv.rows(log.body, ',').map(cells => cells.join("|")) == [
       "holder|email|entry|number|status|source|passage|form|words|lines"
-        + "|quotations|sent_on|chasers|answered_on|fee|note",
-      "{faber}|quotation|1|granted|The Sea, p. 4|{"wave ".repeat(11)}|prose|11|0||||||",
-      "{faber}|quotation|2|granted|The Sea, p. 4|Sea, \"sea\"|verse|2|1||||||",
-      "{faber}|quotation|5|uncleared|The Sea, p. 4|wave |prose|1|0||||||",
-      "{faber}|request|1|granted||||||#1 #2|2027-03-01|1|2027-03-08|150.00|Print only",
-      "{faber}|request|2|open||||||#5||0|||",
-      "{picador}|quotation|3|refused|The Sea, p. 4|wave |prose|1|0||||||",
-      "{picador}|request|1|refused||||||#3|2027-03-01|1|2027-03-08||",
-      "virago|virago@example.com|quotation|4|within_limit|The Sea, p. 4|'=SUM(A1)|prose|2|0||||||",
+        + "|quotations|sent_on|chasers|answered_on|fee|note|rights_asked|rights_granted|credit_line",
+      "{faber}|quotation|1|granted|The Sea, p. 4|{"wave ".repeat(11)}|prose|11|0|||||||||",
+      "{faber}|quotation|2|granted|The Sea, p. 4|Sea, \"sea\"|verse|2|1|||||||||",
+      "{faber}|quotation|5|uncleared|The Sea, p. 4|wave |prose|1|0|||||||||",
+      "{faber}|request|1|granted||||||#1 #2|2027-03-01|1|2027-03-08|150.00|Print only|||",
+      "{faber}|request|2|open||||||#5||0||||||",
+      "{picador}|quotation|3|refused|The Sea, p. 4|wave |prose|1|0|||||||||",
+      "{picador}|request|1|refused||||||#3|2027-03-01|1|2027-03-08|||||",
+      "virago|virago@example.com|quotation|4|within_limit|The Sea, p. 4|'=SUM(A1)|prose|2|0|||||||||",
     ]
   })
 }
@@ -1550,7 +1611,8 @@ fn set_up_staff(name: Str) -> Customer {
   refusal = json.object().put("outcome", "refused").put("quotation_ids", ids).put("note", name)
   _ = editor.post("/holders/{holder}/requests/1/reissue", "")
   _ = editor.put("/holders/{holder}/requests/2/answer", refusal.finish())
-  _ = editor.put("/holders/{holder}/requests/2/answer", grant.put("fee", 5).finish())
+  in_full = grant.put("fee", 5).raw("rights", small).put("credit_line", name)
+  _ = editor.put("/holders/{holder}/requests/2/answer", in_full.finish())
   _ = editor.patch("/holders/{holder}", `{"line_limit":5}`)
   _ = editor.put("/books/{book}/edition", edition_json(small, name))
 

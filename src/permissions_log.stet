@@ -29,6 +29,9 @@ data Entry {
   answered_on: Date? = none,
   fee: Fee? = none,
   note: Text? = none,
+  rights_asked: Text? = none,
+  rights_granted: Text? = none,
+  credit_line: Text? = none,
 }
 
 Entry is csv.Csv
@@ -90,5 +93,8 @@ fn request_entry(holder: Holder, request: Request) -> Entry {
     answered_on: request.answered_at.map(at => time.date(at)),
     fee: request.fee,
     note: request.note,
+    rights_asked: request.rights_asked.map(rights => rights.text()),
+    rights_granted: request.rights_granted.map(rights => rights.text()),
+    credit_line: request.credit_line,
   }
 }

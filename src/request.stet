@@ -27,6 +27,8 @@ pub data Request {
   answered_at: Moment? = none,
   fee: Fee? = none,
   note: Text? = none,
+  rights_granted: Rights? = none,
+  credit_line: Text? = none,
 }
 
 pub Request is Json { skip delay_ends_at }
