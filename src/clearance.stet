@@ -48,7 +48,7 @@ pub fn Holder.is_over_limit(self) -> Bool {
 }
 
 // Whether a request that lists the quotation has this status. Claims use this, so that they don't
-// move with a slip in the two functions below.
+// move with a slip in the functions below.
 spec fn Holder.has_request(self, quotation_id: Int, status: Status) -> Bool {
   any each in @requests {
     each.status == status and each.quotation_ids.has(quotation_id)
@@ -61,13 +61,65 @@ pub fn Holder.has_refused(self, quotation_id: Int) -> Bool {
   @requests.any(each => each.status is :refused and each.quotation_ids.has(quotation_id))
 }
 
-// If a holder has answered two requests for one quotation differently, the refusal counts.
+// Whether one grant covers the edition. A refusal overrides it if it covers what was refused.
 pub fn Holder.has_granted(self, quotation_id: Int) -> Bool {
-  claim result
-    == (@has_request(quotation_id, :granted) and not @has_request(quotation_id, :refused))
+  claim result == any grant in @requests {
+    grant.status is :granted
+      and grant.quotation_ids.has(quotation_id)
+      and covers(grant.rights_granted, @edition?.rights)
+      and every refusal in @requests {
+        if refusal.status is :refused and refusal.quotation_ids.has(quotation_id) {
+          not covers(grant.rights_granted, refusal.rights_asked)
+        }
+      }
+  }
 
-  @requests.any(each => each.status is :granted and each.quotation_ids.has(quotation_id))
-    and not @has_refused(quotation_id)
+  // Where no request asked for rights, as in a book with no edition, a refusal always wins.
+  claim if @edition is none and every each in @requests { each.rights_asked is none } {
+    result == (@has_request(quotation_id, :granted) and not @has_request(quotation_id, :refused))
+  }
+
+  needed = @rights_needed()
+  @requests.any(grant => {
+    grant.status is :granted
+      and grant.quotation_ids.has(quotation_id)
+      and covers(grant.rights_granted, needed)
+      and not @has_refused_within(grant.rights_granted, quotation_id)
+  })
+}
+
+fn Holder.has_refused_within(self, granted: Rights?, quotation_id: Int) -> Bool {
+  @requests.any(each => {
+    each.status is :refused
+      and each.quotation_ids.has(quotation_id)
+      and covers(granted, each.rights_asked)
+  })
+}
+
+// Whether they've given this answer to a request for the quotation that asked for enough.
+spec fn Holder.has_answered_for_edition(self, quotation_id: Int, status: Status) -> Bool {
+  any each in @requests {
+    each.status == status
+      and each.quotation_ids.has(quotation_id)
+      and covers(each.rights_asked, @edition?.rights)
+  }
+}
+
+// Whether they were asked for enough, and granted too little.
+pub fn Holder.is_insufficient(self, quotation_id: Int) -> Bool {
+  claim result
+    == (@has_answered_for_edition(quotation_id, :granted)
+      and not @has_request(quotation_id, :refused)
+      and not @has_granted(quotation_id))
+
+  needed = @rights_needed()
+  was_asked_for_enough = @requests.any(each => {
+    each.status is :granted
+      and each.quotation_ids.has(quotation_id)
+      and covers(each.rights_asked, needed)
+  })
+
+  was_asked_for_enough and not @has_refused(quotation_id) and not @has_granted(quotation_id)
 }
 
 // Returns the ids of the quotations that need permission and don't have it.
@@ -83,29 +135,47 @@ pub fn Holder.uncleared(self) -> List<Int> {
 pub fn Holder.blocks_press(self) -> Bool {
   claim result == (@is_over_limit() and any id in @quotations.keys() { not @has_granted(id) })
 
-  // Nothing goes to press over a limit unless the holder has granted it.
+  // Nothing goes to press over a limit unless the holder has granted it for this edition.
   claim if not result and @is_over_limit() {
     every id, _ in @quotations {
-      any each in @requests { each.status is :granted and each.quotation_ids.has(id) }
+      any each in @requests {
+        each.status is :granted
+          and each.quotation_ids.has(id)
+          and covers(each.rights_granted, @edition?.rights)
+      }
     }
   }
 
-  // Nor does anything that they've refused, whatever else they've said of it.
+  // Nor does anything that they've refused for this edition or less, whatever else they've said.
   claim if not result and @is_over_limit() {
-    every id, _ in @quotations { not @has_request(id, :refused) }
+    every id, _ in @quotations {
+      every each in @requests {
+        if each.status is :refused and each.quotation_ids.has(id) {
+          not covers(@edition?.rights, each.rights_asked)
+        }
+      }
+    }
   }
 
   not @uncleared().is_empty()
 }
 
-pub type Standing = within_limit | cleared | awaiting_answer | undeliverable | refused
+pub type Standing =
+  | within_limit
+  | cleared
+  | awaiting_answer
+  | undeliverable
+  | refused
+  | insufficient
+
 pub Standing is Json
 
 pub fn Holder.standing(self) -> Standing {
   claim (result is :within_limit) == not @is_over_limit()
   claim (result is :within_limit | :cleared) == not @blocks_press()
   claim (result is :refused)
-    == (@is_over_limit() and any id, _ in @quotations { @has_request(id, :refused) })
+    == any id, _ in @quotations { @is_uncleared(id) and @has_request(id, :refused) }
+  claim (result is :refused | :insufficient) == @is_editors_turn()
 
   // Nobody is shown as awaited while their letters have stopped.
   claim if result is :awaiting_answer | :undeliverable {
@@ -116,6 +186,7 @@ pub fn Holder.standing(self) -> Standing {
   uncleared = @uncleared()
   if uncleared.is_empty() { return :cleared }
   if uncleared.any(id => @has_refused(id)) { return :refused }
+  if uncleared.any(id => @is_insufficient(id)) { return :insufficient }
   if @requests.last()?.status == some(:undeliverable) { return :undeliverable }
   :awaiting_answer
 }
@@ -131,12 +202,19 @@ spec fn Holder.is_uncleared(self, id: Int) -> Bool {
   @is_over_limit() and @quotations.has(id) and not @has_granted(id)
 }
 
+// Whether the holder has refused something that's uncleared, or granted too little of it.
+spec fn Holder.is_editors_turn(self) -> Bool {
+  any id, _ in @quotations {
+    @is_uncleared(id) and (@has_request(id, :refused) or @has_answered_for_edition(id, :granted))
+  }
+}
+
 // Whether there's reason to go on with a request: it lists something that needs permission, it asks
-// for enough, and the holder hasn't refused anything that's still in the book.
+// for enough, and it isn't the editor's turn.
 spec fn Holder.has_use_for(self, request: Request) -> Bool {
   (any id in request.quotation_ids { @is_uncleared(id) })
     and covers(request.rights_asked, @edition?.rights)
-    and every id, _ in @quotations { not @has_refused(id) }
+    and not @is_editors_turn()
 }
 
 // A pending request has a use. Until it's sent, it lists exactly what's uncleared, and asks for
@@ -179,8 +257,9 @@ fn Holder.settle(edit self) {
 
   var wanted = Set.of(@uncleared())
 
-  // After a refusal it's the editor's turn, and cutting the passage may leave nothing to ask for.
-  if wanted.any(id => @has_refused(id)) { wanted = Set() }
+  // After a refusal or too small a grant it's the editor's turn, and cutting the passage or the
+  // edition may leave nothing to ask for.
+  if wanted.any(id => @has_refused(id) or @is_insufficient(id)) { wanted = Set() }
 
   needed = @rights_needed()
   if edit @requests.last() is some(last) and last.is_pending() {
@@ -289,9 +368,10 @@ pub fn Holder.apply(
   claim if succeeds and unsent is some(time) { Holder.take_back(_, time) returned _ }
   claim if (old self).is_well_spaced() { @is_well_spaced() }
 
-  // A holder is asked only if they block the press date, and always is unless they've refused.
+  // A holder is asked only if they block the press date, and always is unless it's the editor's
+  // turn.
   claim if succeeds and @requests.last() is some(last) and last.is_pending() { @blocks_press() }
-  claim if succeeds and @blocks_press() and every id, _ in @quotations { not @has_refused(id) } {
+  claim if succeeds and @blocks_press() and not @is_editors_turn() {
     @requests.last() is some(last) and last.is_pending()
   }
 

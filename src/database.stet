@@ -131,6 +131,53 @@ pub Migrations is db.Schema {
             check (status = 'granted' or (rights_granted is null and credit_line is null))
         """,
     ),
+    db.step(
+      "index_refusals",
+      """
+        create index concurrently if not exists refusal_by_holder on request (holder_id)
+          where status = 'refused'
+        """,
+    ),
+    // As before, but a grant has to cover the edition, and a refusal only overrides one that covers
+    // what it refused. Territories are compared by `except`, since `@>` is slow on long lists.
+    db_rules.always(
+      "press_date_is_cleared_for_edition",
+      "book",
+      """
+        press_date is null or not exists (
+          select 1 from holder
+          where holder.book_id = book.id
+            and (holder.word_limit < (select sum(words) from quotation where holder_id = holder.id)
+              or holder.line_limit < (select sum(lines) from quotation where holder_id = holder.id))
+            and exists (
+              select quotation.id from quotation where quotation.holder_id = holder.id
+              except
+              select cleared.id from request granted, lateral (
+                select unnest(granted.quotation_ids) as id
+                except
+                select unnest(refused.quotation_ids) from request refused
+                where refused.holder_id = holder.id and refused.status = 'refused'
+                  and (refused.rights_asked is null
+                    or (granted.rights_granted->'print_run' >= refused.rights_asked->'print_run'
+                      and granted.rights_granted->'formats' @> (refused.rights_asked->'formats')
+                      and (granted.rights_granted->'territories' = '["world"]'
+                        or not exists (
+                          select jsonb_array_elements_text(refused.rights_asked->'territories')
+                          except
+                          select jsonb_array_elements_text(granted.rights_granted->'territories')))))
+              ) cleared
+              where granted.holder_id = holder.id and granted.status = 'granted'
+                and (book.edition is null
+                  or (granted.rights_granted->'print_run' >= book.edition->'rights'->'print_run'
+                    and granted.rights_granted->'formats' @> (book.edition->'rights'->'formats')
+                    and (granted.rights_granted->'territories' = '["world"]'
+                      or not exists (
+                        select jsonb_array_elements_text(book.edition->'rights'->'territories')
+                        except
+                        select jsonb_array_elements_text(granted.rights_granted->'territories')))))))
+        """,
+    ),
+    db_rules.drop("press_date_is_cleared"),
   ]
 }
 

@@ -58,9 +58,14 @@ pub fn book(edit tx: Tx, id: Int) -> Book { error.found(tx.find<Book>(Books.rows
 pub fn set_edition(edit tx: Tx, id: Int, edition: Edition) {
   locked = lock_book(edit tx, id)
   tx.save(Books.rows(), locked, Book { ..locked, edition: json.as_text(edition) })
+
+  var changed = locked.press
   for stored in holders_of(edit tx, locked) {
-    _ = apply_and_save(edit tx, stored, _ => {}, unsent: none)
+    settled = apply_and_save(edit tx, stored, _ => {}, unsent: none)
+    changed = changed.after_change_to(settled)
   }
+
+  save_press(edit tx, locked, changed)
 }
 
 // Fails with 409 if any holder blocks it.

@@ -1301,28 +1301,28 @@ test "a first edition reissues a request that was sent without one, even if it's
   })
 }
 
-// Holder 1 is asked for Large, which is more than Small but doesn't have audio.
-fn shrink_and_then_change_format() -> TestClient {
-  ann = start_edition(large)
-  skip(10m)
-  skip(day * 2)
-  expect set_edition(ann, small) == 204
-  expect requests() == ["open [1]"]
-  expect letter_after(day * 5, "Reminder 1: Permission request 1-1").contains(large_text)
-
-  skip(day)
-  expect set_edition(ann, small.replace(`"print"`, `"audio"`)) == 204
-  expect requests() == ["withdrawn [1]", "open [1]"]
-  expect letter_after(10m, "Permission request 1-2").contains("print run 3000; GB, IE; audio")
-  ann
-}
-
 test "a sent request carries on while what it asked covers the edition" {
   with_server(() => {
-    _ = shrink_and_then_change_format()
-    expect request_field(1, "rights_asked") == large
+    ann = start_edition(large)
+    skip(10m)
+    skip(day * 2)
+    expect set_edition(ann, small) == 204
+    expect requests() == ["open [1]"]
+    expect letter_after(day * 5, "Reminder 1: Permission request 1-1").contains(large_text)
+
+    skip(day)
+    expect set_edition(ann, small.replace(`"print"`, `"audio"`)) == 204
+    expect requests() == ["withdrawn [1]", "open [1]"]
+    expect letter_after(10m, "Permission request 1-2").contains("print run 3000; GB, IE; audio")
+
+    expect answer(ann, 1, as_asked) == 204
+    expect request_field(1, "rights_asked") == large and request_field(1, "rights_granted") == large
+    expect requests() == ["granted [1]", "withdrawn [1]", "open [1]"]
+    expect log_row("quotation", 1)[4] == "uncleared"
   })
 }
+
+const as_asked: Str = `{"outcome":"granted"}`
 
 fn grant_of(rights: Str) -> Text {
   json.object().put("outcome", "granted").raw("rights", rights).put("quotation_ids", [1]).finish()
@@ -1380,6 +1380,184 @@ test "a request that hasn't been sent can be refused, but a grant of it has to g
     expect answer(ann, 1, `{"outcome":"refused","quotation_ids":[1]}`) == 204
     expect answer(ann, 1, `{"outcome":"granted","quotation_ids":[1]}`) == 409
     expect answer(ann, 1, grant_of(small)) == 204 and standing() == "cleared"
+  })
+}
+
+test "one more copy lifts the press date and is asked for, and going back doesn't restore the date" {
+  with_server(() => {
+    ann = start_edition(small)
+    skip(10m)
+    expect answer(ann, 1, `{"outcome":"granted","fee":150}`) == 204
+    expect set_press_date(admin()) == 204
+    expect set_edition(ann, small, "Ann Ward") == 204 and has_press_date()
+
+    one_more = small.replace("3000", "3001")
+    expect set_edition(ann, one_more) == 204
+    expect not has_press_date() and requests() == ["granted [1]", "open [1]"]
+    expect letter_after(10m, "Permission request 1-2").contains("print run 3001; GB, IE; print")
+    expect request_field(1, "rights_asked") == small and request_field(1, "rights_granted") == small
+    expect request_field(1, "fee") == "150.00"
+
+    expect set_edition(ann, small) == 204
+    expect requests() == ["granted [1]", "withdrawn [1]"] and standing() == "cleared"
+    expect request_field(2, "rights_asked") == one_more and not has_press_date()
+    expect ann.get("/books/1").text_at("lifted_press_date") == "2027-09-01"
+  })
+}
+
+test "after too small a grant, nothing more is asked until the edition fits it" {
+  with_server(() => {
+    ann = start_edition(large)
+    skip(10m)
+    expect answer(ann, 1, grant_of(small)) == 204
+    expect standing() == "insufficient" and log_row("quotation", 1)[4] == "insufficient"
+    expect set_press_date(admin()) == 409
+
+    since = checkpoint()
+    _ = quote(ann, 1)
+    skip(day * 60)
+    expect requests() == ["granted [1]"] and subjects(since).is_empty()
+
+    expect set_edition(ann, small) == 204
+    expect log_row("quotation", 1)[4] == "granted" and requests() == ["granted [1]", "open [2]"]
+    expect request_field(2, "rights_asked") == small
+  })
+}
+
+test "too small a grant is within the limit if its holder is, and a refusal is shown before it" {
+  with_server(() => {
+    ann = start_edition(large)
+    skip(10m)
+    _ = (answer(ann, 1, as_asked), quote(ann, 1))
+    skip(10m)
+    expect answer(ann, 1, grant_of(small)) == 204
+    expect requests() == ["granted [1]", "withdrawn [2]"] and standing() == "insufficient"
+    expect answer(ann, 2, `{"outcome":"refused"}`) == 204
+    expect standing() == "refused" and log_row("quotation", 1)[4] == "insufficient"
+
+    _ = ann.patch("/holders/1", `{"word_limit":7}`)
+    expect log_row("quotation", 1)[4] == "within_limit" and set_press_date(admin()) == 204
+  })
+}
+
+test "refusing a larger edition leaves the smaller one cleared" {
+  with_server(() => {
+    ann = start_edition(small)
+    skip(10m)
+    expect answer(ann, 1, as_asked) == 204 and set_edition(ann, large) == 204
+    skip(10m)
+    expect answer(ann, 2, `{"outcome":"refused"}`) == 204
+    expect standing() == "refused" and log_row("quotation", 1)[4] == "refused"
+
+    expect set_edition(ann, small) == 204
+    expect standing() == "cleared" and log_row("quotation", 1)[4] == "granted"
+    expect set_press_date(admin()) == 204
+    _ = quote(ann, 1)
+    expect not has_press_date() and requests() == ["granted [1]", "refused [1]", "open [2]"]
+
+    // This grant covers what was refused, so the refusal overrides all of it.
+    expect answer(ann, 1, grant_of(large)) == 204 and standing() == "refused"
+  })
+}
+
+test "a first edition asks again for what was granted with no rights" {
+  with_server(() => {
+    ann = start_edition(none, holders: 2)
+    skip(10m)
+    for id in [1, 2] {
+      expect ann.put("/holders/{id}/requests/1/answer", as_asked).status() == 204
+    }
+
+    expect not ann.get("/books/1").contains("rights_granted") and set_press_date(admin()) == 204
+    expect answer(ann, 1, grant_of(large)) == 204 and has_press_date()
+
+    expect set_edition(ann, small) == 204
+    expect standing() == "cleared" and requests() == ["granted [1]"] and not has_press_date()
+    expect request_field(2, "quotation_ids", holder: 2) == "[2]"
+    expect request_field(2, "rights_asked", holder: 2) == small
+  })
+}
+
+test "grants don't add up" {
+  with_server(() => {
+    ann = start_edition(small.replace(`"GB","IE"`, `"GB"`))
+    skip(10m)
+    expect answer(ann, 1, as_asked) == 204 and set_edition(ann, small) == 204
+    expect answer(ann, 2, `{"outcome":"granted","quotation_ids":[1]}`) == 409
+    expect answer(ann, 2, grant_of(small.replace(`"GB","IE"`, `"IE"`))) == 204
+    expect standing() == "insufficient"
+    expect answer(ann, 2, grant_of(small)) == 204 and standing() == "cleared"
+  })
+}
+
+test "a new edition, a grant and a press date at once never leave the date on too small a grant" {
+  set_time_limit(5m)
+  with_server(() => {
+    ann = start_edition(small)
+    skip(10m)
+    statuses = simulate(only: [], () => tasks.map_index(3, i => match i {
+      0 => answer(ann, 1, as_asked)
+      1 => set_press_date(admin())
+      else => set_edition(ann, large)
+    }))
+
+    expect statuses == [204, 204, 204] or statuses == [204, 409, 204]
+    expect not has_press_date() and queued_jobs() == 1
+    expect request_field(1, "rights_granted") == small
+    expect request_field(requests().size, "rights_asked") == large
+  })
+}
+
+// Each is listed with the positions of those that it covers.
+fn sample_rights() -> List<(Text?, List<Int>)> {
+  [
+    (none, [0]),
+    (small, [0, 1, 2]),
+    (small.replace(`"GB","IE"`, `"IE"`), [0, 2]),
+    (small.replace("3000", "20000"), [0, 1, 2, 3]),
+    (small.replace(`"print"`, `"audio"`), [0, 4]),
+    (large, [0, 1, 2, 5, 6]),
+    (large.replace(`"world"`, `"GB","IE","US"`), [0, 1, 2, 6]),
+  ]
+}
+
+test "the database judges a press date by the edition, and by what was granted and refused" {
+  samples = sample_rights()
+  edition_at = each(0..samples.size)
+  stored = samples[edition_at].0.map(rights => edition_json(rights))
+  with_server(() => {
+    start_verse_book()
+    for (granted, covered) in samples {
+      for refused_at, (refused, _) in samples {
+        for status in [Status.refused, :withdrawn] {
+          is_accepted = commits([
+            "delete from request where holder_id = 1",
+            new_request(1, 1, :granted, [1, 2]),
+            new_request(1, 2, status, [2]),
+            "update request set rights_granted = {granted}::text::jsonb where holder_id = 1 and number = 1",
+            "update request set rights_asked = {refused}::text::jsonb where holder_id = 1 and number = 2",
+            "update holder set word_limit = 9 where id = 1",
+            "update book set edition = {stored}::text::jsonb, press_date = '2027-09-01' where id = 1",
+          ])
+
+          is_overridden = status is :refused and covered.has(refused_at)
+          expect is_accepted == (covered.has(edition_at) and not is_overridden)
+        }
+      }
+    }
+  })
+}
+
+test "once a book has a press date, the database refuses a larger edition or a smaller grant" {
+  with_server(() => {
+    ann = start_edition(small)
+    skip(10m)
+    _ = (answer(ann, 1, as_asked), set_edition(ann, large))
+    _ = (answer(ann, 2, `{"outcome":"refused","quotation_ids":[1]}`), set_edition(ann, small))
+    expect set_press_date(admin()) == 204
+    expect not commits(["update book set edition = {edition_json(large)}::text::jsonb"])
+    expect not commits(["update request set rights_granted = null"])
+    expect not commits(["update request set rights_asked = {small}::text::jsonb where number = 2"])
   })
 }
 
@@ -1611,7 +1789,8 @@ fn set_up_staff(name: Str) -> Customer {
   refusal = json.object().put("outcome", "refused").put("quotation_ids", ids).put("note", name)
   _ = editor.post("/holders/{holder}/requests/1/reissue", "")
   _ = editor.put("/holders/{holder}/requests/2/answer", refusal.finish())
-  in_full = grant.put("fee", 5).raw("rights", small).put("credit_line", name)
+  wider = small.replace(`"print"`, `"ebook","print"`)
+  in_full = grant.put("fee", 5).raw("rights", wider).put("credit_line", name)
   _ = editor.put("/holders/{holder}/requests/2/answer", in_full.finish())
   _ = editor.patch("/holders/{holder}", `{"line_limit":5}`)
   _ = editor.put("/books/{book}/edition", edition_json(small, name))

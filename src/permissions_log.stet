@@ -57,11 +57,17 @@ fn add(edit sheet: csv.Writer, entry: Entry) {
   sheet.write_record(entry) catch _ { panic("each of an Entry's fields fits in a cell") }
 }
 
-table quotation_status(is_granted: Bool, is_uncleared: Bool, is_refused: Bool) -> Str {
-  true  | _     | _     => "granted"
-  false | false | _     => "within_limit"
-  false | true  | true  => "refused"
-  false | true  | false => "uncleared"
+table quotation_status(
+  is_granted: Bool,
+  is_uncleared: Bool,
+  is_refused: Bool,
+  is_insufficient: Bool,
+) -> Str {
+  true  | _     | _     | _     => "granted"
+  false | false | _     | _     => "within_limit"
+  false | true  | true  | _     => "refused"
+  false | true  | false | true  => "insufficient"
+  false | true  | false | false => "uncleared"
 }
 
 fn quotation_entry(holder: Holder, excerpt: Excerpt, is_uncleared: Bool) -> Entry {
@@ -71,7 +77,12 @@ fn quotation_entry(holder: Holder, excerpt: Excerpt, is_uncleared: Bool) -> Entr
     email: holder.terms.email,
     entry: :quotation,
     number: id,
-    status: quotation_status(holder.has_granted(id), is_uncleared, holder.has_refused(id)),
+    status: quotation_status(
+      holder.has_granted(id),
+      is_uncleared,
+      holder.has_refused(id),
+      holder.is_insufficient(id),
+    ),
     source: excerpt.source,
     passage: excerpt.shown(),
     form: excerpt.form,
