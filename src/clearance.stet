@@ -198,6 +198,17 @@ const max_requests = 100
 
 pub fn Holder.has_room_for_request(self) -> Bool { @requests.size < max_requests }
 
+// Whether a quotation needs a request after the pending one, which doesn't list it.
+pub fn Holder.has_quotation_waiting(self) -> Bool {
+  claim result
+    == (@requests.last() is some(last)
+      and last.is_pending()
+      and any id, _ in @quotations { @is_uncleared(id) and not last.quotation_ids.has(id) })
+
+  last = @requests.last() else return false
+  last.is_pending() and @uncleared().any(id => not last.quotation_ids.has(id))
+}
+
 spec fn Holder.is_uncleared(self, id: Int) -> Bool {
   @is_over_limit() and @quotations.has(id) and not @has_granted(id)
 }

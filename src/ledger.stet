@@ -58,10 +58,14 @@ pub fn book(edit tx: Tx, id: Int) -> Book { error.found(tx.find<Book>(Books.rows
 pub fn set_edition(edit tx: Tx, id: Int, edition: Edition) {
   locked = lock_book(edit tx, id)
   tx.save(Books.rows(), locked, Book { ..locked, edition: json.as_text(edition) })
+  if locked.edition?.value.rights == some(edition.rights) { return }
 
   var changed = locked.press
   for stored in holders_of(edit tx, locked) {
     settled = apply_and_save(edit tx, stored, _ => {}, unsent: none)
+
+    // If there were no room for the next request, the answer to this one would be refused.
+    if settled.has_quotation_waiting() { require_room_for_request(settled) }
     changed = changed.after_change_to(settled)
   }
 

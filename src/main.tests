@@ -1490,6 +1490,45 @@ test "grants don't add up" {
   })
 }
 
+test "an edition that needs anyone's 101st request changes nothing" {
+  with_server(() => {
+    ann = start_edition(small, holders: 2)
+    skip(10m)
+    expect answer(ann, 1, as_asked) == 204
+    for number in 1..100 { _ = ann.post("/holders/2/requests/{number}/reissue", "") }
+    skip(10m)
+
+    before = ann.get("/books/1").body
+    expect ann.put("/books/1/edition", edition_json(large)).status() == 409
+    expect ann.get("/books/1").body == before and edition() == edition_json(small)
+    expect standing() == "cleared" and requests() == ["granted [1]"] and queued_jobs() == 1
+
+    since = checkpoint()
+    expect set_edition(ann, small, "Ann Ward") == 204
+    expect_letter_after(
+      day * 7,
+      "picador@example.com",
+      "Reminder 1: Permission request 2-100: Tides",
+    )
+    expect last_as_reply(since.outgoing_calls("MAIL")).contains("Ann Ward")
+  })
+}
+
+test "an edition can't leave a quotation waiting behind a holder's hundredth request" {
+  with_server(() => {
+    ann = start_edition(small)
+    _ = (answer(ann, 1, grant_of(large)), set_edition(ann, large), quote(ann, 1))
+    for number in 2..100 { _ = ann.post("/holders/1/requests/{number}/reissue", "") }
+    skip(10m)
+    expect set_edition(ann, small) == 204 and answer(ann, 1, grant_of(small)) == 204
+    expect requests()[99..] == ["open [2]"]
+
+    // Request 100 asked for enough, but doesn't list quotation 1.
+    expect ann.put("/books/1/edition", edition_json(large)).text_at("code") == "quota"
+    expect answer(ann, 100, as_asked) == 204 and standing() == "cleared"
+  })
+}
+
 test "a new edition, a grant and a press date at once never leave the date on too small a grant" {
   set_time_limit(5m)
   with_server(() => {
