@@ -1662,6 +1662,7 @@ table Step       | weight: Int {
   quote          | 5
   cut            | 4
   set_limits     | 2
+  set_edition    | 5
   change_address | 3
   answer         | 3
   reissue        | 1
@@ -1673,9 +1674,32 @@ table Step       | weight: Int {
   crash          | 1
 }
 
-// Takes a step on both the server and the model.
-fn take_step(editor: TestClient, edit book: model.Book, edit rng: random.Rng) {
-  steps = Step.all.flat_map(step => List.filled(step.weight, step))
+// There are few enough that one often covers another.
+fn draw_rights(edit rng: random.Rng) -> model.Rights {
+  territories: List<List<Text>> = [["GB"], ["GB", "IE"], ["world"]]
+  formats: List<List<Text>> = [["print"], ["ebook", "print"]]
+  model.Rights {
+    print_run: 3_000 + rng.below(2),
+    territories: territories[rng.below(3)],
+    formats: formats[rng.below(2)],
+  }
+}
+
+fn rights_json(rights: model.Rights) -> Text {
+  json.object()
+    .put("print_run", rights.print_run)
+    .put("territories", rights.territories)
+    .put("formats", rights.formats)
+    .finish()
+}
+
+fn rights_text(rights: model.Rights?) -> Text {
+  given = rights else return ""
+  "print run {given.print_run}; {given.territories.join(", ")}; {given.formats.join(", ")}"
+}
+
+// Takes one of the steps on both the server and the model.
+fn take_step(editor: TestClient, steps: [Step], edit book: model.Book, edit rng: random.Rng) {
   id = 1 + rng.below(book.holders.size)
   edit holder = book.holders[id - 1]
   match steps[rng.below(steps.size)] {
@@ -1701,6 +1725,11 @@ fn take_step(editor: TestClient, edit book: model.Book, edit rng: random.Rng) {
         .raw("line_limit", json.encode(holder.line_limit))
       expect editor.patch("/holders/{id}", limits.finish()).status() == 204
     }
+    :set_edition => {
+      (author, rights) = ("Author {rng.below(100)}", draw_rights(edit rng))
+      expect set_edition(editor, rights_json(rights), author) == 204
+      book.set_edition(author, rights)
+    }
     :change_address => {
       is_lower = holder.email == holder.email.lower_ascii()
       recased = if is_lower { holder.email.upper_ascii() } else { holder.email.lower_ascii() }
@@ -1713,11 +1742,18 @@ fn take_step(editor: TestClient, edit book: model.Book, edit rng: random.Rng) {
       if holder.requests.is_empty() { return }
       number = max(holder.requests.size - [0, 0, 1, 2][rng.below(4)], 1)
       outcome = [model.Status.granted, :granted, :refused][rng.below(3)]
+      given = if outcome is :granted and rng.below(3) > 0 {
+        some(draw_rights(edit rng))
+      } else {
+        none
+      }
+
       body = json.object()
         .put("outcome", outcome.name)
         .put("quotation_ids", holder.requests[number - 1].ids)
-      expect editor.put("/holders/{id}/requests/{number}/answer", body.finish()).status() == 204
-      holder.answer(number, outcome)
+        .raw("rights", given.map(rights => rights_json(rights)) else "null")
+      expect editor.put("/holders/{id}/requests/{number}/answer", body.finish()).status()
+        == if holder.answer(number, outcome, given) { 204 } else { 409 }
     }
     :reissue => {
       is_pending = (holder.requests.last() else return).is_pending()
@@ -1761,6 +1797,11 @@ fn pass_days(edit book: model.Book, days: Int, relay: model.Relay) {
     listed =
       sent.body.lines().filter_map(line => line.strip_prefix("From p. ")?.cut(' ').0.to_int())
     expect sent.header("subject") == letter.subject and listed == letter.ids
+    expect (sent.body.lines().first_where(line => line.starts_with("print run")) else "")
+      == rights_text(letter.asked)
+    expect sent.contains(
+      if book.author is some(author) { "\"Tides\" by {author}." } else { "\"Tides\"." }
+    )
   }
 }
 
@@ -1799,19 +1840,37 @@ fn expect_to_match(book: model.Book) {
     == book.holders.count(holder => holder.requests.any(each => each.status is :open))
 }
 
+// The log has each quotation's status, and each request's rights.
+fn expect_log_to_match(book: model.Book) {
+  rows = csv.rows(admin().get("/books/1/permissions.csv").body, ',')
+  expected = book.holders.flat_map(holder => {
+    holder.quotations.map(each => "{holder.status_of(each.id)}||") + holder.requests.map(
+      each => "{each.status.name}|{rights_text(each.asked)}|{rights_text(each.granted)}"
+    )
+  })
+
+  expect rows[1..].map(row => "{row[4]}|{row[16]}|{row[17]}") == expected
+}
+
 // Generated lists are too short to reach a second request or a third chaser, so this draws its own.
 test "the server and its letters agree with a plain model" {
   set_time_limit(5m)
   var rng = random.new(each(0..12))
+  has_editions = each(false, true)
+  steps = Step.all
+    .filter(step => has_editions or step is not :set_edition)
+    .flat_map(step => List.filled(step.weight, step))
+
   with_server(() => {
     ann = start_book()
     _ = ann.post("/books/1/holders", holder_json("picador", 10))
     emails: List<Text> = ["faber@example.com", "picador@example.com"]
     var book = model.Book { holders: emails.map(email => model.Holder { email, word_limit: 10 }) }
     for _ in 0..80 {
-      take_step(ann, edit book, edit rng)
+      take_step(ann, steps, edit book, edit rng)
       book.update()
       expect_to_match(book)
+      expect_log_to_match(book)
     }
   })
 }
@@ -1828,6 +1887,7 @@ fn set_up_staff(name: Str) -> Customer {
   refusal = json.object().put("outcome", "refused").put("quotation_ids", ids).put("note", name)
   _ = editor.post("/holders/{holder}/requests/1/reissue", "")
   _ = editor.put("/holders/{holder}/requests/2/answer", refusal.finish())
+  _ = editor.put("/holders/{holder}/requests/2/answer", (copy grant).raw("rights", small).finish())
   wider = small.replace(`"print"`, `"ebook","print"`)
   in_full = grant.put("fee", 5).raw("rights", wider).put("credit_line", name)
   _ = editor.put("/holders/{holder}/requests/2/answer", in_full.finish())

@@ -5,12 +5,33 @@ pub data Quotation { id: Int, words: Int, lines: Int }
 
 pub type Status = open | undeliverable | granted | refused | withdrawn
 
-pub data Request { ids: List<Int>, opened_on: Int, status: Status = :open, sent_on: List<Int> = [] }
+pub data Rights { print_run: Int, territories: List<Text>, formats: List<Text> }
+
+fn covers(held: Rights?, needed: Rights?) -> Bool {
+  match (held, needed) {
+    (_, none) => true
+    (none, some(_)) => false
+    (some(ours), some(others)) => ours.print_run >= others.print_run
+      and (ours.territories == ["world"]
+        or others.territories.all(each => ours.territories.has(each)))
+      and others.formats.all(each => ours.formats.has(each))
+  }
+}
+
+pub data Request {
+  ids: List<Int>,
+  opened_on: Int,
+  asked: Rights?,
+  granted: Rights? = none,
+  status: Status = :open,
+  sent_on: List<Int> = [],
+}
 
 pub data Holder {
   email: Text,
   word_limit: Int,
   line_limit: Int? = none,
+  edition: Rights? = none,
   quotations: List<Quotation> = [],
   requests: List<Request> = [],
 }
@@ -19,6 +40,7 @@ pub type PressDate = unset | set | lifted
 
 pub data Book {
   holders: List<Holder>,
+  author: Text? = none,
   date: PressDate = :unset,
   last_quotation_id: Int = 0,
   today: Int = 0,
@@ -48,20 +70,28 @@ fn Holder.is_over_limit(self) -> Bool {
     or (@line_limit is some(limit) and @quotations.sum(each => each.lines) > limit)
 }
 
-fn Holder.has_said(self, status: Status, id: Int) -> Bool {
-  @requests.any(each => each.status == status and each.ids.has(id))
+// A quotation's status in the log.
+pub fn Holder.status_of(self, id: Int) -> Str {
+  grants = @requests.filter(each => each.status is :granted and each.ids.has(id))
+  refusals = @requests.filter(each => each.status is :refused and each.ids.has(id))
+  in_force =
+    grants.filter(grant => refusals.all(refusal => not covers(grant.granted, refusal.asked)))
+  if in_force.any(grant => covers(grant.granted, @edition)) { return "granted" }
+  if not @is_over_limit() { return "within_limit" }
+  if not refusals.is_empty() { return "refused" }
+  if grants.any(grant => covers(grant.asked, @edition)) { return "insufficient" }
+  "uncleared"
 }
 
 pub fn Holder.uncleared(self) -> List<Int> {
-  @quotations
-    .map(each => each.id)
-    .filter(id => @is_over_limit() and (@has_said(:refused, id) or not @has_said(:granted, id)))
+  @quotations.map(each => each.id).filter(id => @status_of(id) is not "granted" | "within_limit")
 }
 
 pub fn Holder.standing(self) -> Str {
   if not @is_over_limit() { return "within_limit" }
   if @uncleared().is_empty() { return "cleared" }
-  if @uncleared().any(id => @has_said(:refused, id)) { return "refused" }
+  if @uncleared().any(id => @status_of(id) == "refused") { return "refused" }
+  if @uncleared().any(id => @status_of(id) == "insufficient") { return "insufficient" }
   if @requests.any(each => each.status is :undeliverable) { return "undeliverable" }
   "awaiting_answer"
 }
@@ -72,9 +102,29 @@ pub fn Holder.withdraw(edit self) {
   }
 }
 
-pub fn Holder.answer(edit self, number: Int, outcome: Status) {
-  if @requests[number - 1].status is not :granted | :refused { @withdraw() }
+// Returns false if the answer can't be recorded.
+pub fn Holder.answer(edit self, number: Int, outcome: Status, given: Rights?) -> Bool {
+  was = copy @requests[number - 1]
+  if outcome is :granted and given is none and was.asked is not none and was.sent_on.is_empty() {
+    return false
+  }
+
+  if was.status is not :granted | :refused { @withdraw() }
   @requests[number - 1].status = outcome
+  @requests[number - 1].granted = if outcome is :granted { given else was.asked } else { none }
+  true
+}
+
+pub fn Book.set_edition(edit self, author: Str, rights: Rights) {
+  @author = author
+  for edit holder in @holders {
+    holder.edition = rights
+    if holder.requests.any(
+      each => each.is_pending() and not each.sent_on.is_empty() and not covers(each.asked, rights)
+    ) {
+      holder.withdraw()
+    }
+  }
 }
 
 pub fn Holder.move_to(edit self, email: Str, today: Int) {
@@ -91,15 +141,18 @@ pub fn Holder.move_to(edit self, email: Str, today: Int) {
 }
 
 fn Holder.update_requests(edit self, today: Int) {
-  if @standing() is "within_limit" | "cleared" | "refused" { return @withdraw() }
+  if @standing() is "within_limit" | "cleared" | "refused" | "insufficient" { return @withdraw() }
   needed = @uncleared()
   for edit each in @requests {
-    if each.is_pending() and each.sent_on.is_empty() { each.ids = needed }
+    if each.is_pending() and each.sent_on.is_empty() {
+      each.ids = needed
+      each.asked = @edition
+    }
   }
 
   if not @requests.any(each => each.is_pending() and each.ids.any(id => needed.has(id))) {
     @withdraw()
-    @requests.push(Request { ids: needed, opened_on: today })
+    @requests.push(Request { ids: needed, opened_on: today, asked: @edition })
   }
 }
 
@@ -111,7 +164,7 @@ pub fn Book.update(edit self) {
   if @date is :set and @is_blocked() { @date = :lifted }
 }
 
-pub data Letter { email: Text, subject: Text, ids: List<Int> }
+pub data Letter { email: Text, subject: Text, ids: List<Int>, asked: Rights? }
 
 pub type Relay = accepts | rejects | puts_off
 
@@ -132,6 +185,7 @@ pub fn Book.pass(edit self, days: Int, relay: Relay) -> List<Letter> {
         email: holder.email,
         subject: "{reminder}Permission request {at + 1}-{index + 1}: Tides",
         ids: request.ids.filter(id => kept.has(id)),
+        asked: request.asked,
       })
 
       match relay {
