@@ -247,13 +247,48 @@ spec fn Holder.is_in_order(self) -> Bool {
   }
 }
 
+spec fn Holder.has_answers_of(self, other: Holder) -> Bool {
+  every at, each in other.requests {
+    if each.is_answered() { at < @requests.size and identical(@requests[at], each) }
+  }
+}
+
+// What's needed of a holder doesn't depend on the requests that they haven't answered.
+proof fn only_answers_count(before: Holder, after: Holder) {
+  require identical(after, Holder { ..before, requests: after.requests })
+  require before.has_answers_of(after) and after.has_answers_of(before)
+  claim every id: Int { after.is_uncleared(id) == before.is_uncleared(id) }
+  claim after.is_editors_turn() == before.is_editors_turn()
+
+  prove every id: Int { after.has_granted(id) == before.has_granted(id) }
+  prove every id: Int {
+    after.has_request(id, :refused) == before.has_request(id, :refused)
+  }
+
+  prove every id: Int {
+    after.has_answered_for_edition(id, :granted) == before.has_answered_for_edition(id, :granted)
+  }
+}
+
 // Opens, widens or withdraws the pending request, to suit the quotations and the edition.
 fn Holder.settle(edit self) {
-  claim @asks_for_what_is_needed()
+  claim @asks_for_what_is_needed() by { only_answers_count(old self, self) }
+  claim if @blocks_press() and not @is_editors_turn() {
+    @requests.last() is some(last) and last.is_pending()
+  } by {
+    only_answers_count(old self, self)
+  }
 
   // Settling never answers for the holder.
   claim every at, was in old @requests {
     @requests[at].status == was.status or (was.is_pending() and @requests[at].status is :withdrawn)
+  }
+
+  // It changes nothing of a request that has ended, and can only withdraw one that's been sent.
+  claim every at, was in old @requests {
+    if was.is_sent() or not was.is_pending() {
+      identical(@requests[at], Request { ..was, status: @requests[at].status })
+    }
   }
 
   // A sent request that still has a use is left alone, so its chasers keep their gaps.
@@ -271,6 +306,9 @@ fn Holder.settle(edit self) {
   // After a refusal or too small a grant it's the editor's turn, and cutting the passage or the
   // edition may leave nothing to ask for.
   if wanted.any(id => @has_refused(id) or @is_insufficient(id)) { wanted = Set() }
+  prove every id: Int {
+    wanted.has(id) == (@is_uncleared(id) and not @is_editors_turn())
+  }
 
   needed = @rights_needed()
   if edit @requests.last() is some(last) and last.is_pending() {
@@ -388,13 +426,26 @@ pub fn Holder.apply(
 
   claim if succeeds { @asks_for_what_is_needed() }
 
+  // Nobody is asked again about a quotation, if they've answered for enough to cover the edition.
+  claim if succeeds
+      and @requests.last() is some(last)
+      and last.is_pending()
+      and not last.is_sent() {
+    every id in last.quotation_ids {
+      not @has_answered_for_edition(id, :granted) and not @has_answered_for_edition(id, :refused)
+    }
+  }
+
   was_open = @open_request()?.number
   change(edit self)
   if unsent is some(time) { @take_back(time) }
   @settle()
+  spec settled = self
   if edit @requests.last() is some(last) and last.status is :open and was_open != last.number {
     last.delay_ends_at = delay_ends_at
   }
+
+  proof only_answers_count(settled, self)
 }
 
 // A new address hasn't had the pending request's letters, so that's withdrawn, as for a reissue. If

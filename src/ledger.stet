@@ -56,12 +56,51 @@ pub fn book(edit tx: Tx, id: Int) -> Book { error.found(tx.find<Book>(Books.rows
 
 // Fails with 409 if any holder would need more requests than they can have.
 pub fn set_edition(edit tx: Tx, id: Int, edition: Edition) {
+  // The holders are read under the book's lock, so no answer or press date can land meanwhile.
+  claim before holders_of(_, book) { last lock_book(_, id) returned found and found == book }
+
+  // New rights reach every holder.
+  claim if succeeds {
+    last lock_book returned found
+      and (found.edition?.value.rights == some(edition.rights) or holders_of returned _)
+  }
+
+  claim if succeeds {
+    after holders_of returned all {
+      every each in all {
+        any apply_and_save(_, was, _, _) returned _ { identical(was, each) }
+      }
+    }
+  }
+
+  // A holder who blocks the press date is never saved without lifting it.
+  claim if succeeds {
+    after apply_and_save returned saved {
+      last save_press(_, _, changed) returned _
+        and (changed.press_date is none or not saved.blocks_press())
+    }
+  }
+
+  // It never alters what a sent or ended request asked, or what was granted.
+  claim before save_holder(_, was, saved) {
+    every at, asked in was.requests {
+      kept = saved.requests[at]
+      kept.rights_granted == asked.rights_granted
+        and (kept.rights_asked == asked.rights_asked
+          or (asked.is_pending() and not asked.is_sent()))
+    }
+  }
+
   locked = lock_book(edit tx, id)
   tx.save(Books.rows(), locked, Book { ..locked, edition: json.as_text(edition) })
   if locked.edition?.value.rights == some(edition.rights) { return }
 
   var changed = locked.press
   for stored in holders_of(edit tx, locked) {
+    invariant every apply_and_save returned saved {
+      changed.press_date is none or not saved.blocks_press()
+    }
+
     settled = apply_and_save(edit tx, stored, _ => {}, unsent: none)
 
     // If there were no room for the next request, the answer to this one would be refused.

@@ -85,8 +85,23 @@ pub Rights is Shown {
   }
 }
 
+spec fn Rights.includes(self, other: Rights) -> Bool {
+  @print_run >= other.print_run
+    and (@is_world or not other.is_world)
+    and (@is_world or every first in 0..26, second in 0..32 {
+      @has_code(first, second) or not other.has_code(first, second)
+    })
+    and every at in 0..3 { @formats[at] or not other.formats[at] }
+}
+
 // Whether `held` is enough for `needed`. Rights are absent where a book had no edition.
 pub fn covers(held: Rights?, needed: Rights?) -> Bool {
+  claim result == match (held, needed) {
+    (_, none) => true
+    (none, some(_)) => false
+    (some(given), some(wanted)) => given.includes(wanted)
+  }
+
   wanted = needed else return true
   given = held else return false
   given.print_run >= wanted.print_run
