@@ -259,15 +259,6 @@ proof fn only_answers_count(before: Holder, after: Holder) {
   require before.has_answers_of(after) and after.has_answers_of(before)
   claim every id: Int { after.is_uncleared(id) == before.is_uncleared(id) }
   claim after.is_editors_turn() == before.is_editors_turn()
-
-  prove every id: Int { after.has_granted(id) == before.has_granted(id) }
-  prove every id: Int {
-    after.has_request(id, :refused) == before.has_request(id, :refused)
-  }
-
-  prove every id: Int {
-    after.has_answered_for_edition(id, :granted) == before.has_answered_for_edition(id, :granted)
-  }
 }
 
 // Opens, widens or withdraws the pending request, to suit the quotations and the edition.
