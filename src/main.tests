@@ -1478,6 +1478,26 @@ test "a first edition asks again for what was granted with no rights" {
   })
 }
 
+test "a book that an older build cleared stays so, until it gets an edition" {
+  rows: Sql = """
+    insert into book (title) values ('Tides');
+    insert into holder (book_id, name, name_key, email, word_limit)
+    values (1, 'faber', 'faber', 'faber@example.com', 5);
+    insert into quotation (holder_id, source, form, text, words, lines)
+    values (1, 'The Sea', 'prose', 'a b c d e f', 6, 0);
+    insert into request (holder_id, number, quotation_ids, status, answered_at, fee)
+    values (1, 1, array[1], 'granted', now(), 150);
+    update book set press_date = '2027-09-01'
+    """
+
+  with_database(13, [rows], () => {
+    expect edition() == "null" and standing() == "cleared" and has_press_date()
+    expect set_edition(admin(), small) == 204
+    expect requests() == ["granted [1]", "open [1]"] and not has_press_date()
+    expect log_row("request", 1)[14..] == ["150.00", "", "", "", ""]
+  })
+}
+
 test "grants don't add up" {
   with_server(() => {
     ann = start_edition(small.replace(`"GB","IE"`, `"GB"`))
