@@ -1,10 +1,12 @@
 # Quotation Permissions Chaser
 
-An HTTP service on Postgres for a nonfiction publisher. An editor enters a book's rights holders and quotations. The service totals each holder's words and lines of verse, mails a request to any who are over their limit, and chases them after 7, 14, 28 and then every 56 days until the editor records an answer. The production manager sees who blocks the press date, can't set it until they're cleared, and exports the permissions log. NOTES.md has the finer rules.
+An HTTP service on Postgres for a nonfiction publisher. An editor enters a book's edition, rights holders and quotations. The service totals each holder's words and lines of verse, mails a request for the edition's rights to any who are over their limit, and chases them after 7, 14, 28 and then every 56 days until the editor records an answer. The production manager sees who blocks the press date, can't set it until their grants cover the edition, and exports the permissions log. NOTES.md has the finer rules.
 
 Two things can let a book past a holder's limit unnoticed:
 - **Chinese, Japanese and Thai passages come out far too short.** A clause with no spaces counts as one word, so check those against the limit by hand.
 - **Two spellings of a holder's name get two limits.** "Faber & Faber" and "Faber and Faber" are two holders, so enter each holder once.
+
+**Before you give a book its first edition, record the rights of the grants that it already has.** Record each answer again with its `rights`, and with its fee and note, since a new answer replaces the old one. A grant with no rights covers no edition, so otherwise that holder is asked again, and the press date is lifted.
 
 ## Running it
 This builds the program and runs it on a development database, with letters printed to the log. Postgres 14 or later has to be installed.
@@ -17,6 +19,7 @@ Once it's listening:
 
     api() { path=$1; shift; curl -sS "127.0.0.1:8080$path" -H "Authorization: Bearer $ADMIN_TOKEN" "$@"; echo; }
     api /books --json '{"title": "Tides"}'
+    api /books/1/edition -X PUT --json '{"author": "Anon", "rights": {"print_run": 3000, "territories": ["GB", "IE"], "formats": ["print"]}}'
     api /books/1/holders --json '{"name": "Faber", "email": "rights@faber.example", "word_limit": 5}'
     api /holders/1/quotations --json '{"source": "The Sea, p. 4", "form": "prose", "text": "The sea-road is long, and we are late."}'
     api /books/1/press-date -X PUT --json '{"date": "2027-09-01"}'   # refused, since Faber blocks it
@@ -27,7 +30,7 @@ Once it's listening:
 
 | Setting | |
 |-|-|
-| `DATABASE_URL` | The Postgres database. Several copies of the service can share it |
+| `DATABASE_URL` | The Postgres database. Several copies of the service can share it. Stop any from before editions were added, since they'd send letters without the rights |
 | `ADMIN_TOKEN` | The first admin's bearer token, of at least 16 bytes |
 | `SMTP`, `SMTP_LOGIN` | The mail relay's HOST:PORT, which has to offer TLS, and user:password@HOST if it needs a login |
 | `MAIL_FROM` | The address that letters come from, and that holders reply to |
@@ -42,18 +45,19 @@ Each takes a bearer token, and an admin may call them all. A field with `?` is o
 | `POST /accounts` | admin | `name`, and a `role` of `editor`, `production_manager` or `admin` |
 | `POST /accounts/:id/token` | admin | Replies with a new `token`, and ends the last. It gets 409 for account 1, whose token is `ADMIN_TOKEN` |
 | `POST /books` | editor | `title` |
+| `PUT /books/:id/edition` | editor | `author`, and `rights`: a `print_run`, `territories` such as `["GB", "IE"]` or `["world"]`, and `formats` from `audio`, `ebook` and `print`. It gets 409 if anyone would need a 101st request |
 | `POST /books/:id/holders` | editor | `name`, `email`, `word_limit`, `line_limit?` |
 | `PATCH /holders/:id` | editor | Any of the same. A new `email` reissues a pending request that has had a letter |
 | `POST /holders/:id/quotations` | editor | `source`, `text`, and a `form` of `prose` or `verse`. Replies with its `words` and `lines` |
 | `DELETE /quotations/:id` | editor | |
-| `PUT /holders/:id/requests/:number/answer` | editor | An `outcome` of `granted` or `refused`, `fee?`, `note?`, `quotation_ids?`. A letter's reference is `id-number` |
+| `PUT /holders/:id/requests/:number/answer` | editor | An `outcome` of `granted` or `refused`, `fee?`, `note?`, `quotation_ids?`, and for a grant `rights?` and `credit_line?`. A grant with no `rights` grants what was asked. A letter's reference is `id-number` |
 | `POST /holders/:id/requests/:number/reissue` | editor | Replaces a pending request with one for all that's now uncleared |
 | `PUT /books/:id/press-date` | production manager | `date`. It gets 409 while anyone blocks it |
 | `DELETE /books/:id/press-date` | production manager | |
 | `GET /books`, `GET /holders/:id/quotations` | any account | Lists |
-| `GET /books/:id` | any account | The press date, its `blockers` and the `other_holders` |
-| `GET /holders/:id` | any account | Their totals, their requests, and a `standing` of `within_limit`, `cleared`, `awaiting_answer`, `undeliverable` or `refused`. While a letter is over an hour late, `letter_overdue_since` says when it fell due, here and in the book. The server's log says why |
-| `GET /books/:id/permissions.csv` | any account | The log, with a row for each quotation and each request |
+| `GET /books/:id` | any account | The `edition`, the press date, its `blockers` and the `other_holders` |
+| `GET /holders/:id` | any account | Their totals, their requests with any `rights_asked`, `rights_granted` and `credit_line`, and a `standing` of `within_limit`, `cleared`, `awaiting_answer`, `undeliverable`, `insufficient` or `refused`. While a letter is over an hour late, `letter_overdue_since` says when it fell due, here and in the book. The server's log says why |
+| `GET /books/:id/permissions.csv` | any account | The log, with a row for each quotation and each request. A request's ends with its rights and credit line |
 
 `GET /healthz` needs no token.
 
@@ -65,16 +69,24 @@ These are proved, given a book's holders as they were loaded. They hold for call
 - A holder is over their limit exactly when the sum of all their quotations' words, or lines, is above it. Telling that two names are one holder's is only tested.
 
 **The press date**
-- A holder blocks it exactly when they're over their limit, and have a quotation that no grant lists or that a refusal lists. So a refusal wins over a grant.
+- A holder blocks it exactly when they're over their limit, and have an uncleared quotation. One is cleared exactly when a single grant lists it, covers the edition, and doesn't cover what any refusal of it asked.
+- So a holder who is over their limit blocks it if they've refused a quotation for this edition or a smaller one, whatever else they've granted. Where there's no edition and no request asked for rights, any refusal wins.
 - A date is accepted exactly when no holder blocks it. Saving a holder who blocks it lifts it.
 - `lifted_press_date` is the date that was lifted. It stays through later changes to holders, and setting or clearing the date ends it.
-- A holder's `standing` is `within_limit` or `cleared` exactly when they don't block it, and `refused` exactly when they're over their limit with a refused quotation.
+- A holder's `standing` is `within_limit` or `cleared` exactly when they don't block it, and `refused` exactly when a refusal lists an uncleared quotation. Otherwise it's `insufficient` exactly when a granted request lists one, and asked for enough to cover the edition.
+
+**The edition**
+- Rights cover others exactly when they have as large a print run and all their territories and formats, with the rules for `world` and for absent rights. Reading, sorting and writing those lists is only tested.
+- New rights put each of the book's holders through the rules below, and lift the press date if any then blocks it. That the holders are loaded with the new edition is only tested, and so is refusing one that would leave a quotation waiting behind request 100.
+- Changing the edition never alters what a sent or ended request asked, or what was granted.
+- A pending request asks for enough to cover the edition, and for exactly its rights until a letter is recorded. A sent one carries on for as long as it asks for enough, lists something that needs permission, and the holder is neither `refused` nor `insufficient`.
+- No request opens for a quotation if its holder has answered one that lists it and asked for enough to cover the edition.
 
 **Requests and answers**
-- After each change, a holder who blocks the press date has a pending request, unless one of their quotations is refused. Nobody else has one, and nobody has two.
-- A pending request lists something that needs permission, and until a letter is recorded, it lists exactly what does. The list can't change while it has a letter, or once it's answered or withdrawn.
+- After each change, a holder who blocks the press date has a pending request, unless they're `refused` or `insufficient`. Nobody else has one, and nobody has two.
+- A pending request lists something that needs permission, and until a letter is recorded, it lists exactly what does. The list and the rights asked can't change while it has a letter, or once it's answered or withdrawn.
 - One that's answered or withdrawn is never pending again, and an undeliverable one is only reopened by a new address.
-- An answer is accepted only if its request was sent or it names exactly that request's quotations. It records the outcome and the fee that were given, and answers no other request. Withdrawing or reissuing a request, or changing a holder's terms, never answers one.
+- An answer is accepted only if its request was sent or it names exactly that request's quotations. It records the outcome, the fee, the credit line and the rights that were given, and answers no other request. A grant with no rights gets those that were asked, and isn't accepted if the request asks for some and hasn't been sent. Withdrawing or reissuing a request, or changing a holder's terms, never answers one.
 - No change takes a holder past 100 requests.
 
 **A corrected address**
@@ -88,9 +100,9 @@ These are proved, given a book's holders as they were loaded. They hold for call
 - `letter_overdue_since` is given exactly when an open request's next letter fell due over an hour ago, and is that time. A first letter's time is set when its request opens or is reopened, and no other change moves it. That it's set to the end of `REQUEST_DELAY` is only tested.
 
 **Saving**
-- The function that locks a book is called before a holder is read for a change, before the holders are read for a press date, and before a quotation is added or deleted. Adding or deleting one is then followed by the rules above, and what they give is what's passed on to be saved.
+- The function that locks a book is called before a holder is read for a change, before the holders are read for a press date or an edition, and before a quotation is added or deleted. Adding or deleting one is then followed by the rules above, and what they give is what's passed on to be saved.
 - The compiler refuses a write to the database from any function but those listed in src/main.stet.
 
-Postgres also checks the press date rule at run time, at every commit. That check is tested on both limits, on pairs of grants and refusals, and on writes to each table that it reads.
+Postgres also checks the press date rule at run time, at every commit. That check is tested on both limits, on pairs of grants and refusals, on their rights and the edition's, and on writes to each table that it reads.
 
-The proofs stop at SQL and at the mail library. So it's only tested that the statements find, lock, load and save the right rows; that a letter lists its request's quotations, and goes to the right address when it's due; and that the replies, the log and the roles are right. Random runs compare the server and its letters with a plain model. Other tests have crashes, mail outages, an answer, a quotation or a new address that races a letter, an upgrade with a letter waiting, a real SMTP exchange with a login, two copies of the service at once, bad settings, and a book at its quotas. The scripts in slow/, which the gate doesn't run, have a relay that takes over a minute and one that refuses our login.
+The proofs stop at SQL and at the mail library. So it's only tested that the statements find, lock, load and save the right rows; that a letter gives its request's quotations and rights and the author, and goes to the right address when it's due; and that the replies, the log and the roles are right. Random runs compare the server and its letters with a plain model. Other tests have crashes, mail outages, an answer, a quotation, an edition or a new address that races a letter, an upgrade with a letter waiting or a grant on record, a real SMTP exchange with a login, two copies of the service at once, bad settings, and a book at its quotas. The scripts in slow/, which the gate doesn't run, have a relay that takes over a minute and one that refuses our login.
