@@ -79,7 +79,7 @@ These are proved, given a book's holders as they were loaded. They hold for call
 - Rights cover others exactly when they have as large a print run and all their territories and formats, with the rules for `world` and for absent rights. Reading, sorting and writing those lists is only tested.
 - New rights put each of the book's holders through the rules below, and lift the press date if any then blocks it. That the holders are loaded with the new edition is only tested, and so is refusing one that would leave a quotation waiting behind request 100.
 - Changing the edition never alters what a sent or ended request asked, or what was granted.
-- A pending request asks for enough to cover the edition, and for exactly its rights until a letter is recorded. A sent one carries on for as long as it asks for enough, lists something that needs permission, and the holder is neither `refused` nor `insufficient`.
+- A pending request asks for enough to cover the edition, and for exactly its rights until a letter is recorded. A new edition leaves a sent one alone if it asked for enough, lists something that needs permission, and the holder is neither `refused` nor `insufficient`.
 - No request opens for a quotation if its holder has answered one that lists it and asked for enough to cover the edition.
 
 **Requests and answers**
