@@ -1,7 +1,7 @@
 # Notes
 
 ## Open questions about the spec
-None.
+- What should a correction to a quotation's text or form do once its holder has been asked about it? The ticket only says that a source can always be corrected. If the request or its grant stood, it would clear a passage that the holder never saw, against rule 4. Asking again once they've answered would break rule 12, and any request that was sent or refused can still be granted. So for now it gets 409, even for one letter of a word, and the editor deletes the quotation and enters it again.
 
 ## Rules that must always hold
 1. A book never has a press date while a holder who is over their limit is uncleared, and so never while they have a quotation with no grant that covers its edition.
@@ -16,6 +16,8 @@ None.
 10. A letter that's more than an hour late always shows on its book, and no other letter does.
 11. Changing the edition never alters what a sent or ended request asked, or what was granted.
 12. No request opens for a quotation if its holder has answered one that lists it and asked for enough to cover the edition.
+13. A quotation's words and lines, and its holder's totals, are always those of the passages as they now read.
+14. Correcting only a source never opens or ends a request, nor lifts the press date.
 
 ## Other rules
 **Counting**
@@ -29,10 +31,17 @@ None.
 - All accounts belong to one publisher, and can read every book.
 - A holder and their limits belong to one book. Two of a book's holders can't have the same name, whatever its case, its kind of quotes and dashes, its extra spaces or its invisible characters. They may share an address.
 - Holders are the same only if their names read the same. One who is renamed keeps their grants, even if the new name is someone else's.
-- A quotation can't be edited. Delete it and enter it again, which needs permission afresh.
+- A quotation that's deleted and entered again needs permission afresh.
 - A change that leaves a holder uncleared is accepted, and lifts the press date.
 - A lifted press date is shown as `lifted_press_date` until the production manager sets or clears the date. It doesn't come back by itself.
 - A book can have 1,000 holders and 5,000 quotations, and a passage 200,000 bytes. A title or a source can have 500 characters, a holder's name 200, and a note 2,000.
+
+**A corrected quotation**
+- It keeps its id, its holder and its place in the list and the log. They and any later letter show it as corrected, and no request's delay restarts.
+- Its source can be corrected whatever has been asked or answered, even for a holder with 100 requests. A grant still stands, even if the new source is another work. A field that's sent with the value that it already has doesn't count as corrected.
+- Its text and form can be corrected until a request that lists it has a letter on record or an answer. From then on that gets 409, even if the request has been withdrawn or the holder is within their limit.
+- A request that hasn't been sent is about its quotations as they read when it's sent or answered.
+- A correction that would need a 101st request gets 409. One that's turned down changes nothing.
 
 **The edition**
 - Its author has 1 to 200 characters, and can't be blank. It can be replaced, but not removed.
