@@ -198,6 +198,14 @@ const max_requests = 100
 
 pub fn Holder.has_room_for_request(self) -> Bool { @requests.size < max_requests }
 
+// Whether a request that lists the quotation has been sent or answered. Whatever has become of it
+// since, it can still be granted.
+pub fn Holder.was_asked_about(self, quotation_id: Int) -> Bool {
+  @requests.any(each => {
+    (each.is_sent() or each.is_answered()) and each.quotation_ids.has(quotation_id)
+  })
+}
+
 // Whether a quotation needs a request after the pending one, which doesn't list it.
 pub fn Holder.has_quotation_waiting(self) -> Bool {
   claim result

@@ -8,7 +8,6 @@ import server/verbs { Verbs }
 import ./access { Editor }
 import ./clearance { Answer, Holder, Standing, Terms }
 import ./ledger { Passage, Quotation }
-import ./counting
 import ./request { Request }
 
 pub fn add_routes(edit router: http.Router<Text>) {
@@ -17,6 +16,7 @@ pub fn add_routes(edit router: http.Router<Text>) {
   router.change("PATCH /holders/:id", change_terms)
   router.change("POST /holders/:id/quotations", add_quotation)
   router.query("GET /holders/:id/quotations", list_quotations)
+  router.change("PATCH /quotations/:id", correct_quotation)
   router.change("DELETE /quotations/:id", remove_quotation)
   router.change("PUT /holders/:id/requests/:number/answer", record_answer)
   router.change("POST /holders/:id/requests/:number/reissue", reissue)
@@ -67,14 +67,14 @@ fn change_terms(_: Editor, edit tx: Tx, id: Int, patch: http.Patch<Terms>) {
 data Counted is Json { id: Int, words: Int, lines: Int }
 
 fn add_quotation(_: Editor, edit tx: Tx, id: Int, passage: Passage) -> Created<Counted> {
-  words = counting.words(passage.text)
-  lines = match passage.form {
-    :prose => 0
-    :verse => counting.lines(passage.text)
-  }
+  extent = passage.measure()
+  added = ledger.add_quotation(edit tx, id, passage, extent)
+  Created(Counted { id: added, words: extent.words, lines: extent.lines })
+}
 
-  added = ledger.add_quotation(edit tx, id, passage, clearance.Extent { words, lines })
-  Created(Counted { id: added, words, lines })
+fn correct_quotation(_: Editor, edit tx: Tx, id: Int, patch: http.Patch<Passage>) -> Counted {
+  extent = ledger.correct_quotation(edit tx, id, passage => patch.applied_to(passage))
+  Counted { id, words: extent.words, lines: extent.lines }
 }
 
 fn list_quotations(

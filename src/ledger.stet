@@ -319,6 +319,16 @@ type Quoted = Text where it.size <= 200_000 and not it.is_blank(), "must be 1 to
 
 pub data Passage { source: Source, form: Form, text: Quoted }
 pub Passage is Json
+pub Passage is Row
+
+pub fn Passage.measure(self) -> Extent {
+  lines = match @form {
+    :prose => 0
+    :verse => counting.lines(@text)
+  }
+
+  Extent { words: counting.words(@text), lines }
+}
 
 pub data Quotation { id: Int, source: Text, form: Form, text: Text, words: Int, lines: Int }
 pub Quotation is Json
@@ -358,13 +368,50 @@ pub fn add_quotation(edit tx: Tx, holder_id: Int, passage: Passage, extent: Exte
   id
 }
 
+data QuotationRow is Row { id: Int, passage: Passage, extent: Extent }
+
+// Returns its size as it now reads. Fails with 409 for a new text or form, once its holder has been
+// asked about it.
+pub fn correct_quotation(
+  edit tx: Tx,
+  id: Int,
+  correct: pure fn(Passage) -> Passage fails error.Error,
+) -> Extent {
+  holder_id = holder_id_of(edit tx, id)
+  _ = lock_book_of(edit tx, holder_id)
+  was = error.found(tx.find<QuotationRow>(Quotations.rows(), id))
+  passage = correct(was.passage)
+  is_reworded = passage.text != was.passage.text or passage.form != was.passage.form
+  extent = if is_reworded { passage.measure() } else { was.extent }
+  tx.save(Quotations.rows(), was, QuotationRow { id, passage, extent })
+  if is_reworded {
+    change_holder(edit tx, holder_id, holder => require_unasked(holder, id))
+  }
+
+  extent
+}
+
+// Otherwise a grant of the passage that they were shown would clear one that they weren't.
+fn require_unasked(holder: Holder, quotation_id: Int) {
+  if holder.was_asked_about(quotation_id) {
+    fail error.conflict(
+      "the holder has been asked about this passage, so to change its text or form, delete it and enter it again",
+      code: "asked",
+    )
+  }
+}
+
+fn holder_id_of(edit tx: Tx, quotation_id: Int) -> Int {
+  error.found(tx.one<Int>("select holder_id from {Quotations.rows()} where id = {quotation_id}"))
+}
+
 pub fn remove_quotation(edit tx: Tx, id: Int) {
   claim before Tx.must_change { lock_book_of returned _ }
   claim if succeeds {
     after Tx.must_change returned _ { update_holder returned _ }
   }
 
-  holder_id = error.found(tx.one<Int>("select holder_id from {Quotations.rows()} where id = {id}"))
+  holder_id = holder_id_of(edit tx, id)
   _ = lock_book_of(edit tx, holder_id)
   tx.must_change("delete from {Quotations.rows()} where id = {id}")
   change_holder(edit tx, holder_id, _ => {})  // This settles their requests.

@@ -32,6 +32,7 @@ claim never uses Db.write except [
   ledger.add_holder,
   ledger.update_holder,
   ledger.add_quotation,
+  ledger.correct_quotation,
   ledger.remove_quotation,
 ]
 

@@ -1642,6 +1642,227 @@ test "an edition that races the first letter leaves each request asking what its
   })
 }
 
+// ## A corrected quotation
+
+const six_words: Str = "one two three four five six"
+const seven_words: Str = "one two three four five six seven"
+
+// Holder 1 has that word limit, and quotation 1 is that prose. Returns the editor.
+fn start_with_passage(text: Str = six_words, word_limit: Int = 5) -> TestClient {
+  ann = start_book()
+  _ = ann.patch("/holders/1", json.object().put("word_limit", word_limit).finish())
+  expect post_passage(ann, text).int_at("id") == 1
+  ann
+}
+
+fn correct(editor: TestClient, field: Str, value: Str, id: Int = 1) -> Reply {
+  editor.patch("/quotations/{id}", json.object().put(field, value).finish())
+}
+
+fn is_counted(reply: Reply, words: Int, lines: Int, id: Int = 1) -> Bool {
+  reply.status() == 200
+    and reply.body == json.object().put("id", id).put("words", words).put("lines", lines).finish()
+}
+
+// All that's shown of book 1 and of holder 1's quotations.
+fn all_shown() -> List<Text> {
+  ["/books/1", "/books/1/permissions.csv", "/holders/1/quotations"].map(
+    path => admin().get(path).body
+  )
+}
+
+test "a corrected source keeps its grant and the press date" {
+  with_server(() => {
+    ann = start_with_passage()
+    expect set_edition(ann, small) == 204
+    skip(10m)
+    expect answer(ann, 1, `{"outcome":"granted","fee":150}`) == 204
+    expect set_press_date(admin()) == 204
+
+    expect is_counted(correct(ann, "source", "The Sea, p. 5"), 6, 0)
+    expect standing() == "cleared" and requests() == ["granted [1]"] and has_press_date()
+    listed = ann.get("/holders/1/quotations")
+    expect listed.text_at("items.0.source") == "The Sea, p. 5"
+    expect listed.text_at("items.0.text") == six_words
+    expect log_row("quotation", 1)[4..7] == ["granted", "The Sea, p. 5", six_words]
+
+    before = all_shown()
+    same = json.object().put("source", "The Sea, p. 5").put("text", six_words).put("form", "prose")
+    expect is_counted(ann.patch("/quotations/1", (copy same).finish()), 6, 0)
+    expect all_shown() == before
+
+    // A form that sends every field can still correct just the source.
+    expect is_counted(ann.patch("/quotations/1", same.finish().replace("p. 5", "p. 6")), 6, 0)
+    expect log_row("quotation", 1)[4..6] == ["granted", "The Sea, p. 6"] and has_press_date()
+  })
+}
+
+test "a sent request carries on, and its chaser has the corrected source" {
+  with_server(() => {
+    ann = start_with_passage()
+    skip(10m)
+    skip(day * 2)
+    expect correct(ann, "source", "The Sea, p. 5").status() == 200 and requests() == ["open [1]"]
+    chaser = letter_after(day * 5, "Reminder 1: Permission request 1-1")
+    expect chaser.contains("The Sea, p. 5") and not chaser.contains("The Sea, p. 4")
+  })
+}
+
+test "a corrected text lifts the press date only if it puts its holder over their limit" {
+  with_server(() => {
+    ann = start_with_passage("one two three")
+    expect set_press_date(admin()) == 204
+    expect is_counted(correct(ann, "text", "one two three four five"), 5, 0) and has_press_date()
+    expect is_counted(correct(ann, "text", six_words), 6, 0)
+    expect not has_press_date() and requests() == ["open [1]"]
+  })
+}
+
+test "a text that's corrected during the delay goes in the letter, which isn't put off" {
+  with_server(() => {
+    ann = start_with_passage()
+    skip(5m)
+    expect correct(ann, "text", seven_words).status() == 200 and requests() == ["open [1]"]
+    letter = letter_after(5m, "Permission request 1-1")
+    expect letter.contains(seven_words) and letter.contains("7 words")
+  })
+}
+
+test "a corrected form opens a request, and correcting it back withdraws that" {
+  with_server(() => {
+    (ann, since) = (start_with_passage("one two\nthree four\nfive six", 100), checkpoint())
+    _ = ann.patch("/holders/1", `{"line_limit":2}`)
+    expect is_counted(correct(ann, "form", "verse"), 6, 3) and requests() == ["open [1]"]
+    expect is_counted(correct(ann, "form", "prose"), 6, 0) and requests() == ["withdrawn [1]"]
+    expect standing() == "within_limit"
+    skip(day)
+    expect subjects(since).is_empty()
+  })
+}
+
+test "a corrected quotation keeps its place, and its holder's total follows" {
+  with_server(() => {
+    ann = start_with_passage(word_limit: 100)
+    _ = post_passage(ann, "seven eight")
+    expect is_counted(correct(ann, "text", "one"), 1, 0)
+    expect ann.get("/holders/1").int_at("words") == 3
+    listed = ann.get("/holders/1/quotations")
+    expect [0, 1].map(at => listed.text_at("items.{at}.text")) == ["one", "seven eight"]
+    log = csv.rows(ann.get("/books/1/permissions.csv").body, ',')
+    expect log[1..].map(row => "{row[3]} {row[6]}") == ["1 one", "2 seven eight"]
+  })
+}
+
+test "a source can be corrected for a holder with 100 requests" {
+  with_server(() => {
+    ann = start_with_passage()
+    for number in 1..100 { _ = ann.post("/holders/1/requests/{number}/reissue", "") }
+    skip(10m)
+    expect answer(ann, 100, as_asked) == 204
+    expect correct(ann, "source", "The Sea, p. 5").status() == 200
+    expect standing() == "cleared" and requests().size == 100
+  })
+}
+
+test "a correction that needs a 101st request changes nothing" {
+  with_server(() => {
+    ann = start_with_passage()
+    for number in 1..100 { _ = ann.post("/holders/1/requests/{number}/reissue", "") }
+    expect is_counted(correct(ann, "text", "one"), 1, 0) and set_press_date(admin()) == 204
+    before = all_shown()
+    expect correct(ann, "text", six_words).text_at("code") == "quota" and all_shown() == before
+  })
+}
+
+test "bad corrections are refused, and change nothing" {
+  is_sent = each(false, true)
+  with_server(() => {
+    ann = start_with_passage()
+    if is_sent { skip(10m) }
+    before = all_shown()
+    expect is_counted(ann.patch("/quotations/1", "\{}"), 6, 0)
+    bodies: List<Text> = [
+      `{"source":null}`,
+      `{"text":null}`,
+      `{"form":null}`,
+      `{"form":"song"}`,
+      `{"words":1}`,
+      `{"words":null}`,
+      `{"holder_id":1}`,
+      `{"source":"The Sea, p. 5","text":" "}`,
+      `{"source":" "}`,
+      `{"source":"a\u0000b"}`,
+      `{"text":"a\u0000b"}`,
+      `{"text":{}}`,
+      "null",
+      "[]",
+      "",
+    ]
+
+    for body in bodies {
+      expect (body, ann.patch("/quotations/1", body).status()) == (body, 400)
+    }
+
+    expect correct(ann, "source", "é".repeat(501)).status() == 400
+    expect correct(ann, "text", "a".repeat(200_001)).status() == 400
+    expect correct(hire("max", :production_manager), "source", "The Sea, p. 5").status() == 403
+    expect all_shown() == before
+
+    expect correct(ann, "source", "é".repeat(500)).status() == 200
+    expect ann.delete("/quotations/1").status() == 204
+    expect correct(ann, "source", "The Sea, p. 5").status() == 404
+  })
+}
+
+test "once a holder has been asked about a passage, only its source can be corrected" {
+  (is_sent, then) = each(
+    (true, "nothing"),
+    (true, "granted"),
+    (true, "refused"),
+    (true, "a reissue"),
+    (true, "a higher limit"),
+    (false, "granted"),
+    (false, "refused"),
+  )
+
+  with_server(() => {
+    ann = start_with_passage()
+    if is_sent { skip(10m) }
+    match then {
+      "nothing" => {}
+      "a reissue" => expect ann.post("/holders/1/requests/1/reissue", "").status() == 204
+      "a higher limit" => expect ann.patch("/holders/1", `{"word_limit":100}`).status() == 204
+      else => {
+        body = json.object().put("outcome", then).put("quotation_ids", [1])
+        expect answer(ann, 1, body.finish()) == 204
+      }
+    }
+
+    _ = set_press_date(admin())
+    before = all_shown()
+    for (field, value) in [("text", seven_words), ("text", "a b c d e f"), ("form", "verse")] {
+      body = json.object().put("source", "The Sea, p. 5").put(field, value)
+      reply = ann.patch("/quotations/1", body.finish())
+      expect reply.status() == 409 and reply.text_at("code") == "asked"
+    }
+
+    expect all_shown() == before
+    expect correct(ann, "source", "The Sea, p. 5").status() == 200
+    expect all_shown() == before.map(shown => shown.replace("p. 4", "p. 5"))
+  })
+}
+
+test "a quotation that no letter has listed can be corrected, though its holder has had one" {
+  with_server(() => {
+    ann = start_with_passage()
+    skip(10m)
+    _ = post_passage(ann, "gray stones")
+    expect is_counted(correct(ann, "text", "cold gray stones", id: 2), 3, 0, id: 2)
+    expect answer(ann, 1, as_asked) == 204 and requests() == ["granted [1]", "open [2]"]
+    expect letter_after(10m, "Permission request 1-2").contains("cold gray stones")
+  })
+}
+
 // ## The permissions log
 
 test "the log has each quotation and request, and each fee once" {
@@ -1903,6 +2124,8 @@ fn set_up_staff(name: Str) -> Customer {
   holder = editor.post("/books/{book}/holders", holder_json(name, 10)).int_at("id")
   _ = manager.put("/books/{book}/press-date", `{"date":"2027-09-01"}`)
   ids = [quote(editor, 11, holder), quote(editor, 1, holder)]
+  passage = json.object().put("source", name).put("form", "verse").put("text", name)
+  _ = editor.patch("/quotations/{ids[1]}", passage.finish())
   grant = json.object().put("outcome", "granted").put("quotation_ids", ids)
   refusal = json.object().put("outcome", "refused").put("quotation_ids", ids).put("note", name)
   _ = editor.post("/holders/{holder}/requests/1/reissue", "")
