@@ -10,7 +10,7 @@ import server/jobs
 import server/jobs_sql
 import server/mail
 import ./clearance { Holder, Letter }
-import ./ledger
+import ./ledger { Excerpt }
 import ./wording
 
 // How long a new request gathers quotations before it's mailed, so that an editor who enters
@@ -93,8 +93,8 @@ fn send_next(relay: mail.Relay, sender: smtp.Address, job: jobs.Job<Chase>) {
 }
 
 // The letter is recorded just before the line that completes it goes to the relay, and is dropped
-// if its request has changed or been answered by then. So a crash can lose a letter, but can't
-// repeat one.
+// if its request or its passages have changed by then, or it's been answered. So a crash can lose a
+// letter, but can't repeat one.
 fn send(
   relay: mail.Relay,
   sender: smtp.Address,
@@ -108,24 +108,23 @@ fn send(
 
   // One that was recorded, and is known not to have gone, is always taken back.
   claim if succeeds and result is :retry(_) | :busy(_) | :give_up(_, _) {
-    change_holder never called or ledger.take_back_letter returned _
+    record_letter never called or ledger.take_back_letter returned _
   }
 
-  message = db.snapshot(tx => {
-    book = ledger.book(edit tx, holder.book_id)
-    excerpts = ledger.excerpts(edit tx, letter.request.quotation_ids.keys(), wording.excerpt_size)
-    wording.write(sender, book.title, holder, letter.request, excerpts)
+  (book, excerpts) = db.snapshot(tx => {
+    (ledger.book(edit tx, holder.book_id), excerpts_for(edit tx, letter))
   })
 
+  message = wording.write(sender, book.title, holder, letter.request, excerpts)
   var handed_over_at: Moment? = none
   verdict = mail.try_send_smtp_if(relay, "", message, confirm: () => {
     claim if succeeds {
-      change_holder(holder.id) returned _ and Holder.hand_over(_, letter) returned _
+      record_letter(holder.id) returned _ and Holder.hand_over(_, letter) returned _
     }
 
     now = Clock.now()
     handed_over_at = now
-    change_holder(holder.id, stored => stored.hand_over(letter, now))
+    record_letter(holder.id, letter, excerpts, now)
     true
   })
 
@@ -135,6 +134,20 @@ fn send(
   }
 
   verdict
+}
+
+// `written` is what the letter says of its passages.
+fn record_letter(holder_id: Int, letter: Letter, written: [Excerpt], now: Moment) {
+  db.transaction(tx => {
+    ledger.change_holder(edit tx, holder_id, stored => stored.hand_over(letter, now))
+
+    // The book is now locked, so any later correction will find the letter on record.
+    if excerpts_for(edit tx, letter) != written { fail error.conflict("the letter is out of date") }
+  })
+}
+
+fn excerpts_for(edit tx: Tx, letter: Letter) -> List<Excerpt> {
+  ledger.excerpts(edit tx, letter.request.quotation_ids.keys(), wording.excerpt_size)
 }
 
 fn change_holder(id: Int, change: pure fn(edit Holder) fails error.Error) {

@@ -1863,6 +1863,74 @@ test "a quotation that no letter has listed can be corrected, though its holder 
   })
 }
 
+// Some of these corrections land while the first letter is being written or sent.
+test "a text that races the first letter is corrected only if the letter has it" {
+  lag = 250ms * each(0..24)
+  with_server(() => {
+    (ann, since) = (start_with_passage(), checkpoint())
+    set_peer("sql", :slow(200ms))
+    move_clock(10m)
+    wait(lag)
+    status = correct(ann, "text", "a b c d e f").status()
+    expect becomes_true(1m, () => not subjects(since).is_empty())
+    wait(10s)
+    expect subjects(since) == ["Permission request 1-1: Tides"] and requests() == ["open [1]"]
+
+    lines = last_as_reply(since.outgoing_calls("MAIL")).body.lines()
+    expect lines.has(ann.get("/holders/1/quotations").text_at("items.0.text"))
+    expect status == if lines.has(six_words) { 409 } else { 200 }
+  })
+}
+
+test "a source that races a chaser is never followed by one with the old source" {
+  lag = 250ms * each(0..24)
+  with_server(() => {
+    (ann, since) = (start_chase(), checkpoint())
+    set_peer("sql", :slow(200ms))
+    move_clock(day * 7)
+    wait(lag)
+    expect correct(ann, "source", "The Sea, p. 5").status() == 200
+    corrected = checkpoint()
+    expect becomes_true(1m, () => not subjects(since).is_empty())
+    wait(10s)
+    expect subjects(since) == ["Reminder 1: Permission request 1-1: Tides"]
+    expect corrected.outgoing_calls("MAIL").all(letter => letter.contains("The Sea, p. 5"))
+  })
+}
+
+test "three corrections and a press date at once all count, and leave the date lifted" {
+  set_time_limit(5m)
+  with_server(() => {
+    ann = start_with_passage("one two three")
+    statuses = simulate(only: [], () => tasks.map_index(4, i => match i {
+      0 => correct(ann, "text", "one two\nthree four\nfive six").status()
+      1 => set_press_date(admin())
+      2 => correct(ann, "form", "verse").status()
+      else => correct(ann, "source", "The Sea, p. 5").status()
+    }))
+
+    expect statuses == [200, 204, 200, 200] or statuses == [200, 409, 200, 200]
+    expect log_row("quotation", 1)[5..10]
+      == ["The Sea, p. 5", "one two\nthree four\nfive six", "verse", "6", "3"]
+    expect not has_press_date() and requests() == ["open [1]"] and queued_jobs() == 1
+  })
+}
+
+test "a text that races a grant is corrected first, or not at all" {
+  set_time_limit(5m)
+  with_server(() => {
+    ann = start_with_passage()
+    statuses = simulate(only: [], () => tasks.map_index(2, i => match i {
+      0 => correct(ann, "text", "one").status()
+      else => answer(ann, 1, `{"outcome":"granted","quotation_ids":[1]}`)
+    }))
+
+    expect statuses == [200, 204] or statuses == [409, 204]
+    expect log_row("quotation", 1)[6] == if statuses[0] == 200 { "one" } else { six_words }
+    expect requests() == ["granted [1]"] and queued_jobs() == 0
+  })
+}
+
 // ## The permissions log
 
 test "the log has each quotation and request, and each fee once" {
