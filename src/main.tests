@@ -1969,6 +1969,7 @@ test "the log has each quotation and request, and each fee once" {
 // Each step is drawn as often as its weight says.
 table Step       | weight: Int {
   quote          | 5
+  correct        | 5
   cut            | 4
   set_limits     | 2
   set_edition    | 5
@@ -2015,12 +2016,14 @@ fn take_step(editor: TestClient, steps: [Step], edit book: model.Book, edit rng:
     :quote => {
       (words, form) = ([1, 4, 11][rng.below(3)], ["prose", "verse"][rng.below(2)])
       book.last_quotation_id += 1
-      passage = json.object().put("source", "p. {book.last_quotation_id}").put("form", form)
+      source = "p. {book.last_quotation_id}"
+      passage = json.object().put("source", source).put("form", form)
       body = passage.put("text", "wave\n".repeat(words)).finish()
       expect editor.post("/holders/{id}/quotations", body).int_at("id") == book.last_quotation_id
       lines = if form == "verse" { words } else { 0 }
-      holder.quotations.push(model.Quotation { id: book.last_quotation_id, words, lines })
+      holder.quotations.push(model.Quotation { id: book.last_quotation_id, source, words, lines })
     }
+    :correct => correct_at_random(editor, edit holder, edit rng)
     :cut => {
       cut = rng.choice(holder.quotations) else return
       expect editor.delete("/quotations/{cut.id}").status() == 204
@@ -2088,6 +2091,45 @@ fn take_step(editor: TestClient, steps: [Step], edit book: model.Book, edit rng:
   }
 }
 
+// Each field is sent or left out, and may be sent as it already is.
+fn correct_at_random(editor: TestClient, edit holder: model.Holder, edit rng: random.Rng) {
+  if holder.quotations.is_empty() { return }
+  at = rng.below(holder.quotations.size)
+  var wanted = copy holder.quotations[at], is_verse = wanted.lines > 0, body = json.object()
+  if rng.below(2) == 0 {
+    wanted.source = "p. {wanted.id}, note {rng.below(3)}"
+    body = body.put("source", wanted.source)
+  }
+
+  if rng.below(2) == 0 {
+    wanted.words = [1, 4, 11][rng.below(3)]
+    body = body.put("text", "wave\n".repeat(wanted.words))
+  }
+
+  if rng.below(2) == 0 {
+    is_verse = rng.below(2) == 0
+    body = body.put("form", if is_verse { "verse" } else { "prose" })
+  }
+
+  wanted.lines = if is_verse { wanted.words } else { 0 }
+  reply = editor.patch("/quotations/{wanted.id}", body.finish())
+  if holder.correct(at, wanted) {
+    expect is_counted(reply, wanted.words, wanted.lines, wanted.id)
+  } else {
+    expect reply.status() == 409
+  }
+}
+
+fn heading_of(quotation: model.Quotation) -> Text {
+  verse = if quotation.lines > 0 {
+    "{quotation.lines.with_noun("line", "lines")} of verse, "
+  } else {
+    ""
+  }
+
+  "From {quotation.source} ({verse}{quotation.words.with_noun("word", "words")}):"
+}
+
 fn pass_days(edit book: model.Book, days: Int, relay: model.Relay) {
   (since, first_day) = (checkpoint(), book.today)
   expected = book.pass(days, relay)
@@ -2103,9 +2145,9 @@ fn pass_days(edit book: model.Book, days: Int, relay: model.Relay) {
   expect since.outgoing_calls("MAIL").size == expected.size
   for letter in expected {
     sent = last_as_reply(since.outgoing_calls("MAIL {letter.email}"))
-    listed =
-      sent.body.lines().filter_map(line => line.strip_prefix("From p. ")?.cut(' ').0.to_int())
-    expect sent.header("subject") == letter.subject and listed == letter.ids
+    expect sent.header("subject") == letter.subject
+    expect sent.body.lines().filter(line => line.starts_with("From p. ")).join("\n")
+      == letter.quotations.map(heading_of).join("\n")
     expect (sent.body.lines().first_where(line => line.starts_with("print run")) else "")
       == rights_text(letter.asked)
     expect sent.contains(
@@ -2149,16 +2191,17 @@ fn expect_to_match(book: model.Book) {
     == book.holders.count(holder => holder.requests.any(each => each.status is :open))
 }
 
-// The log has each quotation's status, and each request's rights.
+// The log has each quotation's status and source, and each request's rights.
 fn expect_log_to_match(book: model.Book) {
   rows = csv.rows(admin().get("/books/1/permissions.csv").body, ',')
   expected = book.holders.flat_map(holder => {
-    holder.quotations.map(each => "{holder.status_of(each.id)}||") + holder.requests.map(
-      each => "{each.status.name}|{rights_text(each.asked)}|{rights_text(each.granted)}"
-    )
+    holder.quotations.map(each => "{holder.status_of(each.id)}|{each.source}||")
+      + holder.requests.map(
+        each => "{each.status.name}||{rights_text(each.asked)}|{rights_text(each.granted)}"
+      )
   })
 
-  expect rows[1..].map(row => "{row[4]}|{row[16]}|{row[17]}") == expected
+  expect rows[1..].map(row => "{row[4]}|{row[5]}|{row[16]}|{row[17]}") == expected
 }
 
 // Generated lists are too short to reach a second request or a third chaser, so this draws its own.
@@ -2175,7 +2218,7 @@ test "the server and its letters agree with a plain model" {
     _ = ann.post("/books/1/holders", holder_json("picador", 10))
     emails: List<Text> = ["faber@example.com", "picador@example.com"]
     var book = model.Book { holders: emails.map(email => model.Holder { email, word_limit: 10 }) }
-    for _ in 0..80 {
+    for _ in 0..90 {
       take_step(ann, steps, edit book, edit rng)
       book.update()
       expect_to_match(book)

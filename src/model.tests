@@ -1,7 +1,8 @@
 // A slow, plain version of one book, written from SPEC.md and NOTES.md. It shares no code with the
 // server, which main.tests compares it with. Time is in whole days.
 
-pub data Quotation { id: Int, words: Int, lines: Int }
+// Its text is one word on each line, so its form and its text have changed just when its size has.
+pub data Quotation { id: Int, source: Text, words: Int, lines: Int }
 
 pub type Status = open | undeliverable | granted | refused | withdrawn
 
@@ -115,6 +116,17 @@ pub fn Holder.answer(edit self, number: Int, outcome: Status, given: Rights?) ->
   true
 }
 
+// Returns false if the correction is turned down.
+pub fn Holder.correct(edit self, at: Int, corrected: Quotation) -> Bool {
+  is_only_source = Quotation { ..@quotations[at], source: corrected.source } == corrected
+  is_known_to_holder = @requests
+    .filter(each => each.ids.has(corrected.id))
+    .any(each => not each.sent_on.is_empty() or each.status is :granted | :refused)
+  if is_known_to_holder and not is_only_source { return false }
+  @quotations[at] = corrected
+  true
+}
+
 pub fn Book.set_edition(edit self, author: Str, rights: Rights) {
   @author = author
   for edit holder in @holders {
@@ -164,7 +176,7 @@ pub fn Book.update(edit self) {
   if @date is :set and @is_blocked() { @date = :lifted }
 }
 
-pub data Letter { email: Text, subject: Text, ids: List<Int>, asked: Rights? }
+pub data Letter { email: Text, subject: Text, quotations: List<Quotation>, asked: Rights? }
 
 pub type Relay = accepts | rejects | puts_off
 
@@ -177,14 +189,13 @@ pub fn Book.pass(edit self, days: Int, relay: Relay) -> List<Letter> {
 
   var letters = List<Letter>()
   for at, edit holder in @holders {
-    kept = holder.quotations.map(each => each.id)
     for index, edit request in holder.requests {
       if request.status is not :open or (request.chaser_day() else 0) > @today { continue }
       reminder = if request.sent_on.is_empty() { "" } else { "Reminder {request.sent_on.size}: " }
       letters.push(Letter {
         email: holder.email,
         subject: "{reminder}Permission request {at + 1}-{index + 1}: Tides",
-        ids: request.ids.filter(id => kept.has(id)),
+        quotations: holder.quotations.filter(each => request.ids.has(each.id)),
         asked: request.asked,
       })
 
