@@ -201,6 +201,11 @@ pub fn Holder.has_room_for_request(self) -> Bool { @requests.size < max_requests
 // Whether a request that lists the quotation has been sent or answered. Whatever has become of it
 // since, it can still be granted.
 pub fn Holder.was_asked_about(self, quotation_id: Int) -> Bool {
+  claim result == any each in @requests {
+    each.quotation_ids.has(quotation_id)
+      and (each.sent_at.size > 0 or each.status is :granted | :refused)
+  }
+
   @requests.any(each => {
     (each.is_sent() or each.is_answered()) and each.quotation_ids.has(quotation_id)
   })

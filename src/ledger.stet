@@ -370,6 +370,10 @@ pub fn add_quotation(edit tx: Tx, holder_id: Int, passage: Passage, extent: Exte
 
 data QuotationRow is Row { id: Int, passage: Passage, extent: Extent }
 
+spec fn QuotationRow.reads_as(self, other: QuotationRow) -> Bool {
+  @passage.text == other.passage.text and @passage.form == other.passage.form
+}
+
 // Returns its size as it now reads. Fails with 409 for a new text or form, once its holder has been
 // asked about it.
 pub fn correct_quotation(
@@ -377,13 +381,57 @@ pub fn correct_quotation(
   id: Int,
   correct: pure fn(Passage) -> Passage fails error.Error,
 ) -> Extent {
+  // It's read under the book's lock, so no letter, answer or other correction can land meanwhile.
+  claim before quotation(_, read_id) {
+    read_id == id and last holder_id_of(_, id) returned owner and lock_book_of(_, owner) returned _
+  }
+
+  claim if succeeds {
+    last save_quotation(_, _, saved) returned _ and saved.id == id and saved.extent == result
+  }
+
+  // A passage is never saved with the counts of another.
+  claim before save_quotation(_, was, saved) {
+    last quotation returned found
+      and found == was
+      and if was.reads_as(saved) {
+        saved.extent == was.extent
+      } else {
+        saved.extent.words == counting.words(saved.passage.text)
+          and saved.extent.lines
+            == if saved.passage.form is :verse { counting.lines(saved.passage.text) } else { 0 }
+      }
+  }
+
+  // Correcting only a source never opens or ends a request, nor lifts the press date.
+  claim if succeeds {
+    last save_quotation(_, was, saved) returned _
+      and (not was.reads_as(saved) or (save_holder never called and save_press never called))
+  }
+
+  // Any other correction then settles its holder, and is of a passage that they haven't seen.
+  claim if succeeds {
+    after save_quotation(_, was, saved) returned _ {
+      was.reads_as(saved) or update_holder returned _
+    }
+  }
+
+  claim before update_holder(_, settled) {
+    last holder_id_of(_, id) returned owner and owner == settled
+  }
+
+  claim if succeeds {
+    last save_quotation(_, was, saved) returned _
+      and (was.reads_as(saved) or require_unasked(_, id) returned _)
+  }
+
   holder_id = holder_id_of(edit tx, id)
   _ = lock_book_of(edit tx, holder_id)
-  was = error.found(tx.find<QuotationRow>(Quotations.rows(), id))
+  was = quotation(edit tx, id)
   passage = correct(was.passage)
   is_reworded = passage.text != was.passage.text or passage.form != was.passage.form
   extent = if is_reworded { passage.measure() } else { was.extent }
-  tx.save(Quotations.rows(), was, QuotationRow { id, passage, extent })
+  save_quotation(edit tx, was, QuotationRow { id, passage, extent })
   if is_reworded {
     change_holder(edit tx, holder_id, holder => require_unasked(holder, id))
   }
@@ -393,12 +441,25 @@ pub fn correct_quotation(
 
 // Otherwise a grant of the passage that they were shown would clear one that they weren't.
 fn require_unasked(holder: Holder, quotation_id: Int) {
+  claim succeeds == not holder.was_asked_about(quotation_id)
+
+  // No grant that's on record can clear the new passage.
+  claim if succeeds { not holder.has_granted(quotation_id) }
+
   if holder.was_asked_about(quotation_id) {
     fail error.conflict(
       "the holder has been asked about this passage, so to change its text or form, delete it and enter it again",
       code: "asked",
     )
   }
+}
+
+fn quotation(edit tx: Tx, id: Int) -> QuotationRow {
+  error.found(tx.find<QuotationRow>(Quotations.rows(), id))
+}
+
+fn save_quotation(edit tx: Tx, before: QuotationRow, after: QuotationRow) {
+  tx.save(Quotations.rows(), before, after)
 }
 
 fn holder_id_of(edit tx: Tx, quotation_id: Int) -> Int {

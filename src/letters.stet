@@ -139,6 +139,12 @@ fn send(
 // `written` is what the letter says of its passages.
 fn record_letter(holder_id: Int, letter: Letter, written: [Excerpt], now: Moment) {
   db.transaction(tx => {
+    // The passages are read under the book's lock, and are still as the letter has them.
+    claim before excerpts_for { ledger.change_holder(_, holder_id) returned _ }
+    claim if succeeds {
+      last excerpts_for(_, letter) returned current and current == written
+    }
+
     ledger.change_holder(edit tx, holder_id, stored => stored.hand_over(letter, now))
 
     // The book is now locked, so any later correction will find the letter on record.
