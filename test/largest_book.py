@@ -33,6 +33,9 @@ def check():
 
     call("PUT", "/holders/1/requests/1/answer", {"outcome": "granted", "fee": 1_000_000_000}, 204)
     call("PUT", "/books/1/press-date", {"date": "2027-09-01"}, 204)
+    assert call("PATCH", "/quotations/5000", {"source": "ü" * 500}) == added
+    call("PATCH", "/quotations/5000", {"text": "b\n" * 100_000}, 409)
+    assert call("GET", "/books/1")["press_date"] == "2027-09-01"
     call("DELETE", "/quotations/1", expect=204)
     log = list(csv.DictReader(io.StringIO(call("GET", "/books/1/permissions.csv"))))
     assert len(log) == 5000 and all(row["status"] == "granted" for row in log)
