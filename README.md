@@ -30,7 +30,7 @@ Once it's listening:
 
 | Setting | |
 |-|-|
-| `DATABASE_URL` | The Postgres database. Several copies of the service can share it. Stop any from before editions were added, since they'd send letters without the rights |
+| `DATABASE_URL` | The Postgres database. Several copies of the service can share it. Stop any from before quotations could be corrected, since they could send a passage's old text as it's corrected, and older ones send letters without the rights |
 | `ADMIN_TOKEN` | The first admin's bearer token, of at least 16 bytes |
 | `SMTP`, `SMTP_LOGIN` | The mail relay's HOST:PORT, which has to offer TLS, and user:password@HOST if it needs a login |
 | `MAIL_FROM` | The address that letters come from, and that holders reply to |
@@ -49,6 +49,7 @@ Each takes a bearer token, and an admin may call them all. A field with `?` is o
 | `POST /books/:id/holders` | editor | `name`, `email`, `word_limit`, `line_limit?` |
 | `PATCH /holders/:id` | editor | Any of the same. A new `email` reissues a pending request that has had a letter |
 | `POST /holders/:id/quotations` | editor | `source`, `text`, and a `form` of `prose` or `verse`. Replies with its `words` and `lines` |
+| `PATCH /quotations/:id` | editor | Any of the same, with the same reply. A `source` can always be corrected. A new `text` or `form` gets 409 with the code `asked` once a request that lists the quotation has been sent or answered, so then delete it and enter it again |
 | `DELETE /quotations/:id` | editor | |
 | `PUT /holders/:id/requests/:number/answer` | editor | An `outcome` of `granted` or `refused`, `fee?`, `note?`, `quotation_ids?`, and for a grant `rights?` and `credit_line?`. A grant with no `rights` grants what was asked. A letter's reference is `id-number` |
 | `POST /holders/:id/requests/:number/reissue` | editor | Replaces a pending request with one for all that's now uncleared |
@@ -93,6 +94,12 @@ These are proved, given a book's holders as they were loaded. They hold for call
 - After a change of address, the holder's pending request is open and has no letter, so their next is a first letter. That leaves out a change of case, and a holder who already has 100 requests. Telling that two addresses differ only in case is only tested.
 - It never changes an answer or a fee, nor whether the holder blocks the press date, unless their limits change with it.
 
+**A corrected quotation**
+- A new text or form is saved with its words and lines counted again, and otherwise the counts stay as they were. That the fields which were sent are the ones that change is only tested.
+- Correcting only a source saves no holder, request or press date, so it can't open or end a request, or lift the date. That it's always accepted is only tested.
+- A new text or form is accepted only if no request that lists the quotation has a letter on record or an answer, so no grant on record clears it. Undoing a correction that's turned down is left to the database, and only tested.
+- A letter's passages are read again under the book's lock as it's recorded, and on every call it's checked that they haven't changed. That the letter is then written afresh is only tested.
+
 **Letters**
 - A request's recorded letters are at least a week apart, and each gap is at least double the last, or 56 days. A letter is allowed as soon as its gap has passed.
 - An answered request stays answered, and no more letters are recorded for it.
@@ -100,9 +107,9 @@ These are proved, given a book's holders as they were loaded. They hold for call
 - `letter_overdue_since` is given exactly when an open request's next letter fell due over an hour ago, and is that time. A first letter's time is set when its request opens or is reopened, and no other change moves it. That it's set to the end of `REQUEST_DELAY` is only tested.
 
 **Saving**
-- The function that locks a book is called before a holder is read for a change, before the holders are read for a press date or an edition, and before a quotation is added or deleted. Adding or deleting one is then followed by the rules above, and what they give is what's passed on to be saved.
+- The function that locks a book is called before a holder is read for a change, before the holders are read for a press date or an edition, and before a quotation is added, corrected or deleted. Adding or deleting one, or changing its text or form, is then followed by the rules above, and what they give is what's passed on to be saved.
 - The compiler refuses a write to the database from any function but those listed in src/main.stet.
 
 Postgres also checks the press date rule at run time, at every commit. That check is tested on both limits, on pairs of grants and refusals, on their rights and the edition's, and on writes to each table that it reads.
 
-The proofs stop at SQL and at the mail library. So it's only tested that the statements find, lock, load and save the right rows; that a letter gives its request's quotations and rights and the author, and goes to the right address when it's due; and that the replies, the log and the roles are right. Random runs compare the server and its letters with a plain model. Other tests have crashes, mail outages, an answer, a quotation, an edition or a new address that races a letter, an upgrade with a letter waiting or a grant on record, a real SMTP exchange with a login, two copies of the service at once, bad settings, and a book at its quotas. The scripts in slow/, which the gate doesn't run, have a relay that takes over a minute and one that refuses our login.
+The proofs stop at SQL and at the mail library. So it's only tested that the statements find, lock, load and save the right rows; that a letter gives its request's quotations and rights and the author, and goes to the right address when it's due; and that the replies, the log and the roles are right. Random runs compare the server and its letters with a plain model. Other tests have crashes, mail outages, an answer, a quotation, a correction, an edition or a new address that races a letter, an upgrade with a letter waiting or a grant on record, a real SMTP exchange with a login, two copies of the service at once, bad settings, and a book at its quotas. The scripts in slow/, which the gate doesn't run, have a relay that takes over a minute and one that refuses our login.
