@@ -63,53 +63,64 @@ Each takes a bearer token, and an admin may call them all. A field with `?` is o
 `GET /healthz` needs no token.
 
 ## What's proved, and what's only tested
-These are proved, given a book's holders as they were loaded. They hold for calls that return, the rules on gaps and on a single pending request hold after a change if they held before it, and the rules on requests are proved again for each kind of change that's added.
+The proofs are about the rules, given a book's holders as they were loaded. They say nothing of a call that crashes. The rules on gaps and on having one pending request hold after a change if they held before it. A request is *pending* while it's open or undeliverable, and *sent* once it has a letter on record.
+
+These are only tested, for every rule below:
+- **Using the rule.** That each route or job gives it the right holder and the right change, and does nothing else to them. "Saving" has the part that's proved.
+- **The SQL.** That it finds, locks, loads and saves the right rows.
+- **The mail.** That a request's letters are queued and go at all, when they're due, to the right address, and with its quotations, its rights and the author.
+- **The replies, the permissions log and the roles.**
 
 **Counting**
-- The word count that's stored with a quotation is the number of maximal runs in its text. Which characters are letters, digits, accents, apostrophes and hyphens is only tested, and so is counting lines.
-- A holder is over their limit exactly when the sum of all their quotations' words, or lines, is above it. Telling that two names are one holder's is only tested.
+- A quotation's stored word count is the number of maximal runs in its text. Which characters are letters, digits, accents, apostrophes and hyphens is only tested, and so is counting lines.
+- A holder is over their limit exactly when the sum of all their quotations' words, or lines, is above it. Telling that two names are one holder's is only tested, and misses some (REVIEWS.md).
 
 **The press date**
-- A holder blocks it exactly when they're over their limit, and have an uncleared quotation. One is cleared exactly when a single grant lists it, covers the edition, and doesn't cover what any refusal of it asked.
-- So a holder who is over their limit blocks it if they've refused a quotation for this edition or a smaller one, whatever else they've granted. Where there's no edition and no request asked for rights, any refusal wins.
-- A date is accepted exactly when no holder blocks it. Saving a holder who blocks it lifts it.
-- `lifted_press_date` is the date that was lifted. It stays through later changes to holders, and setting or clearing the date ends it.
-- A holder's `standing` is `within_limit` or `cleared` exactly when they don't block it, and `refused` exactly when a refusal lists an uncleared quotation. Otherwise it's `insufficient` exactly when a granted request lists one, and asked for enough to cover the edition.
+- A holder blocks it exactly when they're over their limit and have an uncleared quotation.
+- A quotation is cleared exactly when one grant lists it, covers the edition, and isn't overridden. A refusal of the quotation overrides any grant that covers what was refused.
+- So a holder who is over their limit blocks the date if they've refused a quotation for this edition or a smaller one, whatever else they've granted. Where there's no edition and no request asked for rights, any refusal wins.
+- The rule for setting a date accepts it exactly when no holder blocks it. Saving a holder who blocks it lifts it.
+- When a change to a holder lifts the date, it becomes `lifted_press_date`. That stays through later changes to holders, until the date is set or cleared. The same for a new edition is only tested.
+- A holder's `standing` is `within_limit` or `cleared` exactly when they don't block the date. It's `refused` exactly when they've refused an uncleared quotation. Otherwise it's `insufficient` exactly when they were asked for enough of an uncleared quotation, and granted too little.
 
 **The edition**
-- Rights cover others exactly when they have as large a print run and all their territories and formats, with the rules for `world` and for absent rights. Reading, sorting and writing those lists is only tested.
-- New rights put each of the book's holders through the rules below, and lift the press date if any then blocks it. That the holders are loaded with the new edition is only tested, and so is refusing one that would leave a quotation waiting behind request 100.
+- Rights cover others exactly when they have as large a print run and all their territories and formats, with NOTES.md's rules for `world` and for absent rights. Reading, sorting and writing those lists is only tested.
+- New rights put each of the book's holders through the rules on requests, and lift the press date if anyone then blocks it.
 - Changing the edition never alters what a sent or ended request asked, or what was granted.
-- A pending request asks for enough to cover the edition, and for exactly its rights until a letter is recorded. A new edition leaves a sent one alone if it asked for enough, lists something that needs permission, and the holder is neither `refused` nor `insufficient`.
+- A pending request asks for enough to cover the edition, and for exactly its rights until it's sent.
 - No request opens for a quotation if its holder has answered one that lists it and asked for enough to cover the edition.
+- It's only tested that a new edition keeps the press date if nobody blocks it, leaves a sent request alone if that asked for enough, and is refused if it would leave a quotation waiting behind request 100.
 
 **Requests and answers**
 - After each change, a holder who blocks the press date has a pending request, unless they're `refused` or `insufficient`. Nobody else has one, and nobody has two.
-- A pending request lists something that needs permission, and until a letter is recorded, it lists exactly what does. The list and the rights asked can't change while it has a letter, or once it's answered or withdrawn.
-- One that's answered or withdrawn is never pending again, and an undeliverable one is only reopened by a new address.
-- An answer is accepted only if its request was sent or it names exactly that request's quotations. It records the outcome, the fee, the credit line and the rights that were given, and answers no other request. A grant with no rights gets those that were asked, and isn't accepted if the request asks for some and hasn't been sent. Withdrawing or reissuing a request, or changing a holder's terms, never answers one.
+- A pending request lists something that needs permission, and until it's sent, it lists all that does and nothing else. Its list and the rights that it asks for can't change while it's sent, or once it's answered or withdrawn.
+- A request that's answered or withdrawn is never pending again, and an undeliverable one is only reopened by a new address.
+- An answer is accepted only if its request was sent, or it names exactly that request's quotations. It records the outcome, the fee, the credit line and the rights that were given, and answers no other request.
+- A grant with no rights gets those that were asked. It isn't accepted if the request asks for some and hasn't been sent.
+- Withdrawing or reissuing a request, or changing a holder's terms, never answers one.
 - No change takes a holder past 100 requests.
 
 **A corrected address**
-- After a change of address, the holder's pending request is open and has no letter, so their next is a first letter. That leaves out a change of case, and a holder who already has 100 requests. Telling that two addresses differ only in case is only tested.
-- It never changes an answer or a fee, nor whether the holder blocks the press date, unless their limits change with it.
+- After a change of address, any pending request is open and unsent, so the holder's next letter is a first letter. That leaves out a holder who already has 100 requests, and a change of case. Telling that two addresses differ only in case is only tested.
+- It never changes an answer or a fee. Nor does it change whether the holder blocks the press date, unless their limits change with it.
 
 **A corrected quotation**
-- A new text or form is saved with its words and lines counted again, and otherwise the counts stay as they were. That the fields which were sent are the ones that change is only tested.
-- Correcting only a source saves no holder, request or press date, so it can't open or end a request, or lift the date. That it's always accepted is only tested.
-- A new text or form is accepted only if no request that lists the quotation has a letter on record or an answer, so no grant on record clears it. Undoing a correction that's turned down is left to the database, and only tested.
-- A letter's passages are read again under the book's lock as it's recorded, and on every call it's checked that they haven't changed. That the letter is then written afresh is only tested.
+- A new text or form is saved with its words and lines counted again. Otherwise the counts stay as they were.
+- Correcting only a source can't open or end a request, or lift the press date. That it's always accepted is only tested.
+- A new text or form has to pass a check, which refuses it exactly when a request that lists the quotation has been sent or answered. So no grant on record clears the new passage. That a refused correction changes nothing is only tested.
+- Each time a letter is recorded, it's checked under the book's lock that its passages still read as it has them. That it's written afresh if they don't is only tested.
 
 **Letters**
-- A request's recorded letters are at least a week apart, and each gap is at least double the last, or 56 days. A letter is allowed as soon as its gap has passed.
+- One request's recorded letters are at least a week apart, and each gap is at least double the last, or at least 56 days. A letter is allowed as soon as its gap has passed. A new request starts again, so a holder can get its first letter at any time.
 - An answered request stays answered, and no more letters are recorded for it.
-- A letter is recorded before the mail library is told to complete it. If the library reports a rejection or a failure, the letter is taken back, even from a request that has since ended. No other change drops a recorded letter, so one that went or may have gone stays.
-- `letter_overdue_since` is given exactly when an open request's next letter fell due over an hour ago, and is that time. A first letter's time is set when its request opens or is reopened, and no other change moves it. That it's set to the end of `REQUEST_DELAY` is only tested.
+- A letter is recorded before the mail library is told to complete it. Only taking it back removes it, and that's only done when the library reports that it didn't go. That the right letter is then taken back is only tested. One can stay on record though the relay rejected it: after a crash, if the database fails, or if its request ends while a slow relay is deciding (REVIEWS.md).
+- `letter_overdue_since` is given exactly when an open request's next letter fell due over an hour ago, and is that time. A first letter's due time is set when its request opens or is reopened, and no other change moves it. That it's set to the end of `REQUEST_DELAY` is only tested.
 
 **Saving**
-- The function that locks a book is called before a holder is read for a change, before the holders are read for a press date or an edition, and before a quotation is added, corrected or deleted. Adding or deleting one, or changing its text or form, is then followed by the rules above, and what they give is what's passed on to be saved.
+- The function that locks a book is called before a holder is read for a change, before the holders are read for a press date or an edition, and before a quotation is added, corrected or deleted.
+- Adding or deleting a quotation, or changing its text or form, is followed by the rules above, and what they give is passed on to be saved.
 - The compiler refuses a write to the database from any function but those listed in src/main.stet.
 
 Postgres also checks the press date rule at run time, at every commit. That check is tested on both limits, on pairs of grants and refusals, on their rights and the edition's, and on writes to each table that it reads.
 
-The proofs stop at SQL and at the mail library. So it's only tested that the statements find, lock, load and save the right rows; that a letter gives its request's quotations and rights and the author, and goes to the right address when it's due; and that the replies, the log and the roles are right. Random runs compare the server and its letters with a plain model. Other tests have crashes, mail outages, an answer, a quotation, a correction, an edition or a new address that races a letter, an upgrade with a letter waiting or a grant on record, a real SMTP exchange with a login, two copies of the service at once, bad settings, and a book at its quotas. The scripts in slow/, which the gate doesn't run, have a relay that takes over a minute and one that refuses our login.
+Random runs compare the server and its letters with a plain model. Other tests have crashes, mail outages, an answer, a quotation, a correction, an edition or a new address that races a letter, an upgrade with a letter waiting or a grant on record, a real SMTP exchange with a login, two copies of the service at once, bad settings, and a book at its quotas. The scripts in slow/, which the gate doesn't run, have a relay that takes over a minute and one that refuses our login.
