@@ -52,3 +52,49 @@ These five slips, planted together in a scratch copy, passed `stet prove`. I did
 - A press date is accepted for one book, but is neither checked nor saved.
 
 By reading, no claim says that a new edition keeps a press date that nobody blocks, or keeps `lifted_press_date`.
+
+## 2027-01-07, at 5d28d14
+I looked where the review above didn't, mainly at data from older builds, at changes while a letter is being put off, and at long histories. I ran the built program on Postgres with an SMTP relay, and found three more bugs. The first two need a holder who was entered before 930f874. No code has changed since the review above, so its two bugs are still open.
+
+### Bugs, worst first
+**1. After an upgrade, some holders can be entered again under exactly the same name, and the book can go to press over their limit.**
+- Input: on the build at 8052312, add the holder `Penguin ― Viking` (the dash is U+2015) with a `word_limit` of 5, and give them the prose "a b c d". Start today's build on that database. Add the same holder to the same book, byte for byte, give them "a b c d" too, and set the press date.
+- Right answer: the second holder gets 409, as it did on the older build. NOTES.md says that two of a book's holders can't have the same name. Under one holder, the 8 words would block the date.
+- What it did: it got 201, both were `within_limit`, and the press date got 204.
+- These went the same way: `ידיעות־ספרים` (with a maqaf), `Peanuts®️` (® and then U+FE0F), `河出書房〜文庫` and `A－B`. `Faber` and `O’Reilly` were rightly refused.
+
+**2. After an upgrade, some holders can't be renamed.**
+- Input: on the build at 8052312, add the holders `O’Reilly` and `O'Reilly` to one book. Start today's build on that database, and send `PATCH /holders/:id` for the first, with a `name` that nobody has.
+- Right answer: 204. README.md says that a holder's name can be changed, and nobody else was changing this one.
+- What it did: 409 `changed`, "it has changed since it was read", on every try. A new `email` in the same call isn't saved either. A new limit alone is accepted.
+- It's the same for `Faber  and Faber`, with two spaces, beside `Faber and Faber`. It's also so for `Penguin ― Viking`, `ידיעות־ספרים` and `Peanuts®️`, which had no double.
+
+**3. A corrected address can be called undeliverable after it's been put off just once.**
+- Input: a holder at `a@exmaple.com` is over their limit, and the relay replies `450 4.1.2` to that address. After 23 tries, which is nearly 12 hours, correct their `email`. The relay replies `451 4.7.1` to the new address's first try, and would take its second. I brought each try forward in the database, and changed nothing else.
+- Right answer: the letter is tried again, and goes. Rule 8 in NOTES.md says that the holder is asked at the address that we now have, and this one hadn't been rejected, or put off for half a day. If the same correction is made after the 24th try, the letter does go.
+- What it did: the letter waited out the old address's hour, and was tried once. The holder then became `undeliverable` at their right address, with no letter sent and none queued.
+- It's narrow, since the correction has to come in about the last hour of the tries, and the standing does show it.
+
+### More names for bug 1 of the review above
+`Εκδόσεις Άγρα` and `ΕΚΔΟΣΕΙΣ ΑΓΡΑ` are two holders, since Greek capitals drop their accents. So are `ＮＨＫ出版` and `NHK出版`. With 4 words each and limits of 5, the press date got 204.
+
+### For the owner to decide
+I tried each of these. None breaks a written rule, but each could hurt a user.
+- **An answer that's recorded for the wrong holder can't be taken back.** The mistaken grant stops their chasers, and lets the date be set. It can only be changed to a refusal, which they never gave, and a reissue gets 409.
+- **"Yes to A, but no to B" can't be recorded** for a request that lists both. A grant of A alone gets 409. After a refusal, deleting B leaves A `refused`.
+- **Recording an answer again loses its date.** A grant of 2026-05-03 was logged as answered today. README.md tells editors to do this to every grant before a book's first edition, and its list of what to give again leaves out the credit line, which is lost too.
+- **Nothing says why a holder is `undeliverable` after a rejection.** Neither the reply nor the server's log tells `550 5.1.1`, an unknown address, from `552 5.3.4`, a letter that's too large.
+- **Deleting a granted quotation leaves its fee in the log with no passage or source,** only a number such as `#13`.
+- **Some Persian and Sinhala words count as two,** since the invisible joiners in their usual spelling split a run. `ශ්‍රී ලංකා` is 3 words, and `می‌خواهم` is 2. So is `Hawai‘i`. A holder can then be asked, and paid, needlessly.
+- **A book's title can't be corrected,** though it's in every letter, and a press date in 1999 is accepted.
+- **A book can be within its quotas and too large to load.** With 1,000 holders who each have 99 grants, with the longest notes and credit lines, the book and its log get 507, and a press date or an edition gets 500. With 30 grants each, every call took under 2 s. I filled it by SQL, and no real book is likely to come near it.
+
+### What else I tried, and found right
+- An upgrade from 8052312 with a grant, a refusal, a sent request, a waiting letter and a used `Idempotency-Key`, and then a first edition.
+- A dump that was restored to another database. The logs and the next chaser were the same, no letter went again, and Postgres still enforced the press date rule.
+- Other defaults for Postgres's time zone, date style and isolation, a pool of 3, and odd values of `REQUEST_DELAY`. I couldn't try a database that isn't UTF-8, since the development role can't create one.
+- A relay that stalls, or replies 421, 530 or 554, for three addresses among good ones. The good letters went at once, or within about a minute for 530. Refusals of our sender and a spent quota were put down for a retry, and not taken for bad addresses.
+- SIGTERM while the relay took 8 s to reject a letter, which was rightly taken back.
+- Six new editions while 1,000 holders' letters were going. All 2,936 letters matched the record and its print runs. One letter with 5,000 passages, of 5.5 MB, also went.
+- Eighteen odd addresses, on a relay without SMTPUTF8. Each was refused, sent or shown as `undeliverable`.
+- One `Idempotency-Key` across accounts, holders, a replaced token and ten callers at once. Paging while rows were deleted, and removing a line limit with a null.
