@@ -1642,6 +1642,80 @@ test "an edition that races the first letter leaves each request asking what its
   })
 }
 
+// ## An answer that's recorded again
+
+fn copies(print_run: Int) -> Text {
+  rights_json(model.Rights { print_run, territories: ["GB"], formats: ["print"] })
+}
+
+// The edition is 3,000 copies, and request 1 is granted for 1,000. Returns the editor.
+fn start_with_small_grant() -> TestClient {
+  ann = start_edition(copies(3_000))
+  skip(10m)
+  grant = json.object()
+    .put("outcome", "granted")
+    .raw("rights", copies(1_000))
+    .put("fee", 150)
+    .put("note", "by letter")
+    .put("credit_line", "By permission of Faber")
+  expect answer(ann, 1, grant.finish()) == 204
+  ann
+}
+
+// Request 1's date of answer, fee, note, rights granted and credit line, as the log has them.
+fn logged_answer() -> Text {
+  row = log_row("request", 1)
+  [13, 14, 15, 17, 18].map(at => row[at]).join("|")
+}
+
+test "mending a fee, a note or the rights changes nothing else of a grant" {
+  with_server(() => {
+    ann = start_with_small_grant()
+    first = ann.get("/holders/1").body
+    skip(day * 10)
+    expect answer(ann, 1, `{"outcome":"granted","fee":200}`) == 204
+    expect logged_answer()
+      == "2027-03-01|200.00|by letter|print run 1000; GB; print|By permission of Faber"
+    expect ann.get("/holders/1").body == first.replace("150.00", "200.00")
+    expect standing() == "insufficient" and set_press_date(admin()) == 409
+
+    expect answer(ann, 1, `{"outcome":"granted","fee":null,"rights":null,"note":""}`) == 204
+    expect logged_answer() == "2027-03-01|200.00||print run 1000; GB; print|By permission of Faber"
+
+    wider = json.object().put("outcome", "granted").raw("rights", copies(3_000))
+    expect answer(ann, 1, wider.finish()) == 204 and standing() == "cleared"
+    expect logged_answer() == "2027-03-01|200.00||print run 3000; GB; print|By permission of Faber"
+  })
+}
+
+test "the other outcome starts afresh, and a refusal that's recorded again changes nothing" {
+  with_server(() => {
+    ann = start_with_small_grant()
+    skip(day * 10)
+    for refusal in [`{"outcome":"refused","note":"changed their mind"}`, `{"outcome":"refused"}`] {
+      expect answer(ann, 1, refusal) == 204
+      expect logged_answer() == "2027-03-11||changed their mind||"
+      skip(day)
+    }
+
+    expect answer(ann, 1, as_asked) == 204
+    expect logged_answer() == "2027-03-13|||print run 3000; GB; print|"
+  })
+}
+
+test "a grant of a request that was never sent keeps its rights too" {
+  with_server(() => {
+    ann = start_edition(copies(3_000))
+    expect answer(ann, 1, grant_of(copies(1_000))) == 204
+    expect answer(ann, 1, `{"outcome":"granted","fee":200,"quotation_ids":[1]}`) == 204
+    expect logged_answer() == "2027-03-01|200.00||print run 1000; GB; print|"
+    expect standing() == "insufficient"
+
+    reply = ann.put("/holders/1/requests/1/answer", `{"outcome":"granted","fee":200}`)
+    expect reply.status() == 409 and reply.text_at("code") == "not_sent"
+  })
+}
+
 // ## A corrected quotation
 
 const six_words: Str = "one two three four five six"
