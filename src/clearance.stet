@@ -370,6 +370,11 @@ pub fn Holder.apply(
     }
   }
 
+  // No change moves the date of an answer, unless it changes the outcome.
+  claim every at, was in old @requests {
+    if @requests[at].status == was.status { @requests[at].answered_at == was.answered_at }
+  }
+
   // Letters aren't tried again at an address that has rejected them.
   claim every at, was in old @requests {
     if was.status is :undeliverable and @requests[at].status is :open {
@@ -498,6 +503,10 @@ pub fn Holder.reissue(edit self, number: Int) {
 pub type Outcome = granted | refused
 pub Outcome is Json
 
+spec fn has_outcome(request: Request, outcome: Outcome) -> Bool {
+  if outcome is :granted { request.status is :granted } else { request.status is :refused }
+}
+
 type Note = Text where it.char_count() <= 2_000, "must be at most 2,000 characters"
 type CreditLine = Text where it.char_count() <= 500, "must be at most 500 characters"
 
@@ -518,28 +527,30 @@ pub Answer is Json
 // Records the answer to a request, in place of any earlier one. It may have been withdrawn, since
 // an answer can cross with that.
 pub fn Holder.answer(edit self, number: Int, answer: Answer, now: Moment) {
+  spec is_repeat =
+    (old @requests).get(number - 1) is some(asked) and has_outcome(asked, answer.outcome)
+
   // A grant can't reach a quotation or a right that neither a letter nor the editor has named.
   claim succeeds
     == ((old @requests).get(number - 1) is some(asked)
       and (answer.quotation_ids == some(asked.quotation_ids)
         or (answer.quotation_ids is none and asked.is_sent()))
       and if answer.outcome is :granted {
-        answer.rights is not none or asked.rights_asked is none or asked.is_sent()
+        answer.rights is not none or asked.rights_asked is none or asked.is_sent() or is_repeat
       } else {
         answer.fee is none and answer.rights is none and answer.credit_line is none
       })
 
-  claim if succeeds {
+  claim if succeeds and not is_repeat {
     answered = @requests[number - 1]
-    answered.is_answered()
-      and (answered.status is :granted) == (answer.outcome is :granted)
+    has_outcome(answered, answer.outcome)
       and (answered.answered_at, answered.fee) == (some(now), answer.fee)
       and answered.note == answer.note
       and answered.credit_line == answer.credit_line
   }
 
-  // What's granted is what the editor gave, or else what was asked.
-  claim if succeeds {
+  // What's first granted is what the editor gave, or else what was asked.
+  claim if succeeds and not is_repeat {
     @requests[number - 1].rights_granted
       == if answer.outcome is :granted and answer.rights is none {
         (old @requests)[number - 1].rights_asked
@@ -547,6 +558,21 @@ pub fn Holder.answer(edit self, number: Int, answer: Answer, now: Moment) {
         answer.rights
       }
   }
+
+  // Recording an outcome again changes what the editor gave, and nothing else of the request.
+  claim if succeeds and is_repeat {
+    was = (old @requests)[number - 1]
+    identical(@requests[number - 1], Request {
+      ..was,
+      fee: answer.fee else was.fee,
+      note: answer.note else was.note,
+      rights_granted: answer.rights else was.rights_granted,
+      credit_line: answer.credit_line else was.credit_line,
+    })
+  }
+
+  // So mending a fee, a note or a credit line never lets a book go to press, nor holds one up.
+  claim if is_repeat and answer.rights is none { @blocks_press() == (old self).blocks_press() }
 
   // No other request is answered by it.
   claim every at, was in old @requests {

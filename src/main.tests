@@ -2124,23 +2124,7 @@ fn take_step(editor: TestClient, steps: [Step], edit book: model.Book, edit rng:
           .status()
         == 204
     }
-    :answer => {
-      if holder.requests.is_empty() { return }
-      number = max(holder.requests.size - [0, 0, 1, 2][rng.below(4)], 1)
-      outcome = [model.Status.granted, :granted, :refused][rng.below(3)]
-      given = if outcome is :granted and rng.below(3) > 0 {
-        some(draw_rights(edit rng))
-      } else {
-        none
-      }
-
-      body = json.object()
-        .put("outcome", outcome.name)
-        .put("quotation_ids", holder.requests[number - 1].ids)
-        .raw("rights", given.map(rights => rights_json(rights)) else "null")
-      expect editor.put("/holders/{id}/requests/{number}/answer", body.finish()).status()
-        == if holder.answer(number, outcome, given) { 204 } else { 409 }
-    }
+    :answer => answer_at_random(editor, id, edit holder, book.today, edit rng)
     :reissue => {
       is_pending = (holder.requests.last() else return).is_pending()
       reply = editor.post("/holders/{id}/requests/{holder.requests.size}/reissue", "")
@@ -2163,6 +2147,41 @@ fn take_step(editor: TestClient, steps: [Step], edit book: model.Book, edit rng:
       start([])
     }
   }
+}
+
+// Each detail that the outcome allows is given or null, and a text may be empty.
+fn draw_details(outcome: model.Status, edit rng: random.Rng) -> model.Details {
+  texts: List<Text?> = [none, none, "", "a", "b"]
+  note = texts[rng.below(5)]
+  if outcome is :refused { return model.Details { note } }
+  model.Details {
+    rights: if rng.below(3) > 0 { some(draw_rights(edit rng)) } else { none },
+    fee: [none, some(0), some(150)][rng.below(3)],
+    note,
+    credit_line: texts[rng.below(5)],
+  }
+}
+
+fn answer_at_random(
+  editor: TestClient,
+  id: Int,
+  edit holder: model.Holder,
+  today: Int,
+  edit rng: random.Rng,
+) {
+  if holder.requests.is_empty() { return }
+  number = max(holder.requests.size - [0, 0, 1, 2][rng.below(4)], 1)
+  outcome = [model.Status.granted, :granted, :refused][rng.below(3)]
+  given = draw_details(outcome, edit rng)
+  body = json.object()
+    .put("outcome", outcome.name)
+    .put("quotation_ids", holder.requests[number - 1].ids)
+    .raw("rights", given.rights.map(rights => rights_json(rights)) else "null")
+    .raw("fee", json.encode(given.fee))
+    .raw("note", json.encode(given.note))
+    .raw("credit_line", json.encode(given.credit_line))
+  expect editor.put("/holders/{id}/requests/{number}/answer", body.finish()).status()
+    == if holder.answer(number, outcome, given, today) { 204 } else { 409 }
 }
 
 // Each field is sent or left out, and may be sent as it already is.
@@ -2230,11 +2249,12 @@ fn pass_days(edit book: model.Book, days: Int, relay: model.Relay) {
   }
 }
 
+fn day_zero() -> Moment { parse_time("2027-03-01T00:00:00Z") }
+
 // Returns a holder's field as the model's day, or none if it's left out.
 fn day_at(report: Reply, holder: Str, field: Str) -> Int? {
   if not report.json_at(holder).contains(field) { return none }
-  (shown, first_day) = (report.text_at("{holder}.{field}"), "2027-03-01T00:00:00Z")
-  (parse_time(shown) - parse_time(first_day)).seconds() / day.seconds()
+  (parse_time(report.text_at("{holder}.{field}")) - day_zero()).seconds() / day.seconds()
 }
 
 fn expect_to_match(book: model.Book) {
@@ -2265,17 +2285,31 @@ fn expect_to_match(book: model.Book) {
     == book.holders.count(holder => holder.requests.any(each => each.status is :open))
 }
 
-// The log has each quotation's status and source, and each request's rights.
+fn logged_request(request: model.Request) -> Text {
+  model.Details { rights, fee, note, credit_line } = request.answer
+  cells: List<Text> = [
+    request.status.name,
+    "",
+    request.answered_on.map(days => "{time.date(day_zero() + day * days)}") else "",
+    fee.map(amount => "{amount}.00") else "",
+    note else "",
+    rights_text(request.asked),
+    rights_text(rights),
+    credit_line else "",
+  ]
+
+  cells.join("|")
+}
+
+// The log has each quotation's status and source, and each request's rights and answer.
 fn expect_log_to_match(book: model.Book) {
   rows = csv.rows(admin().get("/books/1/permissions.csv").body, ',')
   expected = book.holders.flat_map(holder => {
-    holder.quotations.map(each => "{holder.status_of(each.id)}|{each.source}||")
-      + holder.requests.map(
-        each => "{each.status.name}||{rights_text(each.asked)}|{rights_text(each.granted)}"
-      )
+    holder.quotations.map(each => "{holder.status_of(each.id)}|{each.source}||||||")
+      + holder.requests.map(logged_request)
   })
 
-  expect rows[1..].map(row => "{row[4]}|{row[5]}|{row[16]}|{row[17]}") == expected
+  expect rows[1..].map(row => "{row[4]}|{row[5]}|{row[13..].join("|")}") == expected
 }
 
 // Generated lists are too short to reach a second request or a third chaser, so this draws its own.

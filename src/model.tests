@@ -19,11 +19,20 @@ fn covers(held: Rights?, needed: Rights?) -> Bool {
   }
 }
 
+// What an editor may give with an outcome.
+pub data Details {
+  rights: Rights? = none,
+  fee: Int? = none,
+  note: Text? = none,
+  credit_line: Text? = none,
+}
+
 pub data Request {
   ids: List<Int>,
   opened_on: Int,
   asked: Rights?,
-  granted: Rights? = none,
+  answer: Details = Details {},
+  answered_on: Int? = none,
   status: Status = :open,
   sent_on: List<Int> = [],
 }
@@ -76,8 +85,8 @@ pub fn Holder.status_of(self, id: Int) -> Str {
   grants = @requests.filter(each => each.status is :granted and each.ids.has(id))
   refusals = @requests.filter(each => each.status is :refused and each.ids.has(id))
   in_force =
-    grants.filter(grant => refusals.all(refusal => not covers(grant.granted, refusal.asked)))
-  if in_force.any(grant => covers(grant.granted, @edition)) { return "granted" }
+    grants.filter(grant => refusals.all(refusal => not covers(grant.answer.rights, refusal.asked)))
+  if in_force.any(grant => covers(grant.answer.rights, @edition)) { return "granted" }
   if not @is_over_limit() { return "within_limit" }
   if not refusals.is_empty() { return "refused" }
   if grants.any(grant => covers(grant.asked, @edition)) { return "insufficient" }
@@ -104,15 +113,22 @@ pub fn Holder.withdraw(edit self) {
 }
 
 // Returns false if the answer can't be recorded.
-pub fn Holder.answer(edit self, number: Int, outcome: Status, given: Rights?) -> Bool {
+pub fn Holder.answer(edit self, number: Int, outcome: Status, given: Details, today: Int) -> Bool {
   was = copy @requests[number - 1]
-  if outcome is :granted and given is none and was.asked is not none and was.sent_on.is_empty() {
-    return false
+  if was.status == outcome {
+    edit kept = @requests[number - 1].answer
+    if given.rights is not none { kept.rights = given.rights }
+    if given.fee is not none { kept.fee = given.fee }
+    if given.note is not none { kept.note = given.note }
+    if given.credit_line is not none { kept.credit_line = given.credit_line }
+    return true
   }
 
+  is_as_asked = outcome is :granted and given.rights is none
+  if is_as_asked and was.asked is not none and was.sent_on.is_empty() { return false }
   if was.status is not :granted | :refused { @withdraw() }
-  @requests[number - 1].status = outcome
-  @requests[number - 1].granted = if outcome is :granted { given else was.asked } else { none }
+  @requests[number - 1] = Request { ..was, status: outcome, answer: given, answered_on: today }
+  if is_as_asked { @requests[number - 1].answer.rights = was.asked }
   true
 }
 
