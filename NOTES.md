@@ -18,6 +18,7 @@
 12. No request opens for a quotation if its holder has answered one that lists it and asked for enough to cover the edition.
 13. A quotation's words and lines, and its holder's totals, are always those of the passages as they now read.
 14. Correcting only a source never opens or ends a request, nor lifts the press date.
+15. Recording a grant again never changes its rights unless it gives `rights`, and never changes its date.
 
 ## Other rules
 **Counting**
@@ -64,9 +65,10 @@
 - A refusal overrides a grant of the same quotation only if that grant covers what the refused request asked. So refusing a larger edition leaves the smaller one cleared, and a refusal of a request that asked for no rights overrides every grant.
 - An uncleared quotation is `refused` if any refusal lists it. If none does, it's `insufficient` if a granted request lists it, and what that request asked covers the edition. Any other is asked for, even if it was granted with no rights before the book had an edition.
 - A refused or insufficient quotation blocks the press date until it's deleted, the holder is back within their limit, or a changed answer or edition clears it. While a holder has one, they're asked for nothing more. If they have both, their standing is `refused`.
-- A new answer to a request replaces the old one. A withdrawn request can still be answered, which withdraws any later one that's pending.
+- An answer that's recorded again with the same outcome keeps its date, and any fee, note, rights or credit line that's left out or null. What's given replaces the old value, so an empty note or credit line blanks it. An answer with the other outcome keeps nothing of the old one.
+- A withdrawn request can still be answered, which withdraws any later one that's pending.
 - An answer to a request that hasn't been sent has to give its `quotation_ids`, so that it can't cover one that was entered a moment ago.
-- A grant may give rights that are narrower or wider than was asked. If it gives none, it grants what was asked, but that gets 409 if the request asks for rights and hasn't been sent.
+- A grant may give rights that are narrower or wider than was asked. If a new grant gives none, it grants what was asked, but that gets 409 if the request asks for rights and hasn't been sent.
 - Only a grant has rights, a credit line or a fee. A credit line has up to 500 characters. A fee is from 0 to 1,000,000,000, with up to two places, in the publisher's own currency.
 
 **A corrected address**

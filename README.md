@@ -6,7 +6,7 @@ Two things can let a book past a holder's limit unnoticed:
 - **Chinese, Japanese and Thai passages come out far too short.** A clause with no spaces counts as one word, so check those against the limit by hand.
 - **Two spellings of a holder's name get two limits.** "Faber & Faber" and "Faber and Faber" are two holders, so enter each holder once.
 
-**Before you give a book its first edition, record the rights of the grants that it already has.** Record each answer again with its `rights`, and with its fee and note, since a new answer replaces the old one. A grant with no rights covers no edition, so otherwise that holder is asked again, and the press date is lifted.
+**Before you give a book its first edition, record the rights of the grants that it already has.** Record each answer again with its `rights`, and the rest of it stays. A grant with no rights covers no edition, so otherwise that holder is asked again, and the press date is lifted.
 
 ## Running it
 This builds the program and runs it on a development database, with letters printed to the log. Postgres 14 or later has to be installed.
@@ -51,7 +51,7 @@ Each takes a bearer token, and an admin may call them all. A field with `?` is o
 | `POST /holders/:id/quotations` | editor | `source`, `text`, and a `form` of `prose` or `verse`. Replies with its `words` and `lines` |
 | `PATCH /quotations/:id` | editor | Any of the same, with the same reply. A `source` can always be corrected. A new `text` or `form` gets 409 with the code `asked` once a request that lists the quotation has been sent or answered, so then delete it and enter it again |
 | `DELETE /quotations/:id` | editor | |
-| `PUT /holders/:id/requests/:number/answer` | editor | An `outcome` of `granted` or `refused`, `fee?`, `note?`, `quotation_ids?`, and for a grant `rights?` and `credit_line?`. A grant with no `rights` grants what was asked. A letter's reference is `id-number` |
+| `PUT /holders/:id/requests/:number/answer` | editor | An `outcome` of `granted` or `refused`, `fee?`, `note?`, `quotation_ids?`, and for a grant `rights?` and `credit_line?`. A new grant with no `rights` grants what was asked. Recording the same outcome again keeps its date, and whatever is left out or null. A letter's reference is `id-number` |
 | `POST /holders/:id/requests/:number/reissue` | editor | Replaces a pending request with one for all that's now uncleared |
 | `PUT /books/:id/press-date` | production manager | `date`. It gets 409 while anyone blocks it |
 | `DELETE /books/:id/press-date` | production manager | |

@@ -512,7 +512,7 @@ type CreditLine = Text where it.char_count() <= 500, "must be at most 500 charac
 
 // `quotation_ids` are those that the editor takes the request to be about. They're needed
 // unless it has been sent, since until then it can gain quotations at any moment. The rights that
-// it asks for can change too, so a grant of it has to give its own.
+// it asks for can change too, so a new grant of it has to give its own.
 pub data Answer {
   outcome: Outcome,
   fee: Fee? = none,
@@ -524,8 +524,8 @@ pub data Answer {
 
 pub Answer is Json
 
-// Records the answer to a request, in place of any earlier one. It may have been withdrawn, since
-// an answer can cross with that.
+// Records the answer to a request. It amends an earlier one with the same outcome, and replaces any
+// other. The request may have been withdrawn, since an answer can cross with that.
 pub fn Holder.answer(edit self, number: Int, answer: Answer, now: Moment) {
   spec is_repeat =
     (old @requests).get(number - 1) is some(asked) and has_outcome(asked, answer.outcome)
@@ -601,6 +601,13 @@ pub fn Holder.answer(edit self, number: Int, answer: Answer, now: Moment) {
     fail error.conflict("quotation_ids must be the request's", code: "other_quotations")
   }
 
+  status: Status = match answer.outcome {
+    :granted => :granted
+    :refused => :refused
+  }
+
+  if @requests[at].status == status { return amend(edit @requests[at], answer) }
+
   grants_as_asked = answer.outcome is :granted and answer.rights is none
   if grants_as_asked and @requests[at].rights_asked is not none and not @requests[at].is_sent() {
     fail error.conflict("the request hasn't been sent, so give the rights", code: "not_sent")
@@ -610,16 +617,19 @@ pub fn Holder.answer(edit self, number: Int, answer: Answer, now: Moment) {
   if not @requests[at].is_answered() { @requests[@requests.size - 1].withdraw() }
 
   edit answered = @requests[at]
-  answered.status = match answer.outcome {
-    :granted => :granted
-    :refused => :refused
-  }
-
+  answered.status = status
   answered.answered_at = now
   answered.fee = answer.fee
   answered.note = answer.note
   answered.rights_granted = if grants_as_asked { answered.rights_asked } else { answer.rights }
   answered.credit_line = answer.credit_line
+}
+
+fn amend(edit answered: Request, answer: Answer) {
+  answered.fee = answer.fee else answered.fee
+  answered.note = answer.note else answered.note
+  answered.rights_granted = answer.rights else answered.rights_granted
+  answered.credit_line = answer.credit_line else answered.credit_line
 }
 
 // ## Letters

@@ -343,7 +343,7 @@ test "a holder may change their mind, or answer a request that was withdrawn" {
   })
 }
 
-test "a new answer keeps nothing of the old one" {
+test "an answer with the other outcome keeps nothing of the old one" {
   with_server(() => {
     ann = start_chase()
     expect answer(ann, 1, `{"outcome":"granted","fee":150,"note":"Print only"}`) == 204
@@ -1360,7 +1360,7 @@ test "a grant may give other rights, and a refusal has neither rights nor a cred
     skip(10m)
     expect answer(ann, 1, `{"outcome":"granted","credit_line":"Faber"}`) == 204
     expect answer(ann, 1, grant_of(large)) == 204
-    expect log_row("request", 1)[16..] == [small_text, large_text, ""]
+    expect log_row("request", 1)[16..] == [small_text, large_text, "Faber"]
 
     expect answer(ann, 1, grant_of(large).replace("granted", "refused")) == 400
     expect answer(ann, 1, `{"outcome":"refused","credit_line":""}`) == 400
