@@ -189,6 +189,10 @@ fn add_named(editor: TestClient, name: Str) -> Int {
   editor.post("/books/1/holders", terms.finish()).status()
 }
 
+fn rename(editor: TestClient, id: Int, name: Str) -> Int {
+  editor.patch("/holders/{id}", json.object().put("name", name).finish()).status()
+}
+
 test "a pasted name doesn't give a holder a second limit" {
   with_server(() => {
     ann = start_book()
@@ -248,6 +252,51 @@ test "a name that an older build stored is still found, even if it was stored tw
       expect admin().patch("/holders/{id}", `{"word_limit":9}`).status() == 204
     }
   })
+}
+
+// Upgrades a book that had these holders after that many migrations. Each has a quotation and a
+// grant.
+fn with_older_holders(migrations: Size, rows: Sql, scene: fn()) {
+  grants: Sql = """
+    insert into quotation (holder_id, source, form, text, words, lines)
+    select id, 'The Sea', 'prose', 'a b c d e f', 6, 0 from holder order by id;
+    insert into request (holder_id, number, quotation_ids, status, answered_at)
+    select id, 1, array[id], 'granted', now() from holder
+    """
+
+  with_database(migrations, ["insert into book (title) values ('Tides')", rows, grants], scene)
+}
+
+// Holder 1 is Penguin, and holders 2 and 3 have these two names, which are now the same.
+fn expect_older_names_to_work(twins: [Str]) {
+  ann = hire("ann", :editor)
+  for id in 1..=3 {
+    expect ann.get("/holders/{id}").text_at("standing") == "cleared"
+  }
+
+  expect add_named(ann, "Penguin ― Viking") == 409 and add_named(ann, twins[0]) == 409
+  expect rename(ann, 1, "Viking") == 204
+  for at, name in twins {
+    terms = json.object().put("name", name).put("email", "new@example.com")
+    expect ann.patch("/holders/{at + 2}", terms.finish()).status() == 204
+    expect rename(ann, at + 2, twins[1 - at]) == 409
+  }
+
+  (first, second) = each((2, 3), (3, 2))
+  expect rename(ann, first, "Safari") == 204
+  expect add_named(ann, twins[0]) == 409 and rename(ann, first, twins[first - 2]) == 409
+  expect rename(ann, second, "Tim") == 204 and add_named(ann, twins[0]) == 201
+}
+
+test "holders whose names were only compared by case keep them, and can be renamed" {
+  rows: Sql = """
+    insert into holder (book_id, name, name_key, email, word_limit) values
+      (1, 'Penguin ― Viking', 'penguin ― viking', 'rights@example.com', 5),
+      (1, 'O’Reilly', 'o’reilly', 'rights@example.com', 5),
+      (1, 'O''Reilly', 'o''reilly', 'rights@example.com', 5)
+    """
+
+  with_older_holders(10, rows, () => expect_older_names_to_work(["O’Reilly", "O'Reilly"]))
 }
 
 test "bad holders and quotations are refused" {
