@@ -299,6 +299,56 @@ test "holders whose names were only compared by case keep them, and can be renam
   with_older_holders(10, rows, () => expect_older_names_to_work(["O’Reilly", "O'Reilly"]))
 }
 
+// These names are the same just when they begin with the same letter. The stored keys are any that
+// another rule might have given, including another holder's.
+test "a name is taken exactly when another holder has it, whatever key an older build stored" {
+  var rng = random.new(each(0..6))
+  spellings: List<Text> = ["A-B", "a―b", "C'D", "c’d", "E", "e", "F", "f", "G", "g", "H", "h"]
+  rows: Sql = """
+    insert into holder (book_id, name, name_key, email, word_limit)
+    select 1, name, key, 'rights@example.com', 5
+    from unnest(array['A-B', 'a―b', 'c’d', 'E'], array['a-b', 'a―b', 'e', 'f']) stored (name, key)
+    """
+
+  with_older_holders(each(10, 19), rows, () => {
+    var held: List<Text> = ["A-B", "a―b", "c’d", "E"]
+    for _ in 0..30 {
+      (at, name) = (rng.below(held.size + 1), spellings[rng.below(spellings.size)])
+      is_kept = held.get(at) == some(name)
+      var others = copy held
+      if at < held.size { _ = others.remove(at) }
+      is_free = is_kept or others.all(other => other.lower_ascii()[0] != name.lower_ascii()[0])
+      if at == held.size {
+        expect add_named(admin(), name) == if is_free { 201 } else { 409 }
+        if is_free { held.push(name) }
+      } else {
+        id = admin().get("/books/1").int_at("other_holders.{at}.id")
+        expect rename(admin(), id, name) == if is_free { 204 } else { 409 }
+        if is_free { held[at] = name }
+      }
+
+      report = admin().get("/books/1")
+      expect held == List.filled_by(report.int_at("other_holders.size"), index => {
+        report.text_at("other_holders.{index}.terms.name")
+      })
+    }
+  })
+}
+
+test "of several editors who add or rename to one name at once, only one gets it" {
+  set_time_limit(5m)
+  with_server(() => {
+    ann = start_book()
+    statuses = simulate(only: [], () => tasks.map_index(3, i => match i {
+      0 => add_named(ann, "Virago")
+      1 => rename(ann, 1, "virago")
+      else => add_named(ann, "VIRAGO")
+    }))
+
+    expect statuses == [201, 409, 409] or statuses == [409, 204, 409] or statuses == [409, 409, 201]
+  })
+}
+
 test "bad holders and quotations are refused" {
   with_server(() => {
     ann = start_book()
