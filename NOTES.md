@@ -19,6 +19,7 @@
 13. A quotation's words and lines, and its holder's totals, are always those of the passages as they now read.
 14. Correcting only a source never opens or ends a request, nor lifts the press date.
 15. Recording a grant again never changes its rights unless it gives `rights`, and never changes its date.
+16. No holder can be added, or renamed, to a name that another of the book's holders has, whenever that one was entered.
 
 ## Other rules
 **Counting**
@@ -32,6 +33,7 @@
 - All accounts belong to one publisher, and can read every book.
 - A holder and their limits belong to one book. Two of a book's holders can't have the same name, whatever its case, its kind of quotes and dashes, its extra spaces or its invisible characters. They may share an address.
 - Holders are the same only if their names read the same. One who is renamed keeps their grants, even if the new name is someone else's.
+- Holders from an older build whose names are now the same all stay, each with their own limit. Each can be changed, even if their name is sent as it stands, and renamed, but not to another spelling of the name while they share it.
 - A quotation that's deleted and entered again needs permission afresh.
 - A change that leaves a holder uncleared is accepted, and lifts the press date.
 - A lifted press date is shown as `lifted_press_date` until the production manager sets or clears the date. It doesn't come back by itself.

@@ -30,7 +30,7 @@ Once it's listening:
 
 | Setting | |
 |-|-|
-| `DATABASE_URL` | The Postgres database. Several copies of the service can share it. Stop any from before quotations could be corrected, since they could send a passage's old text as it's corrected, and older ones send letters without the rights |
+| `DATABASE_URL` | The Postgres database. Several copies of the service can share it. Stop any from an older build before you upgrade, since they'd then let a holder be entered twice. They can't start on the upgraded database |
 | `ADMIN_TOKEN` | The first admin's bearer token, of at least 16 bytes |
 | `SMTP`, `SMTP_LOGIN` | The mail relay's HOST:PORT, which has to offer TLS, and user:password@HOST if it needs a login |
 | `MAIL_FROM` | The address that letters come from, and that holders reply to |

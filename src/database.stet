@@ -98,8 +98,8 @@ pub Migrations is db.Schema {
                 where request.holder_id = holder.id and status = 'refused')))
         """,
     ),
-    // Brings the stored keys into line with names.key, for the characters that are often pasted. If
-    // a book already has two holders with one name, only one gets the new key.
+    // Makes the stored keys ignore the characters that are often pasted. If a book already has two
+    // holders with one name, only one gets the new key.
     db.step("rekey_holder_names", rekey_holder_names).ignorable(),
     // The first admin signs in by ADMIN_TOKEN, and a stored token would outlive a change to that.
     db.step(
@@ -178,6 +178,12 @@ pub Migrations is db.Schema {
         """,
     ),
     db_rules.drop("press_date_is_cleared"),
+    // The ledger compares the names themselves. An older build would let any name in twice, so it
+    // mustn't start. The column is only kept for one that's still serving.
+    db.step(
+      "retire_name_key",
+      "alter table holder drop constraint holder_named_once, alter column name_key set default ''",
+    ).block_rollback(),
   ]
 }
 

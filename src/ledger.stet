@@ -151,25 +151,23 @@ fn lock_book_of(edit tx: Tx, holder_id: Int) -> Book {
 
 // ## Holders
 
-// `name_key` is unique in a book, so that two spellings of a name can't split a holder's total.
-data HolderRow is Row { id: Int, book_id: Int, name_key: Text, terms: Terms }
+data HolderRow is Row { id: Int, book_id: Int, terms: Terms }
 data HolderWithEdition is Row { holder: HolderRow, edition: json.AsText<Edition>? }
 data ExtentRow is Row { id: Int, holder_id: Int, extent: Extent }
 data RequestRow { holder_id: Int, request: Request }
 RequestRow is Row { keyed_by = ["holder_id", "number"] }
 
 fn row_of(holder: Holder) -> HolderRow {
-  HolderRow {
-    id: holder.id,
-    book_id: holder.book_id,
-    name_key: names.key(holder.terms.name),
-    terms: holder.terms,
-  }
+  HolderRow { id: holder.id, book_id: holder.book_id, terms: holder.terms }
 }
 
 // Returns the new holder's id.
 pub fn add_holder(edit tx: Tx, book_id: Int, terms: Terms) -> Int {
   claim before Tx.one { lock_book(_, book_id) returned _ }
+  claim before require_own_name { lock_book(_, book_id) returned _ }
+  claim if succeeds {
+    require_own_name(_, HolderRow { id: result, book_id, terms }) returned _
+  }
 
   _ = lock_book(edit tx, book_id)
   count =
@@ -178,12 +176,34 @@ pub fn add_holder(edit tx: Tx, book_id: Int, terms: Terms) -> Int {
     fail error.conflict("the book has too many holders", code: "quota")
   }
 
-  row.required(tx.execute_one<Int>("""
-    insert into {Holders.rows()} (book_id, name, name_key, email, word_limit, line_limit)
-    values ({book_id}, {terms.name}, {names.key(terms.name)}, {terms.email},
-      {terms.word_limit}, {terms.line_limit})
+  id = row.required(tx.execute_one<Int>("""
+    insert into {Holders.rows()} (book_id, name, email, word_limit, line_limit)
+    values ({book_id}, {terms.name}, {terms.email}, {terms.word_limit}, {terms.line_limit})
     returning id
     """))
+
+  require_own_name(edit tx, HolderRow { id, book_id, terms })
+  id
+}
+
+// Two spellings of a name would split a holder's total. The caller has locked the book. No key is
+// stored, so a name from an older build is compared by today's rule.
+fn require_own_name(edit tx: Tx, named: HolderRow) {
+  claim if succeeds {
+    last other_names(_, named) returned others
+      and every other in others { names.key(other) != names.key(named.terms.name) }
+  }
+
+  key = names.key(named.terms.name)
+  if other_names(edit tx, named).any(other => names.key(other) == key) {
+    fail error.conflict("it already exists")
+  }
+}
+
+fn other_names(edit tx: Tx, named: HolderRow) -> List<Text> {
+  tx.all<Text>(
+    "select name from {Holders.rows()} where book_id = {named.book_id} and id <> {named.id}"
+  )
 }
 
 pub fn holder(edit tx: Tx, id: Int) -> Holder {
@@ -297,7 +317,14 @@ fn require_room_for_request(holder: Holder) {
 }
 
 fn save_holder(edit tx: Tx, before: Holder, after: Holder) {
+  claim if succeeds and after.terms.name != before.terms.name {
+    require_own_name(_, row_of(after)) returned _
+  }
+
   tx.save(Holders.rows(), row_of(before), row_of(after))
+
+  // Holders from an older build may share a name, and can keep it.
+  if after.terms.name != before.terms.name { require_own_name(edit tx, row_of(after)) }
   for at, request in after.requests {
     changed = RequestRow { holder_id: after.id, request }
     match before.requests.get(at) {

@@ -694,6 +694,7 @@ fn expect_chaser_after(days: Int, number: Int) {
   skip(day * days - 1m)
   expect subjects(since).is_empty()
   expect becomes_true(2m, () => not subjects(since).is_empty())
+  wait(1s)  // The job has to save how long it sleeps before the date moves again.
   expect subjects(since) == ["Reminder {number}: Permission request 1-1: Tides"]
 }
 

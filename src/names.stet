@@ -4,8 +4,6 @@ import unicode
 
 // Names have the same key if they read the same. Pasted text often differs from typed text in its
 // quotes, dashes and spaces, or has characters that can't be seen.
-//
-// Keys are stored, so a change here needs a migration, as `rekey_holder_names` was.
 pub fn key(name: Str) -> Text {
   var typed = ""
   for c in name.chars {

@@ -12,8 +12,8 @@ def check():
 
     # Filling the book through the API would take minutes. The first page has the longest texts.
     sql("""
-        insert into holder (book_id, name, name_key, email, word_limit)
-        select 1, n, n, 'a@example.com', 0 from generate_series(2, 1000) n;
+        insert into holder (book_id, name, email, word_limit)
+        select 1, n, 'a@example.com', 0 from generate_series(2, 1000) n;
         insert into quotation (holder_id, source, form, text, words, lines)
         select 1, repeat('é', 500), 'prose', repeat('é', case when n <= 100 then 100000 else 2000 end), 1, 0
         from generate_series(1, 4999) n""")

@@ -29,8 +29,8 @@ def send_letters():
 def check():
     call("POST", "/books", {"title": "Tides"}, 201)
     sql("""
-        insert into holder (book_id, name, name_key, email, word_limit)
-        select 1, n, n, 'a@example.com', 0 from generate_series(1, 1000) n;
+        insert into holder (book_id, name, email, word_limit)
+        select 1, n, 'a@example.com', 0 from generate_series(1, 1000) n;
         insert into quotation (holder_id, source, form, text, words, lines)
         select 1 + n % 1000, 'Sea', 'prose', 'wave', 1, 0 from generate_series(1, 5000) n""")
 
