@@ -201,6 +201,43 @@ test "a pasted name doesn't give a holder a second limit" {
   })
 }
 
+test "other quotation marks, capitals or widths don't give a holder a second limit" {
+  (first, second) = each(
+    (`Verlag "Volk und Welt"`, "Verlag „Volk und Welt“"),
+    (`Éditions "Seuil"`, "EDITIONS « SEUIL »"),
+    ("Yapı Kredi", "YAPI KREDİ"),
+    ("Εκδόσεις Άγρα", "ΕΚΔΟΣΕΙΣ ΑΓΡΑ"),
+    ("ＮＨＫ出版", "NHK出版"),
+    ("O'Reilly", "O´Reilly"),
+    ("O'Reilly", "O\u{2bc}Reilly"),
+    ("WW Norton", "W. W. Norton"),
+    ("W. W. Norton", "WW Norton"),
+    ("Straße", "STRASSE"),
+  )
+
+  with_server(() => {
+    ann = start_book()
+    expect add_named(ann, first) == 201
+    expect add_named(ann, second) == 409 and rename(ann, 1, second) == 409
+    expect rename(ann, 2, second) == 204 and ann.get("/holders/2").text_at("terms.name") == second
+  })
+}
+
+test "another letter, digit or mark makes another holder" {
+  with_server(() => {
+    ann = start_book()
+    for (first, second) in [
+      ("Müller", "Möller"),
+      ("Studio 1", "Studio 2"),
+      ("ガク", "カク"),
+      ("कमल", "कमाल"),
+      ("Faber & Faber", "Faber and Faber"),
+    ] {
+      expect add_named(ann, first) == 201 and add_named(ann, second) == 201
+    }
+  })
+}
+
 // Returns the first and last character of each range that Unicode gives this property.
 fn samples_of(property: Str) -> List<Char> {
   ends = unicode.property_ranges(property) else panic("it's a property")
@@ -297,6 +334,17 @@ test "holders whose names were only compared by case keep them, and can be renam
     """
 
   with_older_holders(10, rows, () => expect_older_names_to_work(["O’Reilly", "O'Reilly"]))
+}
+
+test "holders whose names differ only by Turkish capitals both stay after an upgrade" {
+  rows: Sql = """
+    insert into holder (book_id, name, name_key, email, word_limit) values
+      (1, 'Penguin ― Viking', 'penguin - viking', 'rights@example.com', 5),
+      (1, 'Yapı Kredi', 'yapı kredi', 'rights@example.com', 5),
+      (1, 'YAPI KREDİ', 'yapi kredi\u{307}', 'rights@example.com', 5)
+    """
+
+  with_older_holders(19, rows, () => expect_older_names_to_work(["Yapı Kredi", "YAPI KREDİ"]))
 }
 
 // These names are the same just when they begin with the same letter. The stored keys are any that
