@@ -31,8 +31,8 @@
 
 **Books and holders**
 - All accounts belong to one publisher, and can read every book.
-- A holder and their limits belong to one book. Two of a book's holders can't have the same name, whatever its case, its kind of quotes and dashes, its extra spaces or its invisible characters. They may share an address.
-- Holders are the same only if their names read the same. One who is renamed keeps their grants, even if the new name is someone else's.
+- A holder and their limits belong to one book. Two of a book's holders can't have the same name, by README.md's rule. They may share an address.
+- Holders are the same only if their names are. One who is renamed keeps their grants, even if the new name is someone else's.
 - Holders from an older build whose names are now the same all stay, each with their own limit. Each can be changed, even if their name is sent as it stands, and renamed, but not to another spelling of the name while they share it.
 - A quotation that's deleted and entered again needs permission afresh.
 - A change that leaves a holder uncleared is accepted, and lifts the press date.

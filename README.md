@@ -4,7 +4,7 @@ An HTTP service on Postgres for a nonfiction publisher. An editor enters a book'
 
 Two things can let a book past a holder's limit unnoticed:
 - **Chinese, Japanese and Thai passages come out far too short.** A clause with no spaces counts as one word, so check those against the limit by hand.
-- **Two spellings of a holder's name get two limits.** "Faber & Faber" and "Faber and Faber" are two holders, so enter each holder once.
+- **Two spellings of a holder's name can get two limits.** "Faber & Faber" and "Faber and Faber" are two holders, so enter each holder once. "Holders' names" has the rule.
 
 **Before you give a book its first edition, record the rights of the grants that it already has.** Record each answer again with its `rights`, and the rest of it stays. A grant with no rights covers no edition, so otherwise that holder is asked again, and the press date is lifted.
 
@@ -46,7 +46,7 @@ Each takes a bearer token, and an admin may call them all. A field with `?` is o
 | `POST /accounts/:id/token` | admin | Replies with a new `token`, and ends the last. It gets 409 for account 1, whose token is `ADMIN_TOKEN` |
 | `POST /books` | editor | `title` |
 | `PUT /books/:id/edition` | editor | `author`, and `rights`: a `print_run`, `territories` such as `["GB", "IE"]` or `["world"]`, and `formats` from `audio`, `ebook` and `print`. It gets 409 if anyone would need a 101st request |
-| `POST /books/:id/holders` | editor | `name`, `email`, `word_limit`, `line_limit?` |
+| `POST /books/:id/holders` | editor | `name`, `email`, `word_limit`, `line_limit?`. It gets 409 if another of the book's holders has the name |
 | `PATCH /holders/:id` | editor | Any of the same. A new `email` reissues a pending request that has had a letter |
 | `POST /holders/:id/quotations` | editor | `source`, `text`, and a `form` of `prose` or `verse`. Replies with its `words` and `lines` |
 | `PATCH /quotations/:id` | editor | Any of the same, with the same reply. A `source` can always be corrected. A new `text` or `form` gets 409 with the code `asked` once a request that lists the quotation has been sent or answered, so then delete it and enter it again |
@@ -61,6 +61,11 @@ Each takes a bearer token, and an admin may call them all. A field with `?` is o
 | `GET /books/:id/permissions.csv` | any account | The log, with a row for each quotation and each request. A request's ends with its rights and credit line |
 
 `GET /healthz` needs no token.
+
+## Holders' names
+Two names are the same if they have the same letters and digits in the same order, ignoring case, full or half width, and the accents of Latin and Greek letters. İ and ı count as i. Other scripts' marks count. Spaces, punctuation, symbols and invisible characters don't. The rule has limits:
+- **It misses some spellings of one name.** "&" and "and" differ, as do Müller and Mueller, Ёлка and Елка, and a name with and without "Ltd". Letters such as ø, ł and the Hawaiian ʻ are letters of their own, so Søren and Soren differ. So do letters of two scripts that look alike.
+- **It takes some different names for one.** Müller and Muller clash, as do C++ and C, and any two names with no letter or digit. Add a word to one, such as its town.
 
 ## What's proved, and what's only tested
 The proofs are about the rules, given a book's holders as they were loaded. They say nothing of a call that crashes. The rules on gaps and on having one pending request hold after a change if they held before it. A request is *pending* while it's open or undeliverable, and *sent* once it has a letter on record.

@@ -244,7 +244,7 @@ fn samples_of(property: Str) -> List<Char> {
   ends.filter_map(code => Char.of(u32(code)))
 }
 
-test "two names are one holder's if they read the same, and not otherwise" {
+test "two names are one holder's if they have the same letters, and not otherwise" {
   name: Str = "\"Zoë\" O'Neil-Roy"
   var same: List<Text> = ["“ZOE\u{308}” o’neil-roy", "\"Zoë\" O‘Neil-Roy", "\"Zoë\" OʼNeil-Roy"]
   for space in samples_of("White_Space") {
@@ -257,6 +257,9 @@ test "two names are one holder's if they read the same, and not otherwise" {
   }
 
   for dash in samples_of("Dash_Punctuation") { same.push(name.replace("-", "{dash}")) }
+  for (old_part, new_part) in [("ë", "e"), (" ", ""), ("'", ""), ("-", " ")] {
+    same.push(name.replace(old_part, new_part))
+  }
 
   with_server(() => {
     ann = start_book()
@@ -266,7 +269,7 @@ test "two names are one holder's if they read the same, and not otherwise" {
       expect ann.patch("/holders/1", json.object().put("name", other).finish()).status() == 409
     }
 
-    for (old_part, new_part) in [("ë", "e"), (" ", ""), ("'", ""), ("-", " "), ("Roy", "Ray")] {
+    for (old_part, new_part) in [("ë", ""), ("Neil", "Niel"), ("-", "2"), ("Roy", "Ray")] {
       expect add_named(ann, name.replace(old_part, new_part)) == 201
     }
   })
