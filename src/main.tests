@@ -10,8 +10,8 @@ import unicode
 import server/access_test { Customer }
 import server/db { Schema }
 import server/scenarios {
-  Checkpoint, Reply, TestClient, anonymous, as_user, becomes_true, checkpoint, day, kill,
-  last_as_reply, mail_relay_address, move_clock, set_peer, start, wait,
+  Checkpoint, Reply, TestClient, anonymous, as_user, becomes_true, checkpoint, close, day, kill,
+  last_as_reply, listen_at, mail_relay_address, move_clock, set_peer, start, wait, write,
 }
 import server/test_db
 import ./model
@@ -1026,6 +1026,105 @@ test "an address that's corrected as a letter goes still gets a first letter" {
     number = 1 + since.outgoing_calls("MAIL old@faber.example").size
     expect since.outgoing_calls("MAIL new@faber.example").map(letter => letter.header("subject"))
       == ["Permission request 1-{number}: Tides"]
+  })
+}
+
+// ## A relay that's slow to decide
+
+// The scenes' relay can't refuse a letter after its last line. So these tests play the relay
+// themselves, for a server that differs from `main` in not asking it for TLS.
+fn serve_without_tls() {
+  token = Keys.get("ADMIN_TOKEN") else panic("it's set")
+  sender = smtp.Address.parse("rights@press.example") else panic("it's an address")
+  (relay, delay) = (mail.relay_plain("SMTP"), letters.RequestDelay { wait: 10m })
+  var opened = db.open_from_settings(db.all_read_committed())
+  opened.migrate<database.Migrations>()
+  with Db = opened, settings.Given = settings.give(delay) {
+    http.serve(
+      "127.0.0.1",
+      scenarios.port,
+      http.Config { staff_role: Int(Role.admin) },
+      request => access.sign_in(request, token),
+      http.json_errors,
+      router => add_routes(edit router, relay, sender),
+    )
+  }
+}
+
+fn main_without_tls() -> u8 {
+  serve_without_tls() catch e { panic("{e}") }
+  0
+}
+
+fn with_own_relay(scene: fn()) {
+  test_db.run(main_without_tls, database.Migrations.steps, settings: ["SMTP=127.0.0.1:2525"], scene)
+}
+
+// Sends a reply on that connection, and returns what the server says next.
+fn relay_says(connection: Str, reply: Str) -> Text {
+  write(connection, "{reply}\r\n", 5s).map(heard => heard.body).join("")
+}
+
+// Takes a letter to that address up to its last line, and returns its text.
+fn take_letter(connection: Str, email: Str = "faber@example.com") -> Text {
+  listen_at(connection, 2525)
+  expect relay_says(connection, "220 ready").starts_with("EHLO")
+  expect relay_says(connection, "250 hello").starts_with("MAIL")
+  expect relay_says(connection, "250 ok").starts_with("RCPT TO:<{email}>")
+  expect relay_says(connection, "250 ok").starts_with("DATA")
+  letter = relay_says(connection, "354 go on")
+  expect letter.ends_with("\r\n.\r\n")
+  letter
+}
+
+fn decide(connection: Str, verdict: Str) {
+  _ = relay_says(connection, verdict)
+  close(connection)
+  wait(1s)
+}
+
+const rejection: Str = "552 5.3.4 too big"
+const deferral: Str = "451 4.7.1 later"
+
+test "a letter whose request is withdrawn while the relay decides counts only if it's taken" {
+  is_taken = each(false, true)
+  with_own_relay(() => {
+    ann = start_with_passage()
+    move_clock(10m)
+    _ = take_letter("first")
+    expect ann.patch("/holders/1", `{"word_limit":100}`).status() == 204
+    wait(25s)
+    decide("first", if is_taken { "250 ok" } else { rejection })
+
+    expect requests() == ["withdrawn [1]"]
+    expect log_row("request", 1)[11] == if is_taken { "2027-03-01" } else { "" }
+    if is_taken {
+      expect correct(ann, "text", seven_words).text_at("code") == "asked"
+    } else {
+      expect request_field(1, "sent_at") == "[]"
+      expect ann.put("/holders/1/requests/1/answer", as_asked).text_at("code") == "not_sent"
+      expect correct(ann, "text", seven_words).status() == 200
+    }
+  })
+}
+
+test "a letter that's put off after its address was corrected doesn't count" {
+  with_own_relay(() => {
+    ann = start_with_passage()
+    move_clock(10m)
+    _ = take_letter("first")
+    set_address(ann, "new@faber.example")
+    wait(25s)
+    decide("first", deferral)
+    expect requests() == ["withdrawn [1]", "open [1]"] and request_field(1, "sent_at") == "[]"
+
+    move_clock(10m)
+    expect take_letter("second", "new@faber.example").contains("Subject: Permission request 1-2")
+    decide("second", "250 ok")
+    listen_at("third", 2525)
+    move_clock(day)
+    expect relay_says("third", "220 ready") == ""
+    expect ann.get("/holders/1").int_at("requests.1.sent_at.size") == 1
   })
 }
 
