@@ -1128,6 +1128,50 @@ test "a letter that's put off after its address was corrected doesn't count" {
   })
 }
 
+type Ending = higher_limit | deletion | reissue | new_address | new_edition | grant | refusal
+
+fn end_request(editor: TestClient, ending: Ending) {
+  status = match ending {
+    :higher_limit => editor.patch("/holders/1", `{"word_limit":100}`).status()
+    :deletion => editor.delete("/quotations/1").status()
+    :reissue => editor.post("/holders/1/requests/1/reissue", "").status()
+    :new_address => editor.patch("/holders/1", `{"email":"new@faber.example"}`).status()
+    :new_edition => set_edition(editor, small)
+    :grant => answer(editor, 1, as_asked)
+    :refusal => answer(editor, 1, `{"outcome":"refused"}`)
+  }
+
+  expect status == 204 and not requests()[0].starts_with("open")
+}
+
+fn letters_on_record() -> Int { admin().get("/holders/1").int_at("requests.0.sent_at.size") }
+
+// The relay takes that long over request 1's letter. With no verdict, it then hangs up.
+fn expect_true_record(ending: Ending, lag: Duration, verdict: Str?) {
+  with_own_relay(() => {
+    ann = start_with_passage()
+    move_clock(10m)
+    _ = take_letter("first")
+    end_request(ann, ending)
+    wait(lag)
+    if verdict is some(reply) { decide("first", reply) } else { close("first") }
+    wait(1s)
+    may_have_gone = verdict is none | some("250 ok")
+    expect letters_on_record() == if may_have_gone { 1 } else { 0 }
+    expect standing() != "undeliverable"
+  })
+}
+
+test "however its request ends, a letter stays on record exactly when it may have gone" {
+  verdicts: List<Str?> = [rejection, deferral, "421 4.3.2 closing", "250 ok", none]
+  expect_true_record(each(Ending.all), 25s, verdicts[each(0..verdicts.size)])
+}
+
+test "a letter that the relay refuses doesn't count, however much of the try's time that took" {
+  set_time_limit(2m)
+  expect_true_record(:higher_limit, each(3s, 12s, 17s, 1m, 9m, 14m), rejection)
+}
+
 // ## Overdue letters
 
 fn parse_time(text: Str) -> Moment { time.parse(text) else panic("it's a time") }
