@@ -83,7 +83,7 @@
 - A letter has the first 1,000 characters of each passage, and a chaser repeats the whole request.
 - Each letter gives the rights that its request asked, and the edition's author as it is when the letter goes.
 - Chasers never run out. After an outage, one late chaser goes, and the next gap doubles the one that really passed.
-- A letter counts as sent just before the relay gets its last line. So a crash at that instant loses it until the next chaser, and an answer or a corrected source that's recorded in that instant is too late for it. If the relay then doesn't take it, it stops counting.
+- A letter counts as sent just before the relay gets its last line. So a crash at that instant loses it until the next chaser, and an answer or a corrected source that's recorded in that instant is too late for it. If the relay rejects it or puts it off within 15 minutes, it stops counting, even if its request has ended meanwhile.
 - A letter that may have gone is never sent again, even if the service or its database failed before a rejection was saved.
 - If the relay is down, a letter waits for it. If the relay rejects it for good, or keeps putting it off for about half a day, which is 24 tries or at least 12 after an outage, the request is `undeliverable`, and isn't chased until the editor changes the address or reissues it.
 - Dates in letters and in the log are in UTC.

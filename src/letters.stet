@@ -5,7 +5,9 @@ import error
 import json { Json }
 import settings
 import smtp
+import tasks
 import server/db { Tx }
+import server/http
 import server/jobs
 import server/jobs_sql
 import server/mail
@@ -23,6 +25,9 @@ pub fn end_of_delay() -> Moment { Clock.now() + settings.Given<RequestDelay>.get
 // A relay may put a letter off for ever, so after this many tries, which take about half a day,
 // it counts as rejected.
 const max_tries = 24
+
+// A relay that has a letter's last line may take all of a try's time to decide on it.
+const relay_waits = mail.Options { command_timeout: 20s, final_reply_timeout: mail.try_timeout }
 
 data Chase { holder_id: Int, number: Int }
 Chase is Json { is_saved = true }
@@ -55,11 +60,27 @@ pub fn run(relay: mail.Relay, sender: smtp.Address) {
 
   Chases {}.run_calls(
     :one_peer,
-    (_: Text, job: jobs.Job<Chase>) => send_next(relay, sender, job),
+    (_: Text, job: jobs.Job<Chase>) => until_shutdown(() => send_next(relay, sender, job)),
     jobs.Options {
       waits: jobs.doubling(1s, 1h),
       give_up: :not_ever,
       try_timeout: mail.try_timeout,
+    },
+  )
+}
+
+// The queue cancels a try whose job has been removed, as when its request ends. But only the
+// relay's reply can say whether the letter went, so this passes on no cancel except a shutdown's.
+fn until_shutdown(attempt: fn() fails error.Error) {
+  shutdown = tasks.Notify.new()
+  tasks.cancel_when(
+    // As in the queue, the wait for that reply is on top of the try's time.
+    () => tasks.uncanceled(mail.try_timeout + relay_waits.final_reply_timeout, () => {
+      tasks.cancel_on_wake(shutdown, attempt)
+    }),
+    () => {
+      _ = tasks.sleep(forever)
+      if http.is_stopping() { shutdown.wake_all() }
     },
   )
 }
@@ -75,7 +96,7 @@ fn send_next(relay: mail.Relay, sender: smtp.Address, job: jobs.Job<Chase>) {
   now = Clock.now()
   if letter.request.chaser_due_at() is some(due) and now < due { fail jobs.again_in(due - now) }
 
-  verdict = send(relay, sender, holder, letter)
+  verdict = send(relay, sender, holder, letter, job)
 
   // The queue also counts the tries that found the relay down. Starting afresh keeps an outage from
   // using up the later half, which are an hour apart.
@@ -100,6 +121,7 @@ fn send(
   sender: smtp.Address,
   holder: Holder,
   letter: Letter,
+  job: jobs.Job<Chase>,
 ) -> error.Verdict<Text> {
   // A letter that may have gone is never forgotten, since it would then go again.
   claim before ledger.take_back_letter {
@@ -116,8 +138,8 @@ fn send(
   })
 
   message = wording.write(sender, book.title, holder, letter.request, excerpts)
-  var handed_over_at: Moment? = none
-  verdict = mail.try_send_smtp_if(relay, "", message, confirm: () => {
+  var handed_over_at: Moment? = none, is_recorded = false
+  verdict = mail.try_send_smtp_if(relay, "", message, relay_waits, confirm: () => {
     claim if succeeds {
       record_letter(holder.id) returned _ and Holder.hand_over(_, letter) returned _
     }
@@ -125,15 +147,34 @@ fn send(
     now = Clock.now()
     handed_over_at = now
     record_letter(holder.id, letter, excerpts, now)
+    is_recorded = true
     true
   })
 
   may_have_gone = verdict is :done(_) | :outcome_unknown(_)
   if handed_over_at is some(at) and not may_have_gone {
-    db.transaction(tx => ledger.take_back_letter(edit tx, holder.id, at))
+    db.transaction(tx => {
+      ledger.take_back_letter(edit tx, holder.id, at)
+
+      // A later try would have found the letter on record, and gone to sleep until its chaser.
+      if is_recorded and is_overtaken(edit tx, job) {
+        Chases {}.remove_for(edit tx, "{holder.id}")
+        Chases {}.add(edit tx, "{holder.id}", job.value)
+      }
+    })
   }
 
   verdict
+}
+
+// Whether the queue has moved on from this try to another for the same request.
+fn is_overtaken(edit tx: Tx, job: jobs.Job<Chase>) -> Bool {
+  queued = Chases {}.first_for(edit tx, "{job.value.holder_id}") else return false
+
+  // The stored count includes the try that's under way.
+  is_this_try =
+    queued.idempotency_key == job.idempotency_key and queued.earlier_tries == job.earlier_tries + 1
+  queued.value == job.value and not is_this_try
 }
 
 // `written` is what the letter says of its passages.

@@ -11,7 +11,8 @@ import server/access_test { Customer }
 import server/db { Schema }
 import server/scenarios {
   Checkpoint, Reply, TestClient, anonymous, as_user, becomes_true, checkpoint, close, day, kill,
-  last_as_reply, listen_at, mail_relay_address, move_clock, set_peer, start, wait, write,
+  last_as_reply, listen_at, mail_relay_address, move_clock, send_sigterm, set_peer, start, wait,
+  write,
 }
 import server/test_db
 import ./model
@@ -1170,6 +1171,37 @@ test "however its request ends, a letter stays on record exactly when it may hav
 test "a letter that the relay refuses doesn't count, however much of the try's time that took" {
   set_time_limit(2m)
   expect_true_record(:higher_limit, each(3s, 12s, 17s, 1m, 9m, 14m), rejection)
+}
+
+test "a letter that's put off goes again, though the queue gave up on that try in an outage" {
+  with_own_relay(() => {
+    _ = start_with_passage()
+    move_clock(10m)
+    _ = take_letter("first")
+    set_peer("sql", :down)
+    wait(30s)
+    set_peer("sql", :ok)
+    wait(1m)
+    listen_at("second", 2525)
+    decide("first", deferral)
+    expect letters_on_record() == 0
+
+    move_clock(10m)
+    expect take_letter("second").contains("Subject: Permission request 1-1")
+    decide("second", "250 ok")
+    expect letters_on_record() == 1 and queued_jobs() == 1
+  })
+}
+
+test "a shutdown doesn't wait for a stalled relay that hasn't had the letter" {
+  with_own_relay(() => {
+    _ = start_with_passage()
+    move_clock(10m)
+    listen_at("first", 2525)
+    expect relay_says("first", "220 ready").starts_with("EHLO")
+    send_sigterm()
+    expect test_db.rows("select 1 where now() < '2027-03-01T09:10:10Z'").size == 1
+  })
 }
 
 // ## Overdue letters

@@ -1,6 +1,7 @@
 #!/usr/bin/env python3
 # Mails requests over SMTP and TLS, to a relay that gives its verdict after a letter's last line.
 # The scenes' relay can't do that, and by then the letter has been recorded as sent.
+import time
 import relay
 from service import add_uncleared_holder, call, run, wait_for
 
@@ -24,6 +25,7 @@ def check():
     call("POST", "/holders/3/requests/1/reissue", expect=204)
     wait_for(lambda: relay.received.count("rejects") == 2)
     call("DELETE", "/quotations/3", expect=204)
+    time.sleep(25)  # The queue cancels a try within 20 seconds of its job's removal.
     relay.may_decide.set()
     wait_for(lambda: call("GET", "/holders/3")["requests"][1]["sent_at"] == [])
 
