@@ -1030,6 +1030,25 @@ test "an address that's corrected as a letter goes still gets a first letter" {
   })
 }
 
+test "an address that's corrected after 23 tries is tried again when it's put off" {
+  with_server(() => {
+    ann = start_with_passage()
+    set_address(ann, "a@exmaple.com")
+    set_peer("smtp", :status(450))
+    for _ in 0..23 { skip(2h) }
+    set_address(ann, "a@example.com")
+    skip(2h)
+    expect standing() == "awaiting_answer"
+
+    set_peer("smtp", :ok)
+    since = checkpoint()
+    skip(2h)
+    expect subjects(since) == ["Permission request 1-1: Tides"]
+    expect since.outgoing_calls("MAIL a@example.com").size == 1
+    expect requests() == ["open [1]"] and letters_on_record() == 1
+  })
+}
+
 // ## A relay that's slow to decide
 
 // The scenes' relay can't refuse a letter after its last line. So these tests play the relay
