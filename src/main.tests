@@ -1049,6 +1049,35 @@ test "an address that's corrected after 23 tries is tried again when it's put of
   })
 }
 
+type Move = elsewhere | other_case | there_and_back
+
+// Changes holder 1's address from faber@example.com, and returns the one that they end with.
+fn move_address(editor: TestClient, how: Move) -> Text {
+  email = if how is :other_case { "Faber@example.com" } else { "new@faber.example" }
+  set_address(editor, email)
+  if how is not :there_and_back { return email }
+  set_address(editor, "faber@example.com")
+  "faber@example.com"
+}
+
+test "any change of address gets exactly 24 tries, and sending the same one again gets no more" {
+  (how, (earlier_tries, is_chaser)) = (each(Move.all), each((1, false), (23, false), (12, true)))
+  with_server(() => {
+    ann = start_with_passage()
+    if is_chaser { skip(10m) }
+    set_peer("smtp", :status(450))
+    for _ in 0..earlier_tries { skip(day * 7) }
+    email = move_address(ann, how)
+    for _ in 0..24 {
+      expect standing() == "awaiting_answer"
+      skip(2h)
+      set_address(ann, email)
+    }
+
+    expect standing() == "undeliverable"
+  })
+}
+
 // ## A relay that's slow to decide
 
 // The scenes' relay can't refuse a letter after its last line. So these tests play the relay
@@ -1220,6 +1249,51 @@ test "a shutdown doesn't wait for a stalled relay that hasn't had the letter" {
     expect relay_says("first", "220 ready").starts_with("EHLO")
     send_sigterm()
     expect test_db.rows("select 1 where now() < '2027-03-01T09:10:10Z'").size == 1
+  })
+}
+
+// The relay puts off that many tries after their last line, and the next is then due.
+fn put_off_tries(count: Int, email: Str = "faber@example.com") {
+  for _ in 0..count {
+    move_clock(2h)
+    _ = take_letter("earlier", email)
+    decide("earlier", deferral)
+  }
+
+  move_clock(2h)
+}
+
+test "a verdict that comes after a change of address neither stops nor delays the next letter" {
+  (how, (earlier_tries, verdict)) = (each(Move.all), each((0, rejection), (23, deferral)))
+  with_own_relay(() => {
+    ann = start_with_passage()
+    put_off_tries(earlier_tries)
+    _ = take_letter("first")
+    email = move_address(ann, how)
+    wait(each(3s, 25s))
+    listen_at("second", 2525)
+    decide("first", verdict)
+    expect standing() == "awaiting_answer" and letters_on_record() == 0
+
+    move_clock(10m)
+    expect take_letter("second", email).contains("Subject: Permission request")
+  })
+}
+
+test "a last try that we drop ourselves doesn't make the holder undeliverable" {
+  with_own_relay(() => {
+    ann = start_with_passage()
+    put_off_tries(23)
+    listen_at("dropped", 2525)
+    expect relay_says("dropped", "220 ready").starts_with("EHLO")
+    expect correct(ann, "source", "The Sea, p. 5").status() == 200
+    for reply in ["250 hello", "250 ok", "250 ok", "354 go on"] { _ = relay_says("dropped", reply) }
+    close("dropped")
+    wait(1s)
+    expect standing() == "awaiting_answer" and letters_on_record() == 0
+
+    put_off_tries(1)
+    expect standing() == "undeliverable"
   })
 }
 
