@@ -20,6 +20,7 @@
 14. Correcting only a source never opens or ends a request, nor lifts the press date.
 15. Recording a grant again never changes its rights unless it gives `rights`, and never changes its date.
 16. No holder can be added, or renamed, to a name that another of the book's holders has, whenever that one was entered.
+17. A holder only becomes `undeliverable` by what the relay said of the address that we now have.
 
 ## Other rules
 **Counting**
@@ -76,7 +77,8 @@
 **A corrected address**
 - Changing a holder's `email` while their pending request has a letter on record works as a reissue does, whether it's open or undeliverable. The old request is withdrawn and keeps its letters. A new one lists all that's uncleared, goes as a first letter after the delay, and is chased from 7 days. None opens if the same change puts the holder within their limit.
 - The request carries on instead if it has no letter on record, if the address differs only in case, in any script, or if the holder already has 100 requests. Its next letter goes to the address as it now is. If it was undeliverable, it's reopened, and waits for the delay again.
-- An address that was corrected before this rule came in still waits for the next chaser, unless the editor reissues the request.
+- Each change of address, even of its case, starts the count of tries afresh. A letter that was being put off is tried again at once.
+- An address that was corrected before these rules came in still waits for the next chaser, or keeps its count of tries, unless the editor reissues the request.
 - We don't read bounces that come back by mail.
 
 **Letters**

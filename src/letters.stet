@@ -41,8 +41,14 @@ Chases is jobs_sql.Queue<Text> {
 
 // Call this in the transaction that changes the holder.
 pub fn update_queue(edit tx: Tx, before: Holder, after: Holder) {
+  // The job has the count of tries, so a new address never inherits the old one's.
+  claim if before.terms.email != after.terms.email {
+    (before.open_request() is none or jobs_sql.Queue.remove_for returned _)
+      and (after.open_request() is none or jobs_sql.Queue.add returned _)
+  }
+
   (was_open, open) = (before.open_request()?.number, after.open_request())
-  if was_open == open?.number { return }
+  if was_open == open?.number and before.terms.email == after.terms.email { return }
 
   owner = "{after.id}"
   if was_open is not none { Chases {}.remove_for(edit tx, owner) }
@@ -104,7 +110,10 @@ fn send_next(relay: mail.Relay, sender: smtp.Address, job: jobs.Job<Chase>) {
 
   is_out_of_tries = job.earlier_tries >= max_tries - 1
   if verdict is :give_up(_, _) or (verdict is :retry(_) and is_out_of_tries) {
-    change_holder(holder.id, stored => stored.bounce(letter))
+    db.transaction(tx => {
+      if is_overtaken(edit tx, job) { return }
+      ledger.change_holder(edit tx, holder.id, stored => stored.bounce(letter))
+    })
   } else if verdict is :retry(_) | :busy(_) {
     jobs.require_sent(verdict)
   }
@@ -162,6 +171,9 @@ fn send(
         Chases {}.add(edit tx, "{holder.id}", job.value)
       }
     })
+
+    // We dropped the letter ourselves, so this verdict says nothing of the address.
+    if not is_recorded { jobs.require_sent(verdict) }
   }
 
   verdict
@@ -195,8 +207,4 @@ fn record_letter(holder_id: Int, letter: Letter, written: [Excerpt], now: Moment
 
 fn excerpts_for(edit tx: Tx, letter: Letter) -> List<Excerpt> {
   ledger.excerpts(edit tx, letter.request.quotation_ids.keys(), wording.excerpt_size)
-}
-
-fn change_holder(id: Int, change: pure fn(edit Holder) fails error.Error) {
-  db.transaction(tx => ledger.change_holder(edit tx, id, change))
 }
