@@ -1,7 +1,7 @@
 # Notes
 
 ## Open questions about the spec
-- What should a correction to a quotation's text or form do once its holder has been asked about it? The ticket only says that a source can always be corrected. If the request or its grant stood, it would clear a passage that the holder never saw, against rule 4. Asking again once they've answered would break rule 12, and any request that was sent or refused can still be granted. So for now it gets 409, even for one letter of a word, and the editor deletes the quotation and enters it again.
+- Is the stroke of ø, ł or đ an accent? Unicode makes each a letter of its own, so for now Søren and Soren are two holders, with two limits.
 
 ## Rules that must always hold
 1. A book never has a press date while a holder who is over their limit is uncleared, and so never while they have a quotation with no grant that covers its edition.
@@ -33,6 +33,7 @@
 **Books and holders**
 - All accounts belong to one publisher, and can read every book.
 - A holder and their limits belong to one book. Two of a book's holders can't have the same name, by README.md's rule. They may share an address.
+- In a name, a form such as ﬁ, ² or Ⅷ counts as its plain letters or digits, and the Greek iota subscript counts as ι. A symbol such as ™ or № doesn't count.
 - Holders are the same only if their names are. One who is renamed keeps their grants, even if the new name is someone else's.
 - Holders from an older build whose names are now the same all stay, each with their own limit. Each can be changed, even if their name is sent as it stands, and renamed, but not to another spelling of the name while they share it.
 - A quotation that's deleted and entered again needs permission afresh.
@@ -43,7 +44,7 @@
 **A corrected quotation**
 - It keeps its id, its holder and its place in the list and the log. They and any later letter show it as corrected, and no request's delay restarts.
 - Its source can be corrected whatever has been asked or answered, even for a holder with 100 requests. A grant still stands, even if the new source is another work. A field that's sent with the value that it already has doesn't count as corrected.
-- Its text and form can be corrected until a request that lists it has a letter on record or an answer. From then on that gets 409, even if the request has been withdrawn or the holder is within their limit.
+- Its text and form can be corrected until a request that lists it has a letter on record or an answer. From then on that gets 409, even if the request has been withdrawn or the holder is within their limit, and the editor deletes the quotation and enters it again.
 - A request that hasn't been sent is about its quotations as they read when it's sent or answered.
 - A correction that would need a 101st request gets 409. One that's turned down changes nothing.
 

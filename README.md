@@ -78,7 +78,8 @@ These are only tested, for every rule below:
 
 **Counting**
 - A quotation's stored word count is the number of maximal runs in its text. Which characters are letters, digits, accents, apostrophes and hyphens is only tested, and so is counting lines.
-- A holder is over their limit exactly when the sum of all their quotations' words, or lines, is above it. Telling that two names are one holder's is only tested, and misses some (REVIEWS.md).
+- A holder is over their limit exactly when the sum of all their quotations' words, or lines, is above it.
+- A holder is only added or renamed after a check that none of the book's other names is the same. Finding those names, telling that two are the same, and accepting one that's free are only tested.
 
 **The press date**
 - A holder blocks it exactly when they're over their limit and have an uncleared quotation.
@@ -101,13 +102,17 @@ These are only tested, for every rule below:
 - A pending request lists something that needs permission, and until it's sent, it lists all that does and nothing else. Its list and the rights that it asks for can't change while it's sent, or once it's answered or withdrawn.
 - A request that's answered or withdrawn is never pending again, and an undeliverable one is only reopened by a new address.
 - An answer is accepted only if its request was sent, or it names exactly that request's quotations. It records the outcome, the fee, the credit line and the rights that were given, and answers no other request.
-- A grant with no rights gets those that were asked. It isn't accepted if the request asks for some and hasn't been sent.
+- A new grant with no rights gets those that were asked. It isn't accepted if the request asks for some and hasn't been sent.
+- Recording the same outcome again changes what it gives, and nothing else of the request. So unless it gives rights, it never changes whether the holder blocks the press date.
+- No change moves an answer's date, unless it changes the outcome.
 - Withdrawing or reissuing a request, or changing a holder's terms, never answers one.
 - No change takes a holder past 100 requests.
 
 **A corrected address**
 - After a change of address, any pending request is open and unsent, so the holder's next letter is a first letter. That leaves out a holder who already has 100 requests, and a change of case. Telling that two addresses differ only in case is only tested.
 - It never changes an answer or a fee. Nor does it change whether the holder blocks the press date, unless their limits change with it.
+- A rejection only makes a request undeliverable if its letter was for the address that we now have.
+- Any change of address replaces an open request's job in the queue. That it then gets 24 tries is only tested.
 
 **A corrected quotation**
 - A new text or form is saved with its words and lines counted again. Otherwise the counts stay as they were.
@@ -118,7 +123,7 @@ These are only tested, for every rule below:
 **Letters**
 - One request's recorded letters are at least a week apart, and each gap is at least double the last, or at least 56 days. A letter is allowed as soon as its gap has passed. A new request starts again, so a holder can get its first letter at any time.
 - An answered request stays answered, and no more letters are recorded for it.
-- A letter is recorded before the mail library is told to complete it. Only taking it back removes it, and that's only done when the library reports that it didn't go. That the right letter is then taken back is only tested. One can stay on record though the relay rejected it: after a crash, if the database fails, or if its request ends while a slow relay is deciding (REVIEWS.md).
+- A letter is recorded before the mail library is told to complete it. Only taking it back removes it, and that's only done when the library reports that it didn't go. That the relay's reply is waited for, even if the request has ended, and that the right letter is then taken back, are only tested. One can stay on record though the relay rejected it: if the service stops before the reply, if the database fails, or if the reply takes over 15 minutes.
 - `letter_overdue_since` is given exactly when an open request's next letter fell due over an hour ago, and is that time. A first letter's due time is set when its request opens or is reopened, and no other change moves it. That it's set to the end of `REQUEST_DELAY` is only tested.
 
 **Saving**
@@ -128,4 +133,4 @@ These are only tested, for every rule below:
 
 Postgres also checks the press date rule at run time, at every commit. That check is tested on both limits, on pairs of grants and refusals, on their rights and the edition's, and on writes to each table that it reads.
 
-Random runs compare the server and its letters with a plain model. Other tests have crashes, mail outages, an answer, a quotation, a correction, an edition or a new address that races a letter, an upgrade with a letter waiting or a grant on record, a real SMTP exchange with a login, two copies of the service at once, bad settings, and a book at its quotas. The scripts in slow/, which the gate doesn't run, have a relay that takes over a minute and one that refuses our login.
+Random runs compare the server and its letters with a plain model. Other tests have crashes, mail outages, an answer, a quotation, a correction, an edition or a new address that races a letter, each way that a request can end while a slow relay is deciding, an upgrade with a letter waiting, a grant on record or names that now clash, a real SMTP exchange with a login, two copies of the service at once, bad settings, and a book at its quotas. The scripts in slow/, which the gate doesn't run, have a relay that takes over a minute and one that refuses our login.

@@ -1,4 +1,5 @@
 # Reviews
+The five bugs below have since been fixed. So has an answer that's recorded again, which widened its grant and lost its date.
 
 ## 2027-01-07, at 5706385
 I ran the built program on Postgres, with a relay that speaks SMTP and TLS, and found two bugs. Neither is in the code for correcting a quotation.
