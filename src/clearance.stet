@@ -726,5 +726,8 @@ pub fn Holder.bounce(edit self, letter: Letter) {
     identical(self, old self)
   }
 
+  // Nobody becomes undeliverable by what the relay said of another address.
+  claim if letter.email != (old @terms).email { identical(self, old self) }
+
   if @next_letter() == some(letter) { @requests[@requests.size - 1].status = :undeliverable }
 }

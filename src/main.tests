@@ -1280,6 +1280,19 @@ test "a verdict that comes after a change of address neither stops nor delays th
   })
 }
 
+test "a last try that's put off before its letter, but after a change of address, doesn't count" {
+  with_own_relay(() => {
+    ann = start_with_passage()
+    put_off_tries(23)
+    listen_at("last", 2525)
+    for reply in ["220 ready", "250 hello"] { _ = relay_says("last", reply) }
+    expect relay_says("last", "250 ok").starts_with("RCPT")
+    _ = move_address(ann, each(Move.all))
+    decide("last", "450 4.1.2 no such domain")
+    expect standing() == "awaiting_answer" and queued_jobs() == 1
+  })
+}
+
 test "a last try that we drop ourselves doesn't make the holder undeliverable" {
   with_own_relay(() => {
     ann = start_with_passage()

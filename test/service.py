@@ -2,6 +2,7 @@
 import json, os, subprocess, time, urllib.error, urllib.request
 
 TOKEN = "the admin's token for this script"
+servers = []  # The processes that `run` has started, in order.
 
 
 def call(method, path, body=None, expect=200, url=None):
@@ -50,6 +51,7 @@ def run(check, **settings):
     env = environment(**settings)
     with open("server.log", "ab") as log:
         server = subprocess.Popen([os.environ["PROGRAM"]], env=env, stdout=log, stderr=log)
+    servers.append(server)
     try:
         wait_for(lambda: is_up(env["URL"]))
         check()
