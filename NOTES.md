@@ -1,8 +1,5 @@
 # Notes
 
-## Open questions about the spec
-- Is the stroke of ø, ł or đ an accent? Unicode makes each a letter of its own, so for now Søren and Soren are two holders, with two limits.
-
 ## Rules that must always hold
 1. A book never has a press date while a holder who is over their limit is uncleared, and so never while they have a quotation with no grant that covers its edition.
 2. A word is a maximal run of letters and digits, and an apostrophe or a hyphen between letters doesn't split it.
