@@ -1,7 +1,7 @@
 // These tests run the real server beside an empty database, on a simulated network and clock.
+
 import csv
 import json
-import keys { FakeKeys }
 import random
 import sql { Statement }
 import tasks
@@ -10,26 +10,34 @@ import unicode
 import server/access_test { Customer }
 import server/db { Schema }
 import server/scenarios {
-  Checkpoint, Reply, TestClient, anonymous, as_user, becomes_true, checkpoint, close, day, kill,
-  last_as_reply, listen_at, mail_relay_address, move_clock, send_sigterm, set_peer, start, wait,
-  write,
+  Reply, TestClient, anonymous, becomes_true, checkpoint, close, day, kill, last_as_reply,
+  listen_at, mail_relay_address, move_clock, send_sigterm, set_peer, start, wait, write,
 }
 import server/test_db
 import ./model
 import ./request { Status }
+import ./scenes/helpers/actions {
+  admin, answer, as_asked, correct, edition_json, grant_of, hire, holder_json, is_counted, large,
+  large_text, post_passage, quote, set_address, set_edition, set_press_date, seven_words, six_words,
+  small, small_text, with_token,
+}
+import ./scenes/helpers/mailbox {
+  expect_chaser_after, expect_letter_after, letter_after, queued_jobs, skip, subjects,
+}
+import ./scenes/helpers/set_up {
+  start_at_old_address, start_book, start_chase, start_edition, start_with_passage,
+}
+import ./scenes/helpers/shown {
+  all_shown, edition, has_press_date, is_over_limit, letters_on_record, log_row, parse_time,
+  request_field, requests, standing,
+}
 
-with scenarios
+with main
 
-const admin_token: Str = "the admin's token for tests"
-
-// The test database accepts any client, so its password is empty.
-with Keys, KeyChecks =
-  FakeKeys.with_keys([("DATABASE_URL", "".bytes), ("ADMIN_TOKEN", admin_token.bytes)])
-
-fn with_server(scene: fn()) { with_database(database.Migrations.steps.size, [], scene) }
+pub fn with_server(scene: fn()) { with_database(database.Migrations.steps.size, [], scene) }
 
 // The server starts on a database that has had that many migrations, and runs the rest.
-fn with_database(migrations: Size, inserts: [Sql], scene: fn()) {
+pub fn with_database(migrations: Size, inserts: [Sql], scene: fn()) {
   relay = "SMTP={mail_relay_address("smtp")}"
   test_db.run(
     main,
@@ -38,18 +46,6 @@ fn with_database(migrations: Size, inserts: [Sql], scene: fn()) {
     inserts: inserts,
     scene,
   )
-}
-
-fn with_token(name: Str, token: Str) -> TestClient {
-  as_user(name).with_header("authorization", "Bearer {token}")
-}
-
-fn admin() -> TestClient { with_token("admin", admin_token) }
-
-fn hire(name: Str, role: Role) -> TestClient {
-  body = json.object().text("name", name).text("role", role.name).finish()
-  id = admin().post("/accounts", body).int_at("id")
-  with_token(name, admin().post("/accounts/{id}/token", "").text_at("token"))
 }
 
 // ## Accounts and books
@@ -112,35 +108,6 @@ test "an editor adds a book, and the production manager sees it" {
 }
 
 // ## Holders and quotations
-
-fn holder_json(name: Str, word_limit: Int) -> Text {
-  json.object()
-    .put("name", name)
-    .put("email", "{name}@example.com")
-    .put("word_limit", word_limit)
-    .finish()
-}
-
-// Adds book 1 with holder 1, faber@example.com, who allows 10 words. Returns the editor.
-fn start_book() -> TestClient {
-  ann = hire("ann", :editor)
-  expect ann.post("/books", `{"title":"Tides"}`).int_at("id") == 1
-  expect ann.post("/books/1/holders", holder_json("faber", 10)).int_at("id") == 1
-  ann
-}
-
-fn post_passage(editor: TestClient, text: Str, form: Str = "prose", holder: Int = 1) -> Reply {
-  body = json.object().put("source", "The Sea, p. 4").put("form", form).put("text", text)
-  editor.post("/holders/{holder}/quotations", body.finish())
-}
-
-// Returns the id of a new quotation of that many words.
-fn quote(editor: TestClient, words: Int, holder: Int = 1) -> Int {
-  post_passage(editor, "wave ".repeat(words), holder: holder).int_at("id")
-}
-
-fn standing() -> Text { admin().get("/holders/1").text_at("standing") }
-fn is_over_limit() -> Bool { standing() != "within_limit" }
 
 test "a short quotation pushes a holder's total over their limit" {
   with_server(() => {
@@ -423,18 +390,6 @@ test "a repeated request doesn't count a quotation twice" {
 
 // ## Requests and answers
 
-fn answer(editor: TestClient, number: Int, body: Str) -> Int {
-  editor.put("/holders/1/requests/{number}/answer", body).status()
-}
-
-// Returns each of holder 1's requests, as in "open [1,2]".
-fn requests() -> List<Text> {
-  holder = admin().get("/holders/1")
-  List.filled_by(holder.int_at("requests.size"), at => {
-    "{holder.text_at("requests.{at}.status")} {holder.json_at("requests.{at}.quotation_ids")}"
-  })
-}
-
 test "a request opens when a holder goes over their limit, and is withdrawn when they aren't" {
   with_server(() => {
     ann = start_book()
@@ -557,16 +512,6 @@ test "each field takes up to its limit, and no more" {
 }
 
 // ## Letters
-
-// Moves the clock, and gives the queue time to notice.
-fn skip(time: Duration) {
-  move_clock(time)
-  wait(5s)
-}
-
-fn subjects(since: Checkpoint) -> List<Text?> {
-  since.outgoing_calls("MAIL").map(letter => letter.header("subject"))
-}
 
 test "one letter asks for the quotations that were entered together" {
   with_server(() => {
@@ -732,26 +677,6 @@ test "an outage doesn't use up the tries of a letter that the relay then puts of
 
 // ## Chasers
 
-// Like `start_book`, and has request 1 sent.
-fn start_chase() -> TestClient {
-  ann = start_book()
-  _ = quote(ann, 11)
-  skip(10m)
-  ann
-}
-
-// Each letter goes a few seconds after it's due, and the next gap doubles those too.
-fn expect_chaser_after(days: Int, number: Int) {
-  since = checkpoint()
-  skip(day * days - 1m)
-  expect subjects(since).is_empty()
-  expect becomes_true(2m, () => not subjects(since).is_empty())
-  wait(1s)  // The job has to save how long it sleeps before the date moves again.
-  expect subjects(since) == ["Reminder {number}: Permission request 1-1: Tides"]
-}
-
-fn queued_jobs() -> Int { test_db.rows("select id from st_jobs").size }
-
 test "chasers follow at gaps that double, up to 56 days" {
   with_server(() => {
     (ann, since) = (start_chase(), checkpoint())
@@ -886,28 +811,6 @@ test "whatever fails, the chase goes on" {
 }
 
 // ## A corrected address
-
-// Holder 1, at old@faber.example, allows 5 words, and quotation 1 has 6. Returns the editor.
-fn start_at_old_address() -> TestClient {
-  ann = start_book()
-  _ = ann.patch("/holders/1", `{"email":"old@faber.example","word_limit":5}`)
-  _ = quote(ann, 6)
-  ann
-}
-
-fn set_address(editor: TestClient, email: Str) {
-  expect editor.patch("/holders/1", json.object().put("email", email).finish()).status() == 204
-}
-
-// Expects no letter until that much time has nearly passed, and then just this one.
-fn expect_letter_after(time: Duration, email: Str, subject: Str) {
-  since = checkpoint()
-  skip(time - 1m)
-  expect subjects(since).is_empty()
-  expect becomes_true(2m, () => not subjects(since).is_empty())
-  wait(1s)
-  expect subjects(since) == [some(subject)] and since.outgoing_calls("MAIL {email}").size == 1
-}
 
 test "a corrected address gets a new request, whose chasers start again" {
   with_server(() => {
@@ -1193,8 +1096,6 @@ fn end_request(editor: TestClient, ending: Ending) {
   expect status == 204 and not requests()[0].starts_with("open")
 }
 
-fn letters_on_record() -> Int { admin().get("/holders/1").int_at("requests.0.sent_at.size") }
-
 // The relay takes that long over request 1's letter. With no verdict, it then hangs up.
 fn expect_true_record(ending: Ending, lag: Duration, verdict: Str?) {
   with_own_relay(() => {
@@ -1312,8 +1213,6 @@ test "a last try that we drop ourselves doesn't make the holder undeliverable" {
 
 // ## Overdue letters
 
-fn parse_time(text: Str) -> Moment { time.parse(text) else panic("it's a time") }
-
 // Returns holder 1's `letter_overdue_since`, which their book has to show too.
 fn overdue_since() -> Moment? {
   (holder, book) = (admin().get("/holders/1"), admin().get("/books/1"))
@@ -1425,12 +1324,6 @@ test "a letter that an older build queued is overdue too, and never early" {
 }
 
 // ## The press date
-
-fn set_press_date(client: TestClient) -> Int {
-  client.put("/books/1/press-date", `{"date":"2027-09-01"}`).status()
-}
-
-fn has_press_date() -> Bool { admin().get("/books/1").json_at("press_date") != "null" }
 
 test "the press date waits for every holder who is over their limit" {
   with_server(() => {
@@ -1608,22 +1501,6 @@ test "once a book has a press date, the database refuses each write that would u
 
 // ## Editions
 
-const small: Str = `{"print_run":3000,"territories":["GB","IE"],"formats":["print"]}`
-const large: Str = `{"print_run":10000,"territories":["world"],"formats":["ebook","print"]}`
-
-const small_text: Str = "print run 3000; GB, IE; print"
-const large_text: Str = "print run 10000; world; ebook, print"
-
-fn edition_json(rights: Str, author: Str = "Anon") -> Text {
-  json.object().put("author", author).raw("rights", rights).finish()
-}
-
-fn set_edition(editor: TestClient, rights: Str, author: Str = "Anon") -> Int {
-  editor.put("/books/1/edition", edition_json(rights, author)).status()
-}
-
-fn edition() -> Text { admin().get("/books/1").json_at("edition") }
-
 test "an editor sets an edition, whose lists are shown in order and without repeats" {
   with_server(() => {
     ann = start_book()
@@ -1669,30 +1546,6 @@ test "bad editions are refused" {
     expect edition() == "null"
     for run in ["1", "100000000"] { expect set_edition(ann, small.replace("3000", run)) == 204 }
   })
-}
-
-// Sets any edition. Each of that many holders allows 5 words, and has one quotation of 6, whose id
-// is the same as theirs. Returns the editor.
-fn start_edition(rights: Str?, holders: Int = 1) -> TestClient {
-  ann = hire("ann", :editor)
-  _ = ann.post("/books", `{"title":"Tides"}`)
-  if rights is some(first) { expect set_edition(ann, first) == 204 }
-  for name in ["faber", "picador"][..holders] {
-    _ = quote(ann, 6, holder: ann.post("/books/1/holders", holder_json(name, 5)).int_at("id"))
-  }
-
-  ann
-}
-
-fn request_field(number: Int, field: Str, holder: Int = 1) -> Text {
-  admin().get("/holders/{holder}").json_at("requests.{number - 1}.{field}")
-}
-
-// Expects just this letter to holder 1 after that time, and returns its text.
-fn letter_after(time: Duration, subject: Str) -> Text {
-  since = checkpoint()
-  expect_letter_after(time, "faber@example.com", "{subject}: Tides")
-  last_as_reply(since.outgoing_calls("MAIL")).body
 }
 
 test "a request follows the edition until its letter goes, and each letter has the current author" {
@@ -1752,18 +1605,6 @@ test "a sent request carries on while what it asked covers the edition" {
     expect requests() == ["granted [1]", "withdrawn [1]", "open [1]"]
     expect log_row("quotation", 1)[4] == "uncleared"
   })
-}
-
-const as_asked: Str = `{"outcome":"granted"}`
-
-fn grant_of(rights: Str) -> Text {
-  json.object().put("outcome", "granted").raw("rights", rights).put("quotation_ids", [1]).finish()
-}
-
-// Returns the cells of the log's row for a quotation or a request, in a book with one holder.
-fn log_row(entry: Str, number: Int) -> List<Text> {
-  rows = csv.rows(admin().get("/books/1/permissions.csv").body, ',')
-  rows.first_where(row => row[2] == entry and row[3] == "{number}") else panic("it's in the log")
 }
 
 test "a grant without rights grants what was asked, and the log has both and the credit line" {
@@ -2149,33 +1990,6 @@ test "a grant of a request that was never sent keeps its rights too" {
 }
 
 // ## A corrected quotation
-
-const six_words: Str = "one two three four five six"
-const seven_words: Str = "one two three four five six seven"
-
-// Holder 1 has that word limit, and quotation 1 is that prose. Returns the editor.
-fn start_with_passage(text: Str = six_words, word_limit: Int = 5) -> TestClient {
-  ann = start_book()
-  _ = ann.patch("/holders/1", json.object().put("word_limit", word_limit).finish())
-  expect post_passage(ann, text).int_at("id") == 1
-  ann
-}
-
-fn correct(editor: TestClient, field: Str, value: Str, id: Int = 1) -> Reply {
-  editor.patch("/quotations/{id}", json.object().put(field, value).finish())
-}
-
-fn is_counted(reply: Reply, words: Int, lines: Int, id: Int = 1) -> Bool {
-  reply.status() == 200
-    and reply.body == json.object().put("id", id).put("words", words).put("lines", lines).finish()
-}
-
-// All that's shown of book 1 and of holder 1's quotations.
-fn all_shown() -> List<Text> {
-  ["/books/1", "/books/1/permissions.csv", "/holders/1/quotations"].map(
-    path => admin().get(path).body
-  )
-}
 
 test "a corrected source keeps its grant and the press date" {
   with_server(() => {
