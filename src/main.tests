@@ -24,9 +24,7 @@ import ./scenes/helpers/actions {
 import ./scenes/helpers/mailbox {
   expect_chaser_after, expect_letter_after, letter_after, queued_jobs, skip, subjects,
 }
-import ./scenes/helpers/set_up {
-  start_at_old_address, start_book, start_chase, start_edition, start_with_passage,
-}
+import ./scenes/helpers/set_up { start_book, start_chase, start_with_passage }
 import ./scenes/helpers/shown {
   all_shown, edition, has_press_date, is_over_limit, letters_on_record, log_row, parse_time,
   request_field, requests, standing,
@@ -431,7 +429,7 @@ test "a refusal stops blocking the press date once the holder is back within the
   with_server(() => {
     ann = start_chase()
     expect answer(ann, 1, `{"outcome":"refused"}`) == 204
-    _ = ann.patch("/holders/1", `{"word_limit":11}`)
+    _ = ann.patch("/holders/1", `{"word_limit":6}`)
     expect set_press_date(admin()) == 204
     expect ann.get("/books/1/permissions.csv").contains(`"quotation","1","within_limit"`)
   })
@@ -683,7 +681,7 @@ test "chasers follow at gaps that double, up to 56 days" {
     expect ann.get("/holders/1").text_at("next_chaser_at").starts_with("2027-03-08T")
     for at, days in [7, 14, 28, 56, 56] { expect_chaser_after(days, at + 1) }
     chaser = last_as_reply(since.outgoing_calls("MAIL faber@example.com"))
-    expect chaser.contains("We wrote on 2027-03-01") and chaser.contains("(11 words):")
+    expect chaser.contains("We wrote on 2027-03-01") and chaser.contains("(6 words):")
   })
 }
 
@@ -814,8 +812,7 @@ test "whatever fails, the chase goes on" {
 
 test "a corrected address gets a new request, whose chasers start again" {
   with_server(() => {
-    ann = start_at_old_address()
-    skip(10m)
+    ann = start_chase()
     for at, days in [7, 14, 28] { expect_chaser_after(days, at + 1) }
     skip(day)
     since = checkpoint()
@@ -829,14 +826,13 @@ test "a corrected address gets a new request, whose chasers start again" {
     expect_letter_after(day * 7, "new@faber.example", "Reminder 1: Permission request 1-2: Tides")
     expect_letter_after(day * 14, "new@faber.example", "Reminder 2: Permission request 1-2: Tides")
     skip(day * 100)
-    expect since.outgoing_calls("MAIL old@faber.example").is_empty()
+    expect since.outgoing_calls("MAIL faber@example.com").is_empty()
   })
 }
 
 test "a corrected address is asked for all that's uncleared, and the old one can still answer" {
   with_server(() => {
-    ann = start_at_old_address()
-    skip(10m)
+    ann = start_chase()
     _ = quote(ann, 1)
     set_address(ann, "new@faber.example")
     expect requests() == ["withdrawn [1]", "open [1,2]"]
@@ -851,7 +847,7 @@ test "a corrected address is asked for all that's uncleared, and the old one can
 test "a corrected address replaces an undeliverable request only if it has a letter" {
   has_letter = each(true, false)
   with_server(() => {
-    ann = start_at_old_address()
+    ann = start_with_passage()
     if has_letter { skip(10m) }
     set_peer("smtp", :status(550))
     skip(day * 7)
@@ -867,10 +863,9 @@ test "a corrected address replaces an undeliverable request only if it has a let
 
 test "no request opens for a change of case, or for a holder who is put within their limit" {
   with_server(() => {
-    ann = start_at_old_address()
-    skip(10m)
+    ann = start_chase()
     skip(day * 2)
-    set_address(ann, "Old@Faber.example")
+    set_address(ann, "Faber@Example.com")
     expect requests() == ["open [1]"]
     expect_chaser_after(5, 1)
 
@@ -885,7 +880,7 @@ test "no request opens for a change of case, or for a holder who is put within t
 
 test "case is ignored in an address of any script, but an accent isn't" {
   with_server(() => {
-    ann = start_at_old_address()
+    ann = start_with_passage()
     set_address(ann, "zoë@faber.example")
     skip(10m)
     set_address(ann, "ZOË@faber.example")
@@ -898,7 +893,7 @@ test "case is ignored in an address of any script, but an accent isn't" {
 test "a holder's hundredth request carries on at a corrected address" {
   is_undeliverable = each(false, true)
   with_server(() => {
-    ann = start_at_old_address()
+    ann = start_with_passage()
     for number in 1..100 { _ = ann.post("/holders/1/requests/{number}/reissue", "") }
     skip(10m)
     if is_undeliverable {
@@ -919,7 +914,7 @@ test "a holder's hundredth request carries on at a corrected address" {
 test "an address that's corrected as a letter goes still gets a first letter" {
   lag = 500ms * each(0..16)
   with_server(() => {
-    (ann, since) = (start_at_old_address(), checkpoint())
+    (ann, since) = (start_with_passage(), checkpoint())
     set_peer("sql", :slow(200ms))
     move_clock(10m)
     wait(lag)
@@ -927,7 +922,7 @@ test "an address that's corrected as a letter goes still gets a first letter" {
     wait(10s)
     skip(10m)
     wait(10s)
-    number = 1 + since.outgoing_calls("MAIL old@faber.example").size
+    number = 1 + since.outgoing_calls("MAIL faber@example.com").size
     expect since.outgoing_calls("MAIL new@faber.example").map(letter => letter.header("subject"))
       == ["Permission request 1-{number}: Tides"]
   })
@@ -1232,7 +1227,7 @@ fn is_overdue_since(minute: Str) -> Bool {
 test "a first letter that can't go is overdue an hour after its delay, until it goes" {
   with_server(() => {
     set_peer("smtp", :down)
-    (ann, since) = (start_at_old_address(), checkpoint())
+    (ann, since) = (start_with_passage(), checkpoint())
     skip(30m)
     _ = post_passage(ann, "gray stones")
     skip(39m)
@@ -1259,8 +1254,7 @@ test "a first letter that can't go is overdue an hour after its delay, until it 
 
 test "a chaser that can't go is overdue until the holder answers" {
   with_server(() => {
-    ann = start_at_old_address()
-    skip(10m)
+    ann = start_chase()
     since = checkpoint()
     set_peer("smtp", :down)
     skip(day * 6)
@@ -1282,7 +1276,7 @@ test "a chaser that can't go is overdue until the holder answers" {
 test "a new address moves the time that a first letter is due only if it reopens the request" {
   with_server(() => {
     set_peer("smtp", :status(451))
-    ann = start_at_old_address()
+    ann = start_with_passage()
     skip(2h)
     set_address(ann, "new@faber.example")
     expect is_overdue_since("2027-03-01T09:10:")
@@ -1314,7 +1308,7 @@ test "a letter that an older build queued is overdue too, and never early" {
   (upgraded_after, due) = each((5m, "2027-03-01T09:10:"), (2h, "2027-03-01T11:00:"))
   with_server(() => {
     set_peer("smtp", :down)
-    _ = start_at_old_address()
+    _ = start_with_passage()
     skip(upgraded_after)
     undo_upgrade()
     start([])
@@ -1333,7 +1327,7 @@ test "the press date waits for every holder who is over their limit" {
     expect set_press_date(max) == 409
     report = max.get("/books/1")
     expect report.int_at("blockers.size") == 1
-    expect report.text_at("blockers.0.terms.name") == "faber"
+    expect report.text_at("blockers.0.terms.name") == "Faber"
     expect report.json_at("blockers.0.uncleared_quotation_ids") == "[1]"
 
     _ = answer(ann, 1, `{"outcome":"refused"}`)
@@ -1548,9 +1542,15 @@ test "bad editions are refused" {
   })
 }
 
+// Holder 2 is over their limit as Faber is, by quotation 2.
+fn add_picador(editor: TestClient) {
+  _ = editor.post("/books/1/holders", holder_json("picador", 5))
+  expect quote(editor, 6, holder: 2) == 2
+}
+
 test "a request follows the edition until its letter goes, and each letter has the current author" {
   with_server(() => {
-    ann = start_edition(none)
+    ann = start_with_passage()
     expect not ann.get("/holders/1").contains("rights_asked")
     skip(4m)
     for rights in [small, large, small] {
@@ -1569,7 +1569,7 @@ test "a request follows the edition until its letter goes, and each letter has t
 test "a first edition reissues a request that was sent without one, even if it's undeliverable" {
   is_undeliverable = each(false, true)
   with_server(() => {
-    ann = start_edition(none)
+    ann = start_with_passage()
     first = letter_after(10m, "Permission request 1-1")
     expect first.contains(`in "Tides".`) and not first.contains("rights")
     if is_undeliverable {
@@ -1588,8 +1588,7 @@ test "a first edition reissues a request that was sent without one, even if it's
 
 test "a sent request carries on while what it asked covers the edition" {
   with_server(() => {
-    ann = start_edition(large)
-    skip(10m)
+    ann = start_chase(rights: large)
     skip(day * 2)
     expect set_edition(ann, small) == 204
     expect requests() == ["open [1]"]
@@ -1609,7 +1608,7 @@ test "a sent request carries on while what it asked covers the edition" {
 
 test "a grant without rights grants what was asked, and the log has both and the credit line" {
   with_server(() => {
-    ann = start_edition(small.replace(`"GB","IE"`, `"IE","GB","IE"`))
+    ann = start_with_passage(rights: small.replace(`"GB","IE"`, `"IE","GB","IE"`))
     first = letter_after(10m, "Permission request 1-1")
     chaser = letter_after(day * 7, "Reminder 1: Permission request 1-1")
     for letter in [first, chaser] {
@@ -1629,8 +1628,7 @@ test "a grant without rights grants what was asked, and the log has both and the
 
 test "a grant may give other rights, and a refusal has neither rights nor a credit line" {
   with_server(() => {
-    ann = start_edition(small)
-    skip(10m)
+    ann = start_chase(rights: small)
     expect answer(ann, 1, `{"outcome":"granted","credit_line":"Faber"}`) == 204
     expect answer(ann, 1, grant_of(large)) == 204
     expect log_row("request", 1)[16..] == [small_text, large_text, "Faber"]
@@ -1648,7 +1646,7 @@ test "a grant may give other rights, and a refusal has neither rights nor a cred
 
 test "a request that hasn't been sent can be refused, but a grant of it has to give its rights" {
   with_server(() => {
-    ann = start_edition(small)
+    ann = start_with_passage(rights: small)
     expect answer(ann, 1, `{"outcome":"granted","quotation_ids":[1]}`) == 409
     expect answer(ann, 1, `{"outcome":"refused","quotation_ids":[1]}`) == 204
     expect answer(ann, 1, `{"outcome":"granted","quotation_ids":[1]}`) == 409
@@ -1658,8 +1656,7 @@ test "a request that hasn't been sent can be refused, but a grant of it has to g
 
 test "one more copy lifts the press date and is asked for, and going back doesn't restore the date" {
   with_server(() => {
-    ann = start_edition(small)
-    skip(10m)
+    ann = start_chase(rights: small)
     expect answer(ann, 1, `{"outcome":"granted","fee":150}`) == 204
     expect set_press_date(admin()) == 204
     expect set_edition(ann, small, "Ann Ward") == 204 and has_press_date()
@@ -1680,8 +1677,7 @@ test "one more copy lifts the press date and is asked for, and going back doesn'
 
 test "after too small a grant, nothing more is asked until the edition fits it" {
   with_server(() => {
-    ann = start_edition(large)
-    skip(10m)
+    ann = start_chase(rights: large)
     expect answer(ann, 1, grant_of(small)) == 204
     expect standing() == "insufficient" and log_row("quotation", 1)[4] == "insufficient"
     expect set_press_date(admin()) == 409
@@ -1699,8 +1695,7 @@ test "after too small a grant, nothing more is asked until the edition fits it" 
 
 test "too small a grant is within the limit if its holder is, and a refusal is shown before it" {
   with_server(() => {
-    ann = start_edition(large)
-    skip(10m)
+    ann = start_chase(rights: large)
     _ = (answer(ann, 1, as_asked), quote(ann, 1))
     skip(10m)
     expect answer(ann, 1, grant_of(small)) == 204
@@ -1715,8 +1710,7 @@ test "too small a grant is within the limit if its holder is, and a refusal is s
 
 test "refusing a larger edition leaves the smaller one cleared" {
   with_server(() => {
-    ann = start_edition(small)
-    skip(10m)
+    ann = start_chase(rights: small)
     expect answer(ann, 1, as_asked) == 204 and set_edition(ann, large) == 204
     skip(10m)
     expect answer(ann, 2, `{"outcome":"refused"}`) == 204
@@ -1735,7 +1729,8 @@ test "refusing a larger edition leaves the smaller one cleared" {
 
 test "a first edition asks again for what was granted with no rights" {
   with_server(() => {
-    ann = start_edition(none, holders: 2)
+    ann = start_with_passage()
+    add_picador(ann)
     skip(10m)
     for id in [1, 2] {
       expect ann.put("/holders/{id}/requests/1/answer", as_asked).status() == 204
@@ -1773,8 +1768,7 @@ test "a book that an older build cleared stays so, until it gets an edition" {
 
 test "grants don't add up" {
   with_server(() => {
-    ann = start_edition(small.replace(`"GB","IE"`, `"GB"`))
-    skip(10m)
+    ann = start_chase(rights: small.replace(`"GB","IE"`, `"GB"`))
     expect answer(ann, 1, as_asked) == 204 and set_edition(ann, small) == 204
     expect answer(ann, 2, `{"outcome":"granted","quotation_ids":[1]}`) == 409
     expect answer(ann, 2, grant_of(small.replace(`"GB","IE"`, `"IE"`))) == 204
@@ -1785,7 +1779,8 @@ test "grants don't add up" {
 
 test "an edition that needs anyone's 101st request changes nothing" {
   with_server(() => {
-    ann = start_edition(small, holders: 2)
+    ann = start_with_passage(rights: small)
+    add_picador(ann)
     skip(10m)
     expect answer(ann, 1, as_asked) == 204
     for number in 1..100 { _ = ann.post("/holders/2/requests/{number}/reissue", "") }
@@ -1809,7 +1804,7 @@ test "an edition that needs anyone's 101st request changes nothing" {
 
 test "an edition can't leave a quotation waiting behind a holder's hundredth request" {
   with_server(() => {
-    ann = start_edition(small)
+    ann = start_with_passage(rights: small)
     _ = (answer(ann, 1, grant_of(large)), set_edition(ann, large), quote(ann, 1))
     for number in 2..100 { _ = ann.post("/holders/1/requests/{number}/reissue", "") }
     skip(10m)
@@ -1825,8 +1820,7 @@ test "an edition can't leave a quotation waiting behind a holder's hundredth req
 test "a new edition, a grant and a press date at once never leave the date on too small a grant" {
   set_time_limit(5m)
   with_server(() => {
-    ann = start_edition(small)
-    skip(10m)
+    ann = start_chase(rights: small)
     statuses = simulate(only: [], () => tasks.map_index(3, i => match i {
       0 => answer(ann, 1, as_asked)
       1 => set_press_date(admin())
@@ -1882,8 +1876,7 @@ test "the database judges a press date by the edition, and by what was granted a
 
 test "once a book has a press date, the database refuses a larger edition or a smaller grant" {
   with_server(() => {
-    ann = start_edition(small)
-    skip(10m)
+    ann = start_chase(rights: small)
     _ = (answer(ann, 1, as_asked), set_edition(ann, large))
     _ = (answer(ann, 2, `{"outcome":"refused","quotation_ids":[1]}`), set_edition(ann, small))
     expect set_press_date(admin()) == 204
@@ -1897,7 +1890,7 @@ test "once a book has a press date, the database refuses a larger edition or a s
 test "an edition that races the first letter leaves each request asking what its letter did" {
   lag = 500ms * each(0..16)
   with_server(() => {
-    (ann, since) = (start_edition(small), checkpoint())
+    (ann, since) = (start_with_passage(rights: small), checkpoint())
     set_peer("sql", :slow(200ms))
     move_clock(10m)
     wait(lag)
@@ -1923,8 +1916,7 @@ fn copies(print_run: Int) -> Text {
 
 // The edition is 3,000 copies, and request 1 is granted for 1,000. Returns the editor.
 fn start_with_small_grant() -> TestClient {
-  ann = start_edition(copies(3_000))
-  skip(10m)
+  ann = start_chase(rights: copies(3_000))
   grant = json.object()
     .put("outcome", "granted")
     .raw("rights", copies(1_000))
@@ -1978,7 +1970,7 @@ test "the other outcome starts afresh, and a refusal that's recorded again chang
 
 test "a grant of a request that was never sent keeps its rights too" {
   with_server(() => {
-    ann = start_edition(copies(3_000))
+    ann = start_with_passage(rights: copies(3_000))
     expect answer(ann, 1, grant_of(copies(1_000))) == 204
     expect answer(ann, 1, `{"outcome":"granted","fee":200,"quotation_ids":[1]}`) == 204
     expect logged_answer() == "2027-03-01|200.00||print run 1000; GB; print|"
@@ -2019,8 +2011,7 @@ test "a corrected source keeps its grant and the press date" {
 
 test "a sent request carries on, and its chaser has the corrected source" {
   with_server(() => {
-    ann = start_with_passage()
-    skip(10m)
+    ann = start_chase()
     skip(day * 2)
     expect correct(ann, "source", "The Sea, p. 5").status() == 200 and requests() == ["open [1]"]
     chaser = letter_after(day * 5, "Reminder 1: Permission request 1-1")
@@ -2174,8 +2165,7 @@ test "once a holder has been asked about a passage, only its source can be corre
 
 test "a quotation that no letter has listed can be corrected, though its holder has had one" {
   with_server(() => {
-    ann = start_with_passage()
-    skip(10m)
+    ann = start_chase()
     _ = post_passage(ann, "gray stones")
     expect is_counted(correct(ann, "text", "cold gray stones", id: 2), 3, 0, id: 2)
     expect answer(ann, 1, as_asked) == 204 and requests() == ["granted [1]", "open [2]"]
@@ -2268,7 +2258,7 @@ test "the log has each quotation and request, and each fee once" {
 
     log = hire("max", :production_manager).get("/books/1/permissions.csv")
     expect log.header("content-type") == "text/csv; charset=utf-8"
-    (faber, picador) = ("faber|faber@example.com", "picador|picador@example.com")
+    (faber, picador) = ("Faber|faber@example.com", "picador|picador@example.com")
     expect csv.rows(log.body, ',').map(cells => cells.join("|")) == [
       "holder|email|entry|number|status|source|passage|form|words|lines"
         + "|quotations|sent_on|chasers|answered_on|fee|note|rights_asked|rights_granted|credit_line",

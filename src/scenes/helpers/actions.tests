@@ -44,7 +44,7 @@ pub fn set_press_date(client: TestClient) -> Int {
 pub fn holder_json(name: Str, word_limit: Int) -> Text {
   json.object()
     .put("name", name)
-    .put("email", "{name}@example.com")
+    .put("email", "{name.lower_ascii()}@example.com")
     .put("word_limit", word_limit)
     .finish()
 }
