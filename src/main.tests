@@ -19,10 +19,10 @@ import ./request { Status }
 import ./scenes/helpers/actions {
   admin, answer, as_asked, correct, edition_json, grant_of, hire, holder_json, is_counted, large,
   large_text, post_passage, quote, set_address, set_edition, set_press_date, seven_words, six_words,
-  small, small_text, with_token,
+  small, small_text, use_up_requests, with_token,
 }
 import ./scenes/helpers/mailbox {
-  expect_chaser_after, expect_letter_after, letter_after, queued_jobs, skip, subjects,
+  expect_letter_after, letter_after, queued_jobs, race_letter, skip, subjects,
 }
 import ./scenes/helpers/set_up { start_book, start_chase, start_with_passage }
 import ./scenes/helpers/shown {
@@ -679,7 +679,10 @@ test "chasers follow at gaps that double, up to 56 days" {
   with_server(() => {
     (ann, since) = (start_chase(), checkpoint())
     expect ann.get("/holders/1").text_at("next_chaser_at").starts_with("2027-03-08T")
-    for at, days in [7, 14, 28, 56, 56] { expect_chaser_after(days, at + 1) }
+    for at, days in [7, 14, 28, 56, 56] {
+      expect_letter_after(day * days, "Reminder {at + 1}: Permission request 1-1")
+    }
+
     chaser = last_as_reply(since.outgoing_calls("MAIL faber@example.com"))
     expect chaser.contains("We wrote on 2027-03-01") and chaser.contains("(6 words):")
   })
@@ -693,7 +696,7 @@ test "an outage brings one late chaser, and the next gap is double the real one"
     start([])
     wait(30s)
     expect subjects(since).size == 1
-    expect_chaser_after(50, 2)
+    expect_letter_after(day * 50, "Reminder 2: Permission request 1-1")
   })
 }
 
@@ -701,7 +704,7 @@ test "an answer cancels the chasers" {
   outcome = each("granted", "refused")
   with_server(() => {
     ann = start_chase()
-    expect_chaser_after(7, 1)
+    expect_letter_after(day * 7, "Reminder 1: Permission request 1-1")
     since = checkpoint()
     expect queued_jobs() == 1
     expect answer(ann, 1, json.object().put("outcome", outcome).finish()) == 204
@@ -727,7 +730,7 @@ test "a holder's hundredth request is their last, and can still be answered" {
   with_server(() => {
     ann = start_book()
     _ = quote(ann, 11)
-    for number in 1..99 { _ = ann.post("/holders/1/requests/{number}/reissue", "") }
+    use_up_requests(ann, count: 99)
     skip(10m)
     _ = quote(ann, 1)
     expect answer(ann, 99, `{"outcome":"granted"}`) == 204
@@ -749,9 +752,7 @@ test "an answer that races a chaser is never followed by one" {
   lag = 250ms * each(0..16)
   with_server(() => {
     (ann, since) = (start_chase(), checkpoint())
-    set_peer("sql", :slow(200ms))
-    move_clock(day * 7)
-    wait(lag)
+    race_letter(day * 7, lag)
     expect answer(ann, 1, `{"outcome":"granted"}`) == 204
     answered = checkpoint()
     wait(10s)
@@ -766,9 +767,7 @@ test "a quotation that races the first letter is granted only if the letter has 
   with_server(() => {
     (ann, since) = (start_book(), checkpoint())
     _ = quote(ann, 11)
-    set_peer("sql", :slow(200ms))
-    move_clock(10m)
-    wait(lag)
+    race_letter(10m, lag)
     _ = post_passage(ann, "gray stones")
     expect becomes_true(1m, () => not subjects(since).is_empty())
     wait(10s)
@@ -813,7 +812,10 @@ test "whatever fails, the chase goes on" {
 test "a corrected address gets a new request, whose chasers start again" {
   with_server(() => {
     ann = start_chase()
-    for at, days in [7, 14, 28] { expect_chaser_after(days, at + 1) }
+    for at, days in [7, 14, 28] {
+      expect_letter_after(day * days, "Reminder {at + 1}: Permission request 1-1")
+    }
+
     skip(day)
     since = checkpoint()
     set_address(ann, "new@faber.example")
@@ -821,10 +823,10 @@ test "a corrected address gets a new request, whose chasers start again" {
     log = csv.rows(ann.get("/books/1/permissions.csv").body, ',')
     expect log[2][2..].join("|") == "request|1|withdrawn||||||#1|2027-03-01|3||||||"
 
-    expect_letter_after(10m, "new@faber.example", "Permission request 1-2: Tides")
+    expect_letter_after(10m, "Permission request 1-2", to: "new@faber.example")
     expect not last_as_reply(since.outgoing_calls("MAIL")).contains("We wrote")
-    expect_letter_after(day * 7, "new@faber.example", "Reminder 1: Permission request 1-2: Tides")
-    expect_letter_after(day * 14, "new@faber.example", "Reminder 2: Permission request 1-2: Tides")
+    expect_letter_after(day * 7, "Reminder 1: Permission request 1-2", to: "new@faber.example")
+    expect_letter_after(day * 14, "Reminder 2: Permission request 1-2", to: "new@faber.example")
     skip(day * 100)
     expect since.outgoing_calls("MAIL faber@example.com").is_empty()
   })
@@ -836,7 +838,7 @@ test "a corrected address is asked for all that's uncleared, and the old one can
     _ = quote(ann, 1)
     set_address(ann, "new@faber.example")
     expect requests() == ["withdrawn [1]", "open [1,2]"]
-    expect_letter_after(10m, "new@faber.example", "Permission request 1-2: Tides")
+    expect_letter_after(10m, "Permission request 1-2", to: "new@faber.example")
 
     expect answer(ann, 1, `{"outcome":"granted","fee":150}`) == 204
     expect requests() == ["granted [1]", "withdrawn [1,2]", "open [2]"]
@@ -857,7 +859,7 @@ test "a corrected address replaces an undeliverable request only if it has a let
     set_address(ann, "new@faber.example")
     expect requests() == if has_letter { ["withdrawn [1]", "open [1]"] } else { ["open [1]"] }
     expect ann.get("/holders/1").int_at("requests.0.sent_at.size") == if has_letter { 1 } else { 0 }
-    expect_letter_after(10m, "new@faber.example", "Permission request 1-{requests().size}: Tides")
+    expect_letter_after(10m, "Permission request 1-{requests().size}", to: "new@faber.example")
   })
 }
 
@@ -867,7 +869,7 @@ test "no request opens for a change of case, or for a holder who is put within t
     skip(day * 2)
     set_address(ann, "Faber@Example.com")
     expect requests() == ["open [1]"]
-    expect_chaser_after(5, 1)
+    expect_letter_after(day * 5, "Reminder 1: Permission request 1-1", to: "Faber@Example.com")
 
     skip(day)
     since = checkpoint()
@@ -894,7 +896,7 @@ test "a holder's hundredth request carries on at a corrected address" {
   is_undeliverable = each(false, true)
   with_server(() => {
     ann = start_with_passage()
-    for number in 1..100 { _ = ann.post("/holders/1/requests/{number}/reissue", "") }
+    use_up_requests(ann)
     skip(10m)
     if is_undeliverable {
       set_peer("smtp", :status(550))
@@ -905,8 +907,12 @@ test "a holder's hundredth request carries on at a corrected address" {
 
     set_address(ann, "new@faber.example")
     expect requests()[99..] == ["open [1]"]
-    chaser: Str = "Reminder 1: Permission request 1-100: Tides"
-    expect_letter_after(if is_undeliverable { 10m } else { day * 7 }, "new@faber.example", chaser)
+    chaser: Str = "Reminder 1: Permission request 1-100"
+    expect_letter_after(
+      if is_undeliverable { 10m } else { day * 7 },
+      chaser,
+      to: "new@faber.example",
+    )
   })
 }
 
@@ -915,9 +921,7 @@ test "an address that's corrected as a letter goes still gets a first letter" {
   lag = 500ms * each(0..16)
   with_server(() => {
     (ann, since) = (start_with_passage(), checkpoint())
-    set_peer("sql", :slow(200ms))
-    move_clock(10m)
-    wait(lag)
+    race_letter(10m, lag)
     set_address(ann, "new@faber.example")
     wait(10s)
     skip(10m)
@@ -1783,7 +1787,7 @@ test "an edition that needs anyone's 101st request changes nothing" {
     add_picador(ann)
     skip(10m)
     expect answer(ann, 1, as_asked) == 204
-    for number in 1..100 { _ = ann.post("/holders/2/requests/{number}/reissue", "") }
+    use_up_requests(ann, holder: 2)
     skip(10m)
 
     before = ann.get("/books/1").body
@@ -1793,11 +1797,7 @@ test "an edition that needs anyone's 101st request changes nothing" {
 
     since = checkpoint()
     expect set_edition(ann, small, "Ann Ward") == 204
-    expect_letter_after(
-      day * 7,
-      "picador@example.com",
-      "Reminder 1: Permission request 2-100: Tides",
-    )
+    expect_letter_after(day * 7, "Reminder 1: Permission request 2-100", to: "picador@example.com")
     expect last_as_reply(since.outgoing_calls("MAIL")).contains("Ann Ward")
   })
 }
@@ -1806,7 +1806,7 @@ test "an edition can't leave a quotation waiting behind a holder's hundredth req
   with_server(() => {
     ann = start_with_passage(rights: small)
     _ = (answer(ann, 1, grant_of(large)), set_edition(ann, large), quote(ann, 1))
-    for number in 2..100 { _ = ann.post("/holders/1/requests/{number}/reissue", "") }
+    use_up_requests(ann)
     skip(10m)
     expect set_edition(ann, small) == 204 and answer(ann, 1, grant_of(small)) == 204
     expect requests()[99..] == ["open [2]"]
@@ -1891,9 +1891,7 @@ test "an edition that races the first letter leaves each request asking what its
   lag = 500ms * each(0..16)
   with_server(() => {
     (ann, since) = (start_with_passage(rights: small), checkpoint())
-    set_peer("sql", :slow(200ms))
-    move_clock(10m)
-    wait(lag)
+    race_letter(10m, lag)
     expect set_edition(ann, large) == 204
     wait(10s)
     skip(10m)
@@ -2067,7 +2065,7 @@ test "a corrected quotation keeps its place, and its holder's total follows" {
 test "a source can be corrected for a holder with 100 requests" {
   with_server(() => {
     ann = start_with_passage()
-    for number in 1..100 { _ = ann.post("/holders/1/requests/{number}/reissue", "") }
+    use_up_requests(ann)
     skip(10m)
     expect answer(ann, 100, as_asked) == 204
     expect correct(ann, "source", "The Sea, p. 5").status() == 200
@@ -2078,7 +2076,7 @@ test "a source can be corrected for a holder with 100 requests" {
 test "a correction that needs a 101st request changes nothing" {
   with_server(() => {
     ann = start_with_passage()
-    for number in 1..100 { _ = ann.post("/holders/1/requests/{number}/reissue", "") }
+    use_up_requests(ann)
     expect is_counted(correct(ann, "text", "one"), 1, 0) and set_press_date(admin()) == 204
     before = all_shown()
     expect correct(ann, "text", six_words).text_at("code") == "quota" and all_shown() == before
@@ -2178,9 +2176,7 @@ test "a text that races the first letter is corrected only if the letter has it"
   lag = 250ms * each(0..24)
   with_server(() => {
     (ann, since) = (start_with_passage(), checkpoint())
-    set_peer("sql", :slow(200ms))
-    move_clock(10m)
-    wait(lag)
+    race_letter(10m, lag)
     status = correct(ann, "text", "a b c d e f").status()
     expect becomes_true(1m, () => not subjects(since).is_empty())
     wait(10s)
@@ -2196,9 +2192,7 @@ test "a source that races a chaser is never followed by one with the old source"
   lag = 250ms * each(0..24)
   with_server(() => {
     (ann, since) = (start_chase(), checkpoint())
-    set_peer("sql", :slow(200ms))
-    move_clock(day * 7)
-    wait(lag)
+    race_letter(day * 7, lag)
     expect correct(ann, "source", "The Sea, p. 5").status() == 200
     corrected = checkpoint()
     expect becomes_true(1m, () => not subjects(since).is_empty())

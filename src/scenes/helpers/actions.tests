@@ -88,3 +88,10 @@ pub fn grant_of(rights: Str) -> Text {
 pub fn answer(editor: TestClient, number: Int, body: Str) -> Int {
   editor.put("/holders/1/requests/{number}/answer", body).status()
 }
+
+// Reissues the holder's pending request until they have that many. The last is open and unsent.
+pub fn use_up_requests(editor: TestClient, count: Int = 100, holder: Int = 1) {
+  for number in editor.get("/holders/{holder}").int_at("requests.size")..count {
+    expect editor.post("/holders/{holder}/requests/{number}/reissue", "").status() == 204
+  }
+}
