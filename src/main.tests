@@ -21,13 +21,14 @@ import ./scenes/helpers/actions {
   large_text, post_passage, quote, set_address, set_edition, set_press_date, seven_words, six_words,
   small, small_text, use_up_requests, with_token,
 }
+import ./scenes/helpers/logged { log_rows, logged_quotation, logged_request }
 import ./scenes/helpers/mailbox {
   expect_letter_after, letter_after, queued_jobs, race_letter, skip, subjects,
 }
 import ./scenes/helpers/set_up { start_book, start_chase, start_with_passage }
 import ./scenes/helpers/shown {
-  all_shown, edition, has_press_date, is_over_limit, letters_on_record, log_row, parse_time,
-  request_field, requests, standing,
+  all_shown, edition, has_press_date, is_over_limit, letters_on_record, parse_time, request_field,
+  requests, standing,
 }
 
 with main
@@ -820,8 +821,11 @@ test "a corrected address gets a new request, whose chasers start again" {
     since = checkpoint()
     set_address(ann, "new@faber.example")
     expect requests() == ["withdrawn [1]", "open [1]"]
-    log = csv.rows(ann.get("/books/1/permissions.csv").body, ',')
-    expect log[2][2..].join("|") == "request|1|withdrawn||||||#1|2027-03-01|3||||||"
+    row = log_rows()[1]
+    expect [row.entry, row.number, row.status] == ["request", "1", "withdrawn"]
+    expect [row.quotations, row.sent_on, row.chasers] == ["#1", "2027-03-01", "3"]
+    expect [row.source, row.passage, row.form, row.words, row.lines].all(cell => cell == "")
+    expect row.rights_asked == "" and row.answer_cells() == "||||"
 
     expect_letter_after(10m, "Permission request 1-2", to: "new@faber.example")
     expect not last_as_reply(since.outgoing_calls("MAIL")).contains("We wrote")
@@ -1048,7 +1052,7 @@ test "a letter whose request is withdrawn while the relay decides counts only if
     decide("first", if is_taken { "250 ok" } else { rejection })
 
     expect requests() == ["withdrawn [1]"]
-    expect log_row("request", 1)[11] == if is_taken { "2027-03-01" } else { "" }
+    expect logged_request(1).sent_on == if is_taken { "2027-03-01" } else { "" }
     if is_taken {
       expect correct(ann, "text", seven_words).text_at("code") == "asked"
     } else {
@@ -1606,7 +1610,7 @@ test "a sent request carries on while what it asked covers the edition" {
     expect answer(ann, 1, as_asked) == 204
     expect request_field(1, "rights_asked") == large and request_field(1, "rights_granted") == large
     expect requests() == ["granted [1]", "withdrawn [1]", "open [1]"]
-    expect log_row("quotation", 1)[4] == "uncleared"
+    expect logged_quotation(1).status == "uncleared"
   })
 }
 
@@ -1619,14 +1623,14 @@ test "a grant without rights grants what was asked, and the log has both and the
       expect letter.contains("Anon") and letter.contains(small_text)
     }
 
-    expect log_row("request", 1)[16..] == [small_text, "", ""]
+    expect logged_request(1).rights_cells() == [small_text, "", ""]
 
     grant: Str = `{"outcome":"granted","fee":150,"credit_line":"By permission of Faber"}`
     expect answer(ann, 1, grant) == 204
     expect request_field(1, "rights_granted") == small and standing() == "cleared"
     expect request_field(1, "credit_line") == `"By permission of Faber"`
-    expect log_row("request", 1)[16..] == [small_text, small_text, "By permission of Faber"]
-    expect log_row("quotation", 1)[16..] == ["", "", ""]
+    expect logged_request(1).rights_cells() == [small_text, small_text, "By permission of Faber"]
+    expect logged_quotation(1).rights_cells() == ["", "", ""]
   })
 }
 
@@ -1635,7 +1639,7 @@ test "a grant may give other rights, and a refusal has neither rights nor a cred
     ann = start_chase(rights: small)
     expect answer(ann, 1, `{"outcome":"granted","credit_line":"Faber"}`) == 204
     expect answer(ann, 1, grant_of(large)) == 204
-    expect log_row("request", 1)[16..] == [small_text, large_text, "Faber"]
+    expect logged_request(1).rights_cells() == [small_text, large_text, "Faber"]
 
     expect answer(ann, 1, grant_of(large).replace("granted", "refused")) == 400
     expect answer(ann, 1, `{"outcome":"refused","credit_line":""}`) == 400
@@ -1683,7 +1687,7 @@ test "after too small a grant, nothing more is asked until the edition fits it" 
   with_server(() => {
     ann = start_chase(rights: large)
     expect answer(ann, 1, grant_of(small)) == 204
-    expect standing() == "insufficient" and log_row("quotation", 1)[4] == "insufficient"
+    expect standing() == "insufficient" and logged_quotation(1).status == "insufficient"
     expect set_press_date(admin()) == 409
 
     since = checkpoint()
@@ -1692,7 +1696,7 @@ test "after too small a grant, nothing more is asked until the edition fits it" 
     expect requests() == ["granted [1]"] and subjects(since).is_empty()
 
     expect set_edition(ann, small) == 204
-    expect log_row("quotation", 1)[4] == "granted" and requests() == ["granted [1]", "open [2]"]
+    expect logged_quotation(1).status == "granted" and requests() == ["granted [1]", "open [2]"]
     expect request_field(2, "rights_asked") == small
   })
 }
@@ -1705,10 +1709,10 @@ test "too small a grant is within the limit if its holder is, and a refusal is s
     expect answer(ann, 1, grant_of(small)) == 204
     expect requests() == ["granted [1]", "withdrawn [2]"] and standing() == "insufficient"
     expect answer(ann, 2, `{"outcome":"refused"}`) == 204
-    expect standing() == "refused" and log_row("quotation", 1)[4] == "insufficient"
+    expect standing() == "refused" and logged_quotation(1).status == "insufficient"
 
     _ = ann.patch("/holders/1", `{"word_limit":7}`)
-    expect log_row("quotation", 1)[4] == "within_limit" and set_press_date(admin()) == 204
+    expect logged_quotation(1).status == "within_limit" and set_press_date(admin()) == 204
   })
 }
 
@@ -1718,10 +1722,10 @@ test "refusing a larger edition leaves the smaller one cleared" {
     expect answer(ann, 1, as_asked) == 204 and set_edition(ann, large) == 204
     skip(10m)
     expect answer(ann, 2, `{"outcome":"refused"}`) == 204
-    expect standing() == "refused" and log_row("quotation", 1)[4] == "refused"
+    expect standing() == "refused" and logged_quotation(1).status == "refused"
 
     expect set_edition(ann, small) == 204
-    expect standing() == "cleared" and log_row("quotation", 1)[4] == "granted"
+    expect standing() == "cleared" and logged_quotation(1).status == "granted"
     expect set_press_date(admin()) == 204
     _ = quote(ann, 1)
     expect not has_press_date() and requests() == ["granted [1]", "refused [1]", "open [2]"]
@@ -1766,7 +1770,8 @@ test "a book that an older build cleared stays so, until it gets an edition" {
     expect edition() == "null" and standing() == "cleared" and has_press_date()
     expect set_edition(admin(), small) == 204
     expect requests() == ["granted [1]", "open [1]"] and not has_press_date()
-    expect log_row("request", 1)[14..] == ["150.00", "", "", "", ""]
+    row = logged_request(1)
+    expect row.fee == "150.00" and row.note == "" and row.rights_cells() == ["", "", ""]
   })
 }
 
@@ -1925,29 +1930,25 @@ fn start_with_small_grant() -> TestClient {
   ann
 }
 
-// Request 1's date of answer, fee, note, rights granted and credit line, as the log has them.
-fn logged_answer() -> Text {
-  row = log_row("request", 1)
-  [13, 14, 15, 17, 18].map(at => row[at]).join("|")
-}
-
 test "mending a fee, a note or the rights changes nothing else of a grant" {
   with_server(() => {
     ann = start_with_small_grant()
     first = ann.get("/holders/1").body
     skip(day * 10)
     expect answer(ann, 1, `{"outcome":"granted","fee":200}`) == 204
-    expect logged_answer()
+    expect logged_request(1).answer_cells()
       == "2027-03-01|200.00|by letter|print run 1000; GB; print|By permission of Faber"
     expect ann.get("/holders/1").body == first.replace("150.00", "200.00")
     expect standing() == "insufficient" and set_press_date(admin()) == 409
 
     expect answer(ann, 1, `{"outcome":"granted","fee":null,"rights":null,"note":""}`) == 204
-    expect logged_answer() == "2027-03-01|200.00||print run 1000; GB; print|By permission of Faber"
+    expect logged_request(1).answer_cells()
+      == "2027-03-01|200.00||print run 1000; GB; print|By permission of Faber"
 
     wider = json.object().put("outcome", "granted").raw("rights", copies(3_000))
     expect answer(ann, 1, wider.finish()) == 204 and standing() == "cleared"
-    expect logged_answer() == "2027-03-01|200.00||print run 3000; GB; print|By permission of Faber"
+    expect logged_request(1).answer_cells()
+      == "2027-03-01|200.00||print run 3000; GB; print|By permission of Faber"
   })
 }
 
@@ -1957,12 +1958,12 @@ test "the other outcome starts afresh, and a refusal that's recorded again chang
     skip(day * 10)
     for refusal in [`{"outcome":"refused","note":"changed their mind"}`, `{"outcome":"refused"}`] {
       expect answer(ann, 1, refusal) == 204
-      expect logged_answer() == "2027-03-11||changed their mind||"
+      expect logged_request(1).answer_cells() == "2027-03-11||changed their mind||"
       skip(day)
     }
 
     expect answer(ann, 1, as_asked) == 204
-    expect logged_answer() == "2027-03-13|||print run 3000; GB; print|"
+    expect logged_request(1).answer_cells() == "2027-03-13|||print run 3000; GB; print|"
   })
 }
 
@@ -1971,7 +1972,7 @@ test "a grant of a request that was never sent keeps its rights too" {
     ann = start_with_passage(rights: copies(3_000))
     expect answer(ann, 1, grant_of(copies(1_000))) == 204
     expect answer(ann, 1, `{"outcome":"granted","fee":200,"quotation_ids":[1]}`) == 204
-    expect logged_answer() == "2027-03-01|200.00||print run 1000; GB; print|"
+    expect logged_request(1).answer_cells() == "2027-03-01|200.00||print run 1000; GB; print|"
     expect standing() == "insufficient"
 
     reply = ann.put("/holders/1/requests/1/answer", `{"outcome":"granted","fee":200}`)
@@ -1994,7 +1995,8 @@ test "a corrected source keeps its grant and the press date" {
     listed = ann.get("/holders/1/quotations")
     expect listed.text_at("items.0.source") == "The Sea, p. 5"
     expect listed.text_at("items.0.text") == six_words
-    expect log_row("quotation", 1)[4..7] == ["granted", "The Sea, p. 5", six_words]
+    row = logged_quotation(1)
+    expect [row.status, row.source, row.passage] == ["granted", "The Sea, p. 5", six_words]
 
     before = all_shown()
     same = json.object().put("source", "The Sea, p. 5").put("text", six_words).put("form", "prose")
@@ -2003,7 +2005,8 @@ test "a corrected source keeps its grant and the press date" {
 
     // A form that sends every field can still correct just the source.
     expect is_counted(ann.patch("/quotations/1", same.finish().replace("p. 5", "p. 6")), 6, 0)
-    expect log_row("quotation", 1)[4..6] == ["granted", "The Sea, p. 6"] and has_press_date()
+    later = logged_quotation(1)
+    expect [later.status, later.source] == ["granted", "The Sea, p. 6"] and has_press_date()
   })
 }
 
@@ -2057,8 +2060,7 @@ test "a corrected quotation keeps its place, and its holder's total follows" {
     expect ann.get("/holders/1").int_at("words") == 3
     listed = ann.get("/holders/1/quotations")
     expect [0, 1].map(at => listed.text_at("items.{at}.text")) == ["one", "seven eight"]
-    log = csv.rows(ann.get("/books/1/permissions.csv").body, ',')
-    expect log[1..].map(row => "{row[3]} {row[6]}") == ["1 one", "2 seven eight"]
+    expect log_rows().map(row => "{row.number} {row.passage}") == ["1 one", "2 seven eight"]
   })
 }
 
@@ -2214,7 +2216,8 @@ test "three corrections and a press date at once all count, and leave the date l
     }))
 
     expect statuses == [200, 204, 200, 200] or statuses == [200, 409, 200, 200]
-    expect log_row("quotation", 1)[5..10]
+    row = logged_quotation(1)
+    expect [row.source, row.passage, row.form, row.words, row.lines]
       == ["The Sea, p. 5", "one two\nthree four\nfive six", "verse", "6", "3"]
     expect not has_press_date() and requests() == ["open [1]"] and queued_jobs() == 1
   })
@@ -2230,7 +2233,7 @@ test "a text that races a grant is corrected first, or not at all" {
     }))
 
     expect statuses == [200, 204] or statuses == [409, 204]
-    expect log_row("quotation", 1)[6] == if statuses[0] == 200 { "one" } else { six_words }
+    expect logged_quotation(1).passage == if statuses[0] == 200 { "one" } else { six_words }
     expect requests() == ["granted [1]"] and queued_jobs() == 0
   })
 }
@@ -2515,15 +2518,12 @@ fn expect_to_match(book: model.Book) {
     == book.holders.count(holder => holder.requests.any(each => each.status is :open))
 }
 
-fn logged_request(request: model.Request) -> Text {
+fn answer_cells(request: model.Request) -> Text {
   model.Details { rights, fee, note, credit_line } = request.answer
   cells: List<Text> = [
-    request.status.name,
-    "",
     request.answered_on.map(days => "{time.date(day_zero() + day * days)}") else "",
     fee.map(amount => "{amount}.00") else "",
     note else "",
-    rights_text(request.asked),
     rights_text(rights),
     credit_line else "",
   ]
@@ -2533,13 +2533,16 @@ fn logged_request(request: model.Request) -> Text {
 
 // The log has each quotation's status and source, and each request's rights and answer.
 fn expect_log_to_match(book: model.Book) {
-  rows = csv.rows(admin().get("/books/1/permissions.csv").body, ',')
   expected = book.holders.flat_map(holder => {
     holder.quotations.map(each => "{holder.status_of(each.id)}|{each.source}||||||")
-      + holder.requests.map(logged_request)
+      + holder.requests.map(
+        each => "{each.status.name}||{rights_text(each.asked)}|{answer_cells(each)}"
+      )
   })
 
-  expect rows[1..].map(row => "{row[4]}|{row[5]}|{row[13..].join("|")}") == expected
+  logged =
+    log_rows().map(row => "{row.status}|{row.source}|{row.rights_asked}|{row.answer_cells()}")
+  expect logged == expected
 }
 
 // Generated lists are too short to reach a second request or a third chaser, so this draws its own.

@@ -1,6 +1,5 @@
 // Reads what the server shows of book 1 and holder 1.
 
-import csv
 import time
 import ./actions { admin }
 
@@ -24,12 +23,6 @@ pub fn request_field(number: Int, field: Str, holder: Int = 1) -> Text {
 }
 
 pub fn letters_on_record() -> Int { admin().get("/holders/1").int_at("requests.0.sent_at.size") }
-
-// Returns the cells of the log's row for a quotation or a request, in a book with one holder.
-pub fn log_row(entry: Str, number: Int) -> List<Text> {
-  rows = csv.rows(admin().get("/books/1/permissions.csv").body, ',')
-  rows.first_where(row => row[2] == entry and row[3] == "{number}") else panic("it's in the log")
-}
 
 // All that's shown of book 1 and of holder 1's quotations.
 pub fn all_shown() -> List<Text> {
