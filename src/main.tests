@@ -35,8 +35,21 @@ with main
 
 pub fn with_server(scene: fn()) { with_database(database.Migrations.steps.size, [], scene) }
 
+// Each is named for the first step of src/database.stet that it didn't have.
+pub table OlderBuild                     | migrations: Size {
+  before_rekey_holder_names              | 10
+  before_first_admin_has_no_stored_token | 11
+  before_add_edition                     | 13
+  before_retire_name_key                 | 19
+}
+
+// Starts the server on a database that an older build left with these rows.
+pub fn with_upgrade(build: OlderBuild, rows: [Sql], scene: fn()) {
+  with_database(build.migrations, rows, scene)
+}
+
 // The server starts on a database that has had that many migrations, and runs the rest.
-pub fn with_database(migrations: Size, inserts: [Sql], scene: fn()) {
+fn with_database(migrations: Size, inserts: [Sql], scene: fn()) {
   relay = "SMTP={mail_relay_address("smtp")}"
   test_db.run(
     main,
@@ -69,7 +82,7 @@ test "the first admin isn't told that their token was replaced while it still wo
 
 test "a token that an older build gave the first admin stops working" {
   stored: Sql = "update account set token_hash = sha256('0123456789abcdef0123456789abcdef')"
-  with_database(11, [stored], () => {
+  with_upgrade(:before_first_admin_has_no_stored_token, [stored], () => {
     expect with_token("eve", "0123456789abcdef0123456789abcdef").get("/books").status() == 401
   })
 }
@@ -250,7 +263,7 @@ test "a name that an older build stored is still found, even if it was stored tw
       '“o’reilly”\u{a0} me\u{ad}dia–x \u{200e}', 'faber  co', 'faber co', 'a  b', 'a\u{a0}b']) name
     """
 
-  with_database(10, [rows], () => {
+  with_upgrade(:before_rekey_holder_names, [rows], () => {
     for name in ["\"O'Reilly\" Media-X", "Faber Co", "A B"] {
       expect add_named(admin(), name) == 409
     }
@@ -261,9 +274,8 @@ test "a name that an older build stored is still found, even if it was stored tw
   })
 }
 
-// Upgrades a book that had these holders after that many migrations. Each has a quotation and a
-// grant.
-fn with_older_holders(migrations: Size, rows: Sql, scene: fn()) {
+// Upgrades a book that had these holders on that build. Each has a quotation and a grant.
+fn with_older_holders(build: OlderBuild, rows: Sql, scene: fn()) {
   grants: Sql = """
     insert into quotation (holder_id, source, form, text, words, lines)
     select id, 'The Sea', 'prose', 'a b c d e f', 6, 0 from holder order by id;
@@ -271,7 +283,7 @@ fn with_older_holders(migrations: Size, rows: Sql, scene: fn()) {
     select id, 1, array[id], 'granted', now() from holder
     """
 
-  with_database(migrations, ["insert into book (title) values ('Tides')", rows, grants], scene)
+  with_upgrade(build, ["insert into book (title) values ('Tides')", rows, grants], scene)
 }
 
 // Holder 1 is Penguin, and holders 2 and 3 have these two names, which are now the same.
@@ -303,7 +315,9 @@ test "holders whose names were only compared by case keep them, and can be renam
       (1, 'O''Reilly', 'o''reilly', 'rights@example.com', 5)
     """
 
-  with_older_holders(10, rows, () => expect_older_names_to_work(["O’Reilly", "O'Reilly"]))
+  with_older_holders(:before_rekey_holder_names, rows, () => expect_older_names_to_work([
+    "O’Reilly", "O'Reilly",
+  ]))
 }
 
 test "holders whose names differ only by Turkish capitals both stay after an upgrade" {
@@ -314,7 +328,9 @@ test "holders whose names differ only by Turkish capitals both stay after an upg
       (1, 'YAPI KREDİ', 'yapi kredi\u{307}', 'rights@example.com', 5)
     """
 
-  with_older_holders(19, rows, () => expect_older_names_to_work(["Yapı Kredi", "YAPI KREDİ"]))
+  with_older_holders(:before_retire_name_key, rows, () => expect_older_names_to_work([
+    "Yapı Kredi", "YAPI KREDİ",
+  ]))
 }
 
 // These names are the same just when they begin with the same letter. The stored keys are any that
@@ -328,7 +344,8 @@ test "a name is taken exactly when another holder has it, whatever key an older 
     from unnest(array['A-B', 'a―b', 'c’d', 'E'], array['a-b', 'a―b', 'e', 'f']) stored (name, key)
     """
 
-  with_older_holders(each(10, 19), rows, () => {
+  build = each(OlderBuild.before_rekey_holder_names, OlderBuild.before_retire_name_key)
+  with_older_holders(build, rows, () => {
     var held: List<Text> = ["A-B", "a―b", "c’d", "E"]
     for _ in 0..30 {
       (at, name) = (rng.below(held.size + 1), spellings[rng.below(spellings.size)])
@@ -1766,7 +1783,7 @@ test "a book that an older build cleared stays so, until it gets an edition" {
     update book set press_date = '2027-09-01'
     """
 
-  with_database(13, [rows], () => {
+  with_upgrade(:before_add_edition, [rows], () => {
     expect edition() == "null" and standing() == "cleared" and has_press_date()
     expect set_edition(admin(), small) == 204
     expect requests() == ["granted [1]", "open [1]"] and not has_press_date()
