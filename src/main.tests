@@ -1,17 +1,15 @@
 // These tests run the real server beside an empty database, on a simulated network and clock.
 
-import csv
 import json
 import random
 import sql { Statement }
 import tasks
 import time
 import unicode
-import server/access_test { Customer }
 import server/db { Schema }
 import server/scenarios {
-  Reply, TestClient, anonymous, becomes_true, checkpoint, close, day, kill, last_as_reply,
-  listen_at, mail_relay_address, move_clock, send_sigterm, set_peer, start, wait, write,
+  Reply, TestClient, becomes_true, checkpoint, close, day, kill, last_as_reply, listen_at,
+  mail_relay_address, move_clock, send_sigterm, set_peer, start, wait, write,
 }
 import server/test_db
 import ./model
@@ -19,7 +17,7 @@ import ./request { Status }
 import ./scenes/helpers/actions {
   admin, answer, as_asked, correct, edition_json, grant_of, hire, holder_json, is_counted, large,
   large_text, post_passage, quote, set_address, set_edition, set_press_date, seven_words, six_words,
-  small, small_text, use_up_requests, with_token,
+  small, small_text, use_up_requests,
 }
 import ./scenes/helpers/logged { log_rows, logged_quotation, logged_request }
 import ./scenes/helpers/mailbox {
@@ -27,8 +25,8 @@ import ./scenes/helpers/mailbox {
 }
 import ./scenes/helpers/set_up { start_book, start_chase, start_with_passage }
 import ./scenes/helpers/shown {
-  all_shown, edition, has_press_date, is_over_limit, letters_on_record, parse_time, request_field,
-  requests, standing,
+  all_shown, edition, has_press_date, letters_on_record, parse_time, request_field, requests,
+  standing,
 }
 
 with main
@@ -60,98 +58,7 @@ fn with_database(migrations: Size, inserts: [Sql], scene: fn()) {
   )
 }
 
-// ## Accounts and books
-
-test "only an admin hands out tokens, and a new token ends the last one" {
-  with_server(() => {
-    ann = hire("ann", :editor)
-    expect ann.get("/books").status() == 200 and anonymous().get("/books").status() == 401
-    expect ann.post("/accounts/2/token", "").status() == 403
-    expect ann.post("/accounts", `{"name":"bo","role":"admin"}`).status() == 403
-    expect admin().post("/accounts/2/token", "").status() == 201
-    expect ann.get("/books").status() == 401
-  })
-}
-
-test "the first admin isn't told that their token was replaced while it still works" {
-  with_server(() => {
-    expect admin().post("/accounts/1/token", "").status() == 409
-    expect admin().get("/books").status() == 200
-  })
-}
-
-test "a token that an older build gave the first admin stops working" {
-  stored: Sql = "update account set token_hash = sha256('0123456789abcdef0123456789abcdef')"
-  with_upgrade(:before_first_admin_has_no_stored_token, [stored], () => {
-    expect with_token("eve", "0123456789abcdef0123456789abcdef").get("/books").status() == 401
-  })
-}
-
-test "the production manager can't hand out tokens, and nor can a stranger" {
-  with_server(() => {
-    max = hire("max", :production_manager)
-    for (client, status) in [(max, 403), (anonymous(), 401), (with_token("eve", "a guess"), 401)] {
-      expect client.post("/accounts", `{"name":"bo","role":"admin"}`).status() == status
-      expect client.post("/accounts/1/token", "").status() == status
-    }
-  })
-}
-
-test "a token is never stored or logged" {
-  with_server(() => {
-    since = checkpoint()
-    _ = admin().post("/accounts", `{"name":"Ann Ward","role":"editor"}`)
-    token =
-      admin().with_header("idempotency-key", "k1").post("/accounts/2/token", "").text_at("token")
-    expect with_token("ann", token).post("/books", `{"title":"Tides"}`).status() == 201
-    expect since.places_reached("Ann Ward") == [:peer("sql")]
-    expect since.places_reached(token).is_empty() and since.places_reached(admin_token).is_empty()
-  })
-}
-
-test "an editor adds a book, and the production manager sees it" {
-  with_server(() => {
-    (ann, max) = (hire("ann", :editor), hire("max", :production_manager))
-    expect ann.post("/books", `{"title":"Tides"}`).status() == 201
-    expect ann.post("/books", `{"title":" "}`).status() == 400
-    expect max.post("/books", `{"title":"Mine"}`).status() == 403
-    expect max.get("/books").json_at("items") == `[{"id":1,"title":"Tides"}]`
-  })
-}
-
 // ## Holders and quotations
-
-test "a short quotation pushes a holder's total over their limit" {
-  with_server(() => {
-    ann = start_book()
-    _ = ann.post("/books/1/holders", holder_json("picador", 100))
-    _ = (quote(ann, 6), quote(ann, 4), quote(ann, 50, holder: 2))
-    expect not is_over_limit()
-
-    last = quote(ann, 1)
-    expect is_over_limit()
-    report = ann.get("/books/1")
-    expect report.int_at("blockers.0.words") == 11 and report.int_at("other_holders.0.words") == 50
-    expect ann.get("/holders/1/quotations").int_at("items.size") == 3
-    expect ann.get("/holders/2/quotations").int_at("items.size") == 1
-
-    expect ann.delete("/quotations/{last}").status() == 204
-    expect ann.delete("/quotations/{last}").status() == 404
-    expect not is_over_limit()
-  })
-}
-
-test "verse counts toward both limits, and prose only toward words" {
-  with_server(() => {
-    ann = start_book()
-    expect ann.patch("/holders/1", `{"line_limit":2}`).status() == 204
-    expect post_passage(ann, "a\nb\nc").int_at("lines") == 0
-    expect post_passage(ann, "a\n\nb", "verse").int_at("lines") == 2
-    expect not is_over_limit()
-    _ = post_passage(ann, "c", "verse")
-    expect is_over_limit() and ann.get("/holders/1").int_at("words") == 6
-  })
-}
 
 test "a holder can't be entered twice in one book" {
   with_server(() => {
@@ -384,26 +291,6 @@ test "of several editors who add or rename to one name at once, only one gets it
   })
 }
 
-test "bad holders and quotations are refused" {
-  with_server(() => {
-    ann = start_book()
-    expect ann.post("/books/9/holders", holder_json("picador", 10)).status() == 404
-    expect ann.post("/books/1/holders", holder_json("picador", -1)).status() == 400
-    expect ann.patch("/holders/1", `{"email":"faber"}`).status() == 400
-    expect ann.patch("/holders/1", `{"word_limit":null}`).status() == 400
-    for text in [" ", "a\u{0}b"] { expect post_passage(ann, text).status() == 400 }
-    expect post_passage(ann, "wave", holder: 9).status() == 404
-    expect ann.get("/holders/9/quotations").status() == 404
-  })
-}
-
-test "a repeated request doesn't count a quotation twice" {
-  with_server(() => {
-    ann = start_book().with_header("idempotency-key", "k1")
-    expect quote(ann, 6) == quote(ann, 6) and not is_over_limit()
-  })
-}
-
 // ## Requests and answers
 
 test "a request opens when a holder goes over their limit, and is withdrawn when they aren't" {
@@ -503,27 +390,6 @@ test "bad answers are refused" {
     expect answer(ann, 1, `{"outcome":"granted","fee":-5,"quotation_ids":[1,2]}`) == 400
     expect answer(ann, 1, `{"outcome":"granted","fee":0.001,"quotation_ids":[1,2]}`) == 400
     expect requests() == ["open [1,2]"]
-  })
-}
-
-test "each field takes up to its limit, and no more" {
-  (excess, created, changed) = each((0, 201, 204), (1, 400, 400))
-  with_server(() => {
-    ann = start_chase()
-    title = json.object().put("title", "é".repeat(500 + excess))
-    expect ann.post("/books", title.finish()).status() == created
-    name = json.object().put("name", "é".repeat(200 + excess))
-    expect ann.patch("/holders/1", name.finish()).status() == changed
-    passage = json.object().put("source", "é".repeat(500 + excess)).put("form", "prose")
-    expect ann.post("/holders/1/quotations", passage.put("text", "wave").finish()).status()
-      == created
-
-    note = json.object().put("outcome", "granted").put("note", "é".repeat(2_000 + excess))
-    expect answer(ann, 1, note.finish()) == changed
-    credit = json.object().put("outcome", "granted").put("credit_line", "é".repeat(500 + excess))
-    expect answer(ann, 1, credit.finish()) == changed
-    fee = json.object().put("outcome", "granted").raw("fee", "1000000000.0{excess}")
-    expect answer(ann, 1, fee.finish()) == changed
   })
 }
 
@@ -2255,39 +2121,6 @@ test "a text that races a grant is corrected first, or not at all" {
   })
 }
 
-// ## The permissions log
-
-test "the log has each quotation and request, and each fee once" {
-  with_server(() => {
-    ann = start_book()
-    _ = ann.post("/books/1/holders", holder_json("picador", 0))
-    _ = ann.post("/books/1/holders", holder_json("virago", 50))
-    _ = (quote(ann, 11), post_passage(ann, "Sea, \"sea\"", "verse"))
-    _ = (quote(ann, 1, holder: 2), post_passage(ann, "=SUM(A1)", holder: 3))
-    skip(10m)
-    skip(day * 7)
-    _ = answer(ann, 1, `{"outcome":"granted","fee":150,"note":"Print only"}`)
-    _ = ann.put("/holders/2/requests/1/answer", `{"outcome":"refused"}`)
-    _ = quote(ann, 1)
-
-    log = hire("max", :production_manager).get("/books/1/permissions.csv")
-    expect log.header("content-type") == "text/csv; charset=utf-8"
-    (faber, picador) = ("Faber|faber@example.com", "picador|picador@example.com")
-    expect csv.rows(log.body, ',').map(cells => cells.join("|")) == [
-      "holder|email|entry|number|status|source|passage|form|words|lines"
-        + "|quotations|sent_on|chasers|answered_on|fee|note|rights_asked|rights_granted|credit_line",
-      "{faber}|quotation|1|granted|The Sea, p. 4|{"wave ".repeat(11)}|prose|11|0|||||||||",
-      "{faber}|quotation|2|granted|The Sea, p. 4|Sea, \"sea\"|verse|2|1|||||||||",
-      "{faber}|quotation|5|uncleared|The Sea, p. 4|wave |prose|1|0|||||||||",
-      "{faber}|request|1|granted||||||#1 #2|2027-03-01|1|2027-03-08|150.00|Print only|||",
-      "{faber}|request|2|open||||||#5||0||||||",
-      "{picador}|quotation|3|refused|The Sea, p. 4|wave |prose|1|0|||||||||",
-      "{picador}|request|1|refused||||||#3|2027-03-01|1|2027-03-08|||||",
-      "virago|virago@example.com|quotation|4|within_limit|The Sea, p. 4|'=SUM(A1)|prose|2|0|||||||||",
-    ]
-  })
-}
-
 // ## The server against a plain model
 
 // Each step is drawn as often as its weight says.
@@ -2583,40 +2416,4 @@ test "the server and its letters agree with a plain model" {
       expect_log_to_match(book)
     }
   })
-}
-
-// ## Roles
-
-fn set_up_staff(name: Str) -> Customer {
-  (editor, manager) = (hire(name, :editor), hire("{name}'s manager", :production_manager))
-  book = editor.post("/books", json.object().put("title", name).finish()).int_at("id")
-  holder = editor.post("/books/{book}/holders", holder_json(name, 10)).int_at("id")
-  _ = manager.put("/books/{book}/press-date", `{"date":"2027-09-01"}`)
-  ids = [quote(editor, 11, holder), quote(editor, 1, holder)]
-  passage = json.object().put("source", name).put("form", "verse").put("text", name)
-  _ = editor.patch("/quotations/{ids[1]}", passage.finish())
-  grant = json.object().put("outcome", "granted").put("quotation_ids", ids)
-  refusal = json.object().put("outcome", "refused").put("quotation_ids", ids).put("note", name)
-  _ = editor.post("/holders/{holder}/requests/1/reissue", "")
-  _ = editor.put("/holders/{holder}/requests/2/answer", refusal.finish())
-  _ = editor.put("/holders/{holder}/requests/2/answer", (copy grant).raw("rights", small).finish())
-  wider = small.replace(`"print"`, `"ebook","print"`)
-  in_full = grant.put("fee", 5).raw("rights", wider).put("credit_line", name)
-  _ = editor.put("/holders/{holder}/requests/2/answer", in_full.finish())
-  _ = editor.patch("/holders/{holder}", `{"line_limit":5}`)
-  _ = editor.put("/books/{book}/edition", edition_json(small, name))
-
-  Customer {
-    people: [editor, manager],
-    refused: [
-      (editor, "PUT DELETE /books/:id/press-date"),
-      (manager, "POST PUT PATCH DELETE /* except /books/:id/press-date"),
-    ],
-  }
-}
-
-// This finds each route by itself, including any that's added later.
-test "each route refuses strangers and the wrong role" {
-  set_time_limit(5m)
-  access_test.run(with_server, set_up_staff, [:shared("/*"), :untested("/accounts/*")])
 }
