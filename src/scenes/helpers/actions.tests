@@ -21,11 +21,22 @@ pub fn hire(name: Str, role: Role) -> TestClient {
 
 // ## Books
 
+// Two sets of rights, as a body has them. The large covers the small.
 pub const small: Str = `{"print_run":3000,"territories":["GB","IE"],"formats":["print"]}`
 pub const large: Str = `{"print_run":10000,"territories":["world"],"formats":["ebook","print"]}`
 
+// The same, as letters and the log have them.
 pub const small_text: Str = "print run 3000; GB, IE; print"
 pub const large_text: Str = "print run 10000; world; ebook, print"
+
+// Rights for that many copies, in GB and in print.
+pub fn copies(print_run: Int) -> Text {
+  json.object()
+    .put("print_run", print_run)
+    .put("territories", ["GB"])
+    .put("formats", ["print"])
+    .finish()
+}
 
 pub fn edition_json(rights: Str, author: Str = "Anon") -> Text {
   json.object().put("author", author).raw("rights", rights).finish()
@@ -79,8 +90,10 @@ pub fn is_counted(reply: Reply, words: Int, lines: Int, id: Int = 1) -> Bool {
 
 // ## Requests
 
+// A grant of whatever the request asked for.
 pub const as_asked: Str = `{"outcome":"granted"}`
 
+// A grant of those rights to quotation 1.
 pub fn grant_of(rights: Str) -> Text {
   json.object().put("outcome", "granted").raw("rights", rights).put("quotation_ids", [1]).finish()
 }
