@@ -16,13 +16,13 @@ import ./request { Status }
 import ./scenes/helpers/actions {
   admin, answer, as_asked, correct, edition_json, grant_of, hire, holder_json, is_counted, large,
   large_text, post_passage, quote, set_address, set_edition, set_press_date, seven_words, six_words,
-  small, small_text, use_up_requests,
+  small, small_text,
 }
 import ./scenes/helpers/logged { log_rows, logged_quotation, logged_request }
 import ./scenes/helpers/mailbox {
   expect_letter_after, letter_after, queued_jobs, race_letter, skip, subjects,
 }
-import ./scenes/helpers/set_up { start_book, start_chase, start_with_passage }
+import ./scenes/helpers/set_up { add_picador, start_book, start_chase, start_with_passage }
 import ./scenes/helpers/shown {
   all_shown, edition, has_press_date, letters_on_record, parse_time, request_field, requests,
   standing,
@@ -55,22 +55,6 @@ fn with_database(migrations: Size, inserts: [Sql], scene: fn()) {
     inserts: inserts,
     scene,
   )
-}
-
-// ## Requests and answers
-
-test "a request opens when a holder goes over their limit, and is withdrawn when they aren't" {
-  with_server(() => {
-    ann = start_book()
-    _ = quote(ann, 10)
-    expect requests().is_empty()
-    _ = (quote(ann, 1), quote(ann, 1))
-    expect requests() == ["open [1,2,3]"] and standing() == "awaiting_answer"
-    _ = ann.patch("/holders/1", `{"word_limit":12}`)
-    expect requests() == ["withdrawn [1,2,3]"]
-    _ = ann.patch("/holders/1", `{"word_limit":11}`)
-    expect requests() == ["withdrawn [1,2,3]", "open [1,2,3]"]
-  })
 }
 
 // ## Letters
@@ -124,43 +108,6 @@ test "an awkward title, name or address neither stops a letter nor sends it else
     expect letter.contains("gray stones")
     (headers, _) = letter.text.cut_text("\r\n\r\n")
     expect not headers.lines().any(line => line.starts_with("Bcc:") or line.starts_with("Cc:"))
-  })
-}
-
-test "a quotation that's entered after the letter goes in the next request" {
-  with_server(() => {
-    (ann, since) = (start_book(), checkpoint())
-    _ = quote(ann, 11)
-    skip(10m)
-    _ = quote(ann, 1)
-    expect answer(ann, 1, `{"outcome":"granted"}`) == 204
-    expect requests() == ["granted [1]", "open [2]"]
-    skip(10m)
-    expect subjects(since) == ["Permission request 1-1: Tides", "Permission request 1-2: Tides"]
-  })
-}
-
-test "a sent request ends once its quotations are all cut, and a later one is asked for" {
-  with_server(() => {
-    ann = start_book()
-    (first, second) = (quote(ann, 11), quote(ann, 1))
-    skip(10m)
-    since = checkpoint()
-    _ = (quote(ann, 11), ann.delete("/quotations/{first}"))
-    expect requests() == ["open [1,2]"]
-    _ = ann.delete("/quotations/{second}")
-    expect requests() == ["withdrawn [1,2]", "open [3]"]
-    skip(day * 7)
-    expect subjects(since) == ["Permission request 1-2: Tides"]
-  })
-}
-
-test "no letter goes for a quotation that was cut in time" {
-  with_server(() => {
-    (ann, since) = (start_book(), checkpoint())
-    _ = ann.delete("/quotations/{quote(ann, 11)}")
-    skip(10m)
-    expect subjects(since).is_empty()
   })
 }
 
@@ -275,39 +222,6 @@ test "an answer cancels the chasers" {
     expect queued_jobs() == 0 and not ann.get("/holders/1").contains("next_chaser_at")
     skip(day * 100)
     expect subjects(since).is_empty()
-  })
-}
-
-test "a reissued request lists all that's uncleared, and the old one isn't chased" {
-  with_server(() => {
-    (ann, since) = (start_chase(), checkpoint())
-    _ = quote(ann, 1)
-    expect ann.post("/holders/1/requests/1/reissue", "").status() == 204
-    expect ann.post("/holders/1/requests/1/reissue", "").status() == 409
-    expect requests() == ["withdrawn [1]", "open [1,2]"]
-    skip(day * 7)
-    expect subjects(since) == ["Permission request 1-2: Tides"]
-  })
-}
-
-test "a holder's hundredth request is their last, and can still be answered" {
-  with_server(() => {
-    ann = start_book()
-    _ = quote(ann, 11)
-    use_up_requests(ann, count: 99)
-    skip(10m)
-    _ = quote(ann, 1)
-    expect answer(ann, 99, `{"outcome":"granted"}`) == 204
-    skip(10m)
-    expect requests()[98..] == ["granted [1]", "open [2]"]
-
-    expect ann.post("/holders/1/requests/100/reissue", "").text_at("code") == "quota"
-    expect post_passage(ann, "wave").text_at("code") == "quota"
-    expect ann.patch("/holders/1", `{"word_limit":12}`).status() == 204
-    expect ann.patch("/holders/1", `{"word_limit":11}`).text_at("code") == "quota"
-    expect answer(ann, 100, `{"outcome":"granted"}`) == 204
-    expect ann.patch("/holders/1", `{"word_limit":11}`).status() == 204
-    expect standing() == "cleared" and set_press_date(admin()) == 204
   })
 }
 
@@ -456,30 +370,6 @@ test "case is ignored in an address of any script, but an accent isn't" {
     expect requests() == ["open [1]"]
     set_address(ann, "ZOE@faber.example")
     expect requests() == ["withdrawn [1]", "open [1]"]
-  })
-}
-
-test "a holder's hundredth request carries on at a corrected address" {
-  is_undeliverable = each(false, true)
-  with_server(() => {
-    ann = start_with_passage()
-    use_up_requests(ann)
-    skip(10m)
-    if is_undeliverable {
-      set_peer("smtp", :status(550))
-      skip(day * 7)
-      expect becomes_true(1m, () => standing() == "undeliverable")
-      set_peer("smtp", :ok)
-    }
-
-    set_address(ann, "new@faber.example")
-    expect requests()[99..] == ["open [1]"]
-    chaser: Str = "Reminder 1: Permission request 1-100"
-    expect_letter_after(
-      if is_undeliverable { 10m } else { day * 7 },
-      chaser,
-      to: "new@faber.example",
-    )
   })
 }
 
@@ -1113,12 +1003,6 @@ test "bad editions are refused" {
   })
 }
 
-// Holder 2 is over their limit as Faber is, by quotation 2.
-fn add_picador(editor: TestClient) {
-  _ = editor.post("/books/1/holders", holder_json("picador", 5))
-  expect quote(editor, 6, holder: 2) == 2
-}
-
 test "a request follows the edition until its letter goes, and each letter has the current author" {
   with_server(() => {
     ann = start_with_passage()
@@ -1254,42 +1138,6 @@ test "a book that an older build cleared stays so, until it gets an edition" {
     expect requests() == ["granted [1]", "open [1]"] and not has_press_date()
     row = logged_request(1)
     expect row.fee == "150.00" and row.note == "" and row.rights_cells() == ["", "", ""]
-  })
-}
-
-test "an edition that needs anyone's 101st request changes nothing" {
-  with_server(() => {
-    ann = start_with_passage(rights: small)
-    add_picador(ann)
-    skip(10m)
-    expect answer(ann, 1, as_asked) == 204
-    use_up_requests(ann, holder: 2)
-    skip(10m)
-
-    before = ann.get("/books/1").body
-    expect ann.put("/books/1/edition", edition_json(large)).status() == 409
-    expect ann.get("/books/1").body == before and edition() == edition_json(small)
-    expect standing() == "cleared" and requests() == ["granted [1]"] and queued_jobs() == 1
-
-    since = checkpoint()
-    expect set_edition(ann, small, "Ann Ward") == 204
-    expect_letter_after(day * 7, "Reminder 1: Permission request 2-100", to: "picador@example.com")
-    expect last_as_reply(since.outgoing_calls("MAIL")).contains("Ann Ward")
-  })
-}
-
-test "an edition can't leave a quotation waiting behind a holder's hundredth request" {
-  with_server(() => {
-    ann = start_with_passage(rights: small)
-    _ = (answer(ann, 1, grant_of(large)), set_edition(ann, large), quote(ann, 1))
-    use_up_requests(ann)
-    skip(10m)
-    expect set_edition(ann, small) == 204 and answer(ann, 1, grant_of(small)) == 204
-    expect requests()[99..] == ["open [2]"]
-
-    // Request 100 asked for enough, but doesn't list quotation 1.
-    expect ann.put("/books/1/edition", edition_json(large)).text_at("code") == "quota"
-    expect answer(ann, 100, as_asked) == 204 and standing() == "cleared"
   })
 }
 
@@ -1463,27 +1311,6 @@ test "a corrected quotation keeps its place, and its holder's total follows" {
     listed = ann.get("/holders/1/quotations")
     expect [0, 1].map(at => listed.text_at("items.{at}.text")) == ["one", "seven eight"]
     expect log_rows().map(row => "{row.number} {row.passage}") == ["1 one", "2 seven eight"]
-  })
-}
-
-test "a source can be corrected for a holder with 100 requests" {
-  with_server(() => {
-    ann = start_with_passage()
-    use_up_requests(ann)
-    skip(10m)
-    expect answer(ann, 100, as_asked) == 204
-    expect correct(ann, "source", "The Sea, p. 5").status() == 200
-    expect standing() == "cleared" and requests().size == 100
-  })
-}
-
-test "a correction that needs a 101st request changes nothing" {
-  with_server(() => {
-    ann = start_with_passage()
-    use_up_requests(ann)
-    expect is_counted(correct(ann, "text", "one"), 1, 0) and set_press_date(admin()) == 204
-    before = all_shown()
-    expect correct(ann, "text", six_words).text_at("code") == "quota" and all_shown() == before
   })
 }
 

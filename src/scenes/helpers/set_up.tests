@@ -1,7 +1,7 @@
 // The states that scenes start from.
 
 import server/scenarios { TestClient }
-import ./actions { hire, holder_json, post_passage, set_edition, six_words }
+import ./actions { hire, holder_json, post_passage, quote, set_edition, six_words }
 import ./mailbox { skip }
 
 // Adds book 1, "Tides", with holder 1, Faber, at faber@example.com. Returns the editor.
@@ -30,4 +30,10 @@ pub fn start_chase(rights: Str? = none) -> TestClient {
   ann = start_with_passage(rights: rights)
   skip(10m)
   ann
+}
+
+// Adds holder 2, who is over their limit as Faber is, by quotation 2.
+pub fn add_picador(editor: TestClient) {
+  _ = editor.post("/books/1/holders", holder_json("picador", 5))
+  expect quote(editor, 6, holder: 2) == 2
 }
