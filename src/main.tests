@@ -7,25 +7,22 @@ import tasks
 import time
 import server/db { Schema }
 import server/scenarios {
-  Reply, TestClient, becomes_true, checkpoint, close, day, kill, last_as_reply, listen_at,
-  mail_relay_address, move_clock, send_sigterm, set_peer, start, wait, write,
+  Reply, TestClient, becomes_true, checkpoint, day, kill, last_as_reply, mail_relay_address,
+  set_peer, start, wait, write,
 }
 import server/test_db
 import ./model
 import ./request { Status }
 import ./scenes/helpers/actions {
   admin, answer, as_asked, correct, edition_json, grant_of, hire, holder_json, is_counted, large,
-  large_text, post_passage, quote, set_address, set_edition, set_press_date, seven_words, six_words,
-  small, small_text,
+  large_text, post_passage, quote, set_edition, set_press_date, seven_words, six_words, small,
+  small_text,
 }
 import ./scenes/helpers/logged { log_rows, logged_quotation, logged_request }
-import ./scenes/helpers/mailbox {
-  expect_letter_after, letter_after, queued_jobs, race_letter, skip, subjects,
-}
+import ./scenes/helpers/mailbox { letter_after, queued_jobs, race_letter, skip, subjects }
 import ./scenes/helpers/set_up { add_picador, start_book, start_chase, start_with_passage }
 import ./scenes/helpers/shown {
-  all_shown, edition, has_press_date, letters_on_record, parse_time, request_field, requests,
-  standing,
+  all_shown, edition, has_press_date, parse_time, request_field, requests, standing,
 }
 
 with main
@@ -57,161 +54,9 @@ fn with_database(migrations: Size, inserts: [Sql], scene: fn()) {
   )
 }
 
-// ## A corrected address
-
-test "a corrected address gets a new request, whose chasers start again" {
-  with_server(() => {
-    ann = start_chase()
-    for at, days in [7, 14, 28] {
-      expect_letter_after(day * days, "Reminder {at + 1}: Permission request 1-1")
-    }
-
-    skip(day)
-    since = checkpoint()
-    set_address(ann, "new@faber.example")
-    expect requests() == ["withdrawn [1]", "open [1]"]
-    row = log_rows()[1]
-    expect [row.entry, row.number, row.status] == ["request", "1", "withdrawn"]
-    expect [row.quotations, row.sent_on, row.chasers] == ["#1", "2027-03-01", "3"]
-    expect [row.source, row.passage, row.form, row.words, row.lines].all(cell => cell == "")
-    expect row.rights_asked == "" and row.answer_cells() == "||||"
-
-    expect_letter_after(10m, "Permission request 1-2", to: "new@faber.example")
-    expect not last_as_reply(since.outgoing_calls("MAIL")).contains("We wrote")
-    expect_letter_after(day * 7, "Reminder 1: Permission request 1-2", to: "new@faber.example")
-    expect_letter_after(day * 14, "Reminder 2: Permission request 1-2", to: "new@faber.example")
-    skip(day * 100)
-    expect since.outgoing_calls("MAIL faber@example.com").is_empty()
-  })
-}
-
-test "a corrected address is asked for all that's uncleared, and the old one can still answer" {
-  with_server(() => {
-    ann = start_chase()
-    _ = quote(ann, 1)
-    set_address(ann, "new@faber.example")
-    expect requests() == ["withdrawn [1]", "open [1,2]"]
-    expect_letter_after(10m, "Permission request 1-2", to: "new@faber.example")
-
-    expect answer(ann, 1, `{"outcome":"granted","fee":150}`) == 204
-    expect requests() == ["granted [1]", "withdrawn [1,2]", "open [2]"]
-    expect ann.get("/holders/1").json_at("requests.0.fee") == "150.00"
-  })
-}
-
-test "a corrected address replaces an undeliverable request only if it has a letter" {
-  has_letter = each(true, false)
-  with_server(() => {
-    ann = start_with_passage()
-    if has_letter { skip(10m) }
-    set_peer("smtp", :status(550))
-    skip(day * 7)
-    expect becomes_true(1m, () => standing() == "undeliverable")
-
-    set_peer("smtp", :ok)
-    set_address(ann, "new@faber.example")
-    expect requests() == if has_letter { ["withdrawn [1]", "open [1]"] } else { ["open [1]"] }
-    expect ann.get("/holders/1").int_at("requests.0.sent_at.size") == if has_letter { 1 } else { 0 }
-    expect_letter_after(10m, "Permission request 1-{requests().size}", to: "new@faber.example")
-  })
-}
-
-test "no request opens for a change of case, or for a holder who is put within their limit" {
-  with_server(() => {
-    ann = start_chase()
-    skip(day * 2)
-    set_address(ann, "Faber@Example.com")
-    expect requests() == ["open [1]"]
-    expect_letter_after(day * 5, "Reminder 1: Permission request 1-1", to: "Faber@Example.com")
-
-    skip(day)
-    since = checkpoint()
-    expect ann.patch("/holders/1", `{"email":"new@faber.example","word_limit":6}`).status() == 204
-    expect requests() == ["withdrawn [1]"]
-    skip(day * 100)
-    expect subjects(since).is_empty()
-  })
-}
-
-test "case is ignored in an address of any script, but an accent isn't" {
-  with_server(() => {
-    ann = start_with_passage()
-    set_address(ann, "zoë@faber.example")
-    skip(10m)
-    set_address(ann, "ZOË@faber.example")
-    expect requests() == ["open [1]"]
-    set_address(ann, "ZOE@faber.example")
-    expect requests() == ["withdrawn [1]", "open [1]"]
-  })
-}
-
-// Some of these changes land while the first letter is being written or sent.
-test "an address that's corrected as a letter goes still gets a first letter" {
-  lag = 500ms * each(0..16)
-  with_server(() => {
-    (ann, since) = (start_with_passage(), checkpoint())
-    race_letter(10m, lag)
-    set_address(ann, "new@faber.example")
-    wait(10s)
-    skip(10m)
-    wait(10s)
-    number = 1 + since.outgoing_calls("MAIL faber@example.com").size
-    expect since.outgoing_calls("MAIL new@faber.example").map(letter => letter.header("subject"))
-      == ["Permission request 1-{number}: Tides"]
-  })
-}
-
-test "an address that's corrected after 23 tries is tried again when it's put off" {
-  with_server(() => {
-    ann = start_with_passage()
-    set_address(ann, "a@exmaple.com")
-    set_peer("smtp", :status(450))
-    for _ in 0..23 { skip(2h) }
-    set_address(ann, "a@example.com")
-    skip(2h)
-    expect standing() == "awaiting_answer"
-
-    set_peer("smtp", :ok)
-    since = checkpoint()
-    skip(2h)
-    expect subjects(since) == ["Permission request 1-1: Tides"]
-    expect since.outgoing_calls("MAIL a@example.com").size == 1
-    expect requests() == ["open [1]"] and letters_on_record() == 1
-  })
-}
-
-type Move = elsewhere | other_case | there_and_back
-
-// Changes holder 1's address from faber@example.com, and returns the one that they end with.
-fn move_address(editor: TestClient, how: Move) -> Text {
-  email = if how is :other_case { "Faber@example.com" } else { "new@faber.example" }
-  set_address(editor, email)
-  if how is not :there_and_back { return email }
-  set_address(editor, "faber@example.com")
-  "faber@example.com"
-}
-
-test "any change of address gets exactly 24 tries, and sending the same one again gets no more" {
-  (how, (earlier_tries, is_chaser)) = (each(Move.all), each((1, false), (23, false), (12, true)))
-  with_server(() => {
-    ann = start_with_passage()
-    if is_chaser { skip(10m) }
-    set_peer("smtp", :status(450))
-    for _ in 0..earlier_tries { skip(day * 7) }
-    email = move_address(ann, how)
-    for _ in 0..24 {
-      expect standing() == "awaiting_answer"
-      skip(2h)
-      set_address(ann, email)
-    }
-
-    expect standing() == "undeliverable"
-  })
-}
-
 // ## A relay that's slow to decide
 
-// The scenes' relay can't refuse a letter after its last line. So these tests play the relay
+// The scenes' relay can't refuse a letter after its last line. So some scenes play the relay
 // themselves, for a server that differs from `main` in not asking it for TLS.
 fn serve_without_tls() {
   token = Keys.get("ADMIN_TOKEN") else panic("it's set")
@@ -236,207 +81,8 @@ fn main_without_tls() -> u8 {
   0
 }
 
-fn with_own_relay(scene: fn()) {
+pub fn with_own_relay(scene: fn()) {
   test_db.run(main_without_tls, database.Migrations.steps, settings: ["SMTP=127.0.0.1:2525"], scene)
-}
-
-// Sends a reply on that connection, and returns what the server says next.
-fn relay_says(connection: Str, reply: Str) -> Text {
-  write(connection, "{reply}\r\n", 5s).map(heard => heard.body).join("")
-}
-
-// Takes a letter to that address up to its last line, and returns its text.
-fn take_letter(connection: Str, email: Str = "faber@example.com") -> Text {
-  listen_at(connection, 2525)
-  expect relay_says(connection, "220 ready").starts_with("EHLO")
-  expect relay_says(connection, "250 hello").starts_with("MAIL")
-  expect relay_says(connection, "250 ok").starts_with("RCPT TO:<{email}>")
-  expect relay_says(connection, "250 ok").starts_with("DATA")
-  letter = relay_says(connection, "354 go on")
-  expect letter.ends_with("\r\n.\r\n")
-  letter
-}
-
-fn decide(connection: Str, verdict: Str) {
-  _ = relay_says(connection, verdict)
-  close(connection)
-  wait(1s)
-}
-
-const rejection: Str = "552 5.3.4 too big"
-const deferral: Str = "451 4.7.1 later"
-
-test "a letter whose request is withdrawn while the relay decides counts only if it's taken" {
-  is_taken = each(false, true)
-  with_own_relay(() => {
-    ann = start_with_passage()
-    move_clock(10m)
-    _ = take_letter("first")
-    expect ann.patch("/holders/1", `{"word_limit":100}`).status() == 204
-    wait(25s)
-    decide("first", if is_taken { "250 ok" } else { rejection })
-
-    expect requests() == ["withdrawn [1]"]
-    expect logged_request(1).sent_on == if is_taken { "2027-03-01" } else { "" }
-    if is_taken {
-      expect correct(ann, "text", seven_words).text_at("code") == "asked"
-    } else {
-      expect request_field(1, "sent_at") == "[]"
-      expect ann.put("/holders/1/requests/1/answer", as_asked).text_at("code") == "not_sent"
-      expect correct(ann, "text", seven_words).status() == 200
-    }
-  })
-}
-
-test "a letter that's put off after its address was corrected doesn't count" {
-  with_own_relay(() => {
-    ann = start_with_passage()
-    move_clock(10m)
-    _ = take_letter("first")
-    set_address(ann, "new@faber.example")
-    wait(25s)
-    decide("first", deferral)
-    expect requests() == ["withdrawn [1]", "open [1]"] and request_field(1, "sent_at") == "[]"
-
-    move_clock(10m)
-    expect take_letter("second", "new@faber.example").contains("Subject: Permission request 1-2")
-    decide("second", "250 ok")
-    listen_at("third", 2525)
-    move_clock(day)
-    expect relay_says("third", "220 ready") == ""
-    expect ann.get("/holders/1").int_at("requests.1.sent_at.size") == 1
-  })
-}
-
-type Ending = higher_limit | deletion | reissue | new_address | new_edition | grant | refusal
-
-fn end_request(editor: TestClient, ending: Ending) {
-  status = match ending {
-    :higher_limit => editor.patch("/holders/1", `{"word_limit":100}`).status()
-    :deletion => editor.delete("/quotations/1").status()
-    :reissue => editor.post("/holders/1/requests/1/reissue", "").status()
-    :new_address => editor.patch("/holders/1", `{"email":"new@faber.example"}`).status()
-    :new_edition => set_edition(editor, small)
-    :grant => answer(editor, 1, as_asked)
-    :refusal => answer(editor, 1, `{"outcome":"refused"}`)
-  }
-
-  expect status == 204 and not requests()[0].starts_with("open")
-}
-
-// The relay takes that long over request 1's letter. With no verdict, it then hangs up.
-fn expect_true_record(ending: Ending, lag: Duration, verdict: Str?) {
-  with_own_relay(() => {
-    ann = start_with_passage()
-    move_clock(10m)
-    _ = take_letter("first")
-    end_request(ann, ending)
-    wait(lag)
-    if verdict is some(reply) { decide("first", reply) } else { close("first") }
-    wait(1s)
-    may_have_gone = verdict is none | some("250 ok")
-    expect letters_on_record() == if may_have_gone { 1 } else { 0 }
-    expect standing() != "undeliverable"
-  })
-}
-
-test "however its request ends, a letter stays on record exactly when it may have gone" {
-  verdicts: List<Str?> = [rejection, deferral, "421 4.3.2 closing", "250 ok", none]
-  expect_true_record(each(Ending.all), 25s, verdicts[each(0..verdicts.size)])
-}
-
-test "a letter that the relay refuses doesn't count, however much of the try's time that took" {
-  set_time_limit(2m)
-  expect_true_record(:higher_limit, each(3s, 12s, 17s, 1m, 9m, 14m), rejection)
-}
-
-test "a letter that's put off goes again, though the queue gave up on that try in an outage" {
-  with_own_relay(() => {
-    _ = start_with_passage()
-    move_clock(10m)
-    _ = take_letter("first")
-    set_peer("sql", :down)
-    wait(30s)
-    set_peer("sql", :ok)
-    wait(1m)
-    listen_at("second", 2525)
-    decide("first", deferral)
-    expect letters_on_record() == 0
-
-    move_clock(10m)
-    expect take_letter("second").contains("Subject: Permission request 1-1")
-    decide("second", "250 ok")
-    expect letters_on_record() == 1 and queued_jobs() == 1
-  })
-}
-
-test "a shutdown doesn't wait for a stalled relay that hasn't had the letter" {
-  with_own_relay(() => {
-    _ = start_with_passage()
-    move_clock(10m)
-    listen_at("first", 2525)
-    expect relay_says("first", "220 ready").starts_with("EHLO")
-    send_sigterm()
-    expect test_db.rows("select 1 where now() < '2027-03-01T09:10:10Z'").size == 1
-  })
-}
-
-// The relay puts off that many tries after their last line, and the next is then due.
-fn put_off_tries(count: Int, email: Str = "faber@example.com") {
-  for _ in 0..count {
-    move_clock(2h)
-    _ = take_letter("earlier", email)
-    decide("earlier", deferral)
-  }
-
-  move_clock(2h)
-}
-
-test "a verdict that comes after a change of address neither stops nor delays the next letter" {
-  (how, (earlier_tries, verdict)) = (each(Move.all), each((0, rejection), (23, deferral)))
-  with_own_relay(() => {
-    ann = start_with_passage()
-    put_off_tries(earlier_tries)
-    _ = take_letter("first")
-    email = move_address(ann, how)
-    wait(each(3s, 25s))
-    listen_at("second", 2525)
-    decide("first", verdict)
-    expect standing() == "awaiting_answer" and letters_on_record() == 0
-
-    move_clock(10m)
-    expect take_letter("second", email).contains("Subject: Permission request")
-  })
-}
-
-test "a last try that's put off before its letter, but after a change of address, doesn't count" {
-  with_own_relay(() => {
-    ann = start_with_passage()
-    put_off_tries(23)
-    listen_at("last", 2525)
-    for reply in ["220 ready", "250 hello"] { _ = relay_says("last", reply) }
-    expect relay_says("last", "250 ok").starts_with("RCPT")
-    _ = move_address(ann, each(Move.all))
-    decide("last", "450 4.1.2 no such domain")
-    expect standing() == "awaiting_answer" and queued_jobs() == 1
-  })
-}
-
-test "a last try that we drop ourselves doesn't make the holder undeliverable" {
-  with_own_relay(() => {
-    ann = start_with_passage()
-    put_off_tries(23)
-    listen_at("dropped", 2525)
-    expect relay_says("dropped", "220 ready").starts_with("EHLO")
-    expect correct(ann, "source", "The Sea, p. 5").status() == 200
-    for reply in ["250 hello", "250 ok", "250 ok", "354 go on"] { _ = relay_says("dropped", reply) }
-    close("dropped")
-    wait(1s)
-    expect standing() == "awaiting_answer" and letters_on_record() == 0
-
-    put_off_tries(1)
-    expect standing() == "undeliverable"
-  })
 }
 
 // ## The press date

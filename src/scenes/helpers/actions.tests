@@ -64,6 +64,17 @@ pub fn set_address(editor: TestClient, email: Str) {
   expect editor.patch("/holders/1", json.object().put("email", email).finish()).status() == 204
 }
 
+pub type Move = elsewhere | other_case | there_and_back
+
+// Changes holder 1's address from faber@example.com, and returns the one that they end with.
+pub fn move_address(editor: TestClient, how: Move) -> Text {
+  email = if how is :other_case { "Faber@example.com" } else { "new@faber.example" }
+  set_address(editor, email)
+  if how is not :there_and_back { return email }
+  set_address(editor, "faber@example.com")
+  "faber@example.com"
+}
+
 // ## Quotations
 
 pub const six_words: Str = "one two three four five six"
