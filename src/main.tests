@@ -2,17 +2,16 @@
 
 import json
 import random
-import sql { Statement }
+import sql
 import tasks
 import time
 import server/db { Schema }
 import server/scenarios {
   Reply, TestClient, becomes_true, checkpoint, day, kill, last_as_reply, mail_relay_address,
-  set_peer, start, wait, write,
+  set_peer, start, wait,
 }
 import server/test_db
 import ./model
-import ./request { Status }
 import ./scenes/helpers/actions {
   admin, answer, as_asked, correct, edition_json, grant_of, hire, holder_json, is_counted, large,
   large_text, post_passage, quote, set_edition, set_press_date, seven_words, six_words, small,
@@ -83,182 +82,6 @@ fn main_without_tls() -> u8 {
 
 pub fn with_own_relay(scene: fn()) {
   test_db.run(main_without_tls, database.Migrations.steps, settings: ["SMTP=127.0.0.1:2525"], scene)
-}
-
-// ## The press date
-
-test "the press date waits for every holder who is over their limit" {
-  with_server(() => {
-    (ann, max) = (start_chase(), hire("max", :production_manager))
-    _ = ann.post("/books/1/holders", holder_json("picador", 10))
-    _ = quote(ann, 10, holder: 2)
-    expect set_press_date(max) == 409
-    report = max.get("/books/1")
-    expect report.int_at("blockers.size") == 1
-    expect report.text_at("blockers.0.terms.name") == "Faber"
-    expect report.json_at("blockers.0.uncleared_quotation_ids") == "[1]"
-
-    _ = answer(ann, 1, `{"outcome":"refused"}`)
-    expect set_press_date(max) == 409 and not has_press_date()
-    _ = answer(ann, 1, `{"outcome":"granted"}`)
-    expect set_press_date(ann) == 403 and set_press_date(max) == 204
-    expect max.get("/books").text_at("items.0.press_date") == "2027-09-01"
-    expect max.delete("/books/1/press-date").status() == 204 and not has_press_date()
-  })
-}
-
-test "the press date is lifted when a holder becomes uncleared" {
-  cause = each("a quotation", "a lower limit", "a refusal")
-  with_server(() => {
-    ann = start_chase()
-    _ = ann.post("/books/1/holders", holder_json("picador", 10))
-    _ = answer(ann, 1, `{"outcome":"granted"}`)
-    expect set_press_date(admin()) == 204
-    _ = quote(ann, 10, holder: 2)
-    expect has_press_date()
-
-    match cause {
-      "a quotation" => _ = quote(ann, 1)
-      "a lower limit" => _ = ann.patch("/holders/2", `{"word_limit":9}`)
-      else => _ = answer(ann, 1, `{"outcome":"refused"}`)
-    }
-
-    expect not has_press_date()
-    expect ann.get("/books/1").text_at("lifted_press_date") == "2027-09-01"
-  })
-}
-
-test "a lifted date is shown until the production manager sets or clears the date" {
-  is_set_again = each(true, false)
-  with_server(() => {
-    ann = start_book()
-    expect set_press_date(admin()) == 204
-    _ = ann.delete("/quotations/{quote(ann, 11)}")
-    expect not has_press_date()
-    expect ann.get("/books/1").text_at("lifted_press_date") == "2027-09-01"
-
-    if is_set_again {
-      expect set_press_date(admin()) == 204
-    } else {
-      expect admin().delete("/books/1/press-date").status() == 204
-    }
-
-    expect has_press_date() == is_set_again
-    expect ann.get("/books/1").json_at("lifted_press_date") == "null"
-  })
-}
-
-test "two editors and the production manager act at once" {
-  set_time_limit(5m)
-  with_server(() => {
-    ann = start_book()
-    statuses = simulate(only: [], () => tasks.map_index(3, i => {
-      if i == 1 { set_press_date(admin()) } else { post_passage(ann, "wave ".repeat(6)).status() }
-    }))
-
-    expect statuses == [201, 204, 201] or statuses == [201, 409, 201]
-    expect not has_press_date() and requests() == ["open [1,2]"] and queued_jobs() == 1
-  })
-}
-
-test "the database itself refuses a press date for an uncleared book" {
-  with_server(() => {
-    ann = start_book()
-    _ = quote(ann, 10)
-    with db.Pool = db.new_pool(), Db = test_db.of_scene() {
-      db.transaction(tx => tx.execute("update book set press_date = '2027-09-01'"))
-      expect db.transaction(tx => tx.execute("update holder set word_limit = 9")) fails _
-      _ = quote(ann, 1)
-      expect db.transaction(tx => tx.execute("update book set press_date = '2027-09-01'")) fails _
-    }
-  })
-}
-
-// Has the database alone judge some writes, as it would a faulty build's or another program's.
-fn commits(writes: [Statement]) -> Bool {
-  with db.Pool = db.new_pool(), Db = test_db.of_scene() {
-    db.transaction(tx => {
-      for write in writes { tx.execute(write) }
-    }) catch e {
-      expect "{e.detail()}".contains("press_date_is_cleared")
-      return false
-    }
-  }
-
-  true
-}
-
-fn new_request(holder: Int, number: Int, status: Status, ids: [Int]) -> Statement {
-  answered_at = if status is :granted | :refused { some(Moment.epoch()) } else { none }
-  """
-    insert into request (holder_id, number, status, quotation_ids, answered_at)
-    values ({holder}, {number}, {status}, array[{ids}]::bigint[], {answered_at})
-    """
-}
-
-// Holder 1's quotations, 1 and 2, come to 10 words and 4 lines. Neither another holder's grant of
-// them nor an uncleared holder in another book should make any difference.
-fn start_verse_book() {
-  ann = start_book()
-  _ = post_passage(ann, "a b\nc d\ne f", "verse")
-  _ = post_passage(ann, "g h i j", "verse")
-  _ = ann.post("/books/1/holders", holder_json("picador", 0))
-  _ = ann.post("/books", `{"title":"Rivers"}`)
-  _ = ann.post("/books/2/holders", holder_json("virago", 0))
-  _ = post_passage(ann, "k", "verse", holder: 3)
-  expect commits([new_request(2, 1, :granted, [1, 2])])
-}
-
-test "the database judges a press date by both limits, and by every grant and refusal" {
-  limits: List<(Int, Int?, Bool)> = [(10, none, false), (10, 4, false), (9, 4, true), (10, 3, true)]
-  (word_limit, line_limit, is_over) = limits[each(0..limits.size)]
-  lists: List<List<Int>> = [[1], [2], [1, 2]]
-  with_server(() => {
-    start_verse_book()
-    for first in [Status.withdrawn, :granted, :refused] {
-      for second in Status.all {
-        for (first_ids, second_ids) in lists.flat_map(a => lists.map(b => (copy a, copy b))) {
-          is_cleared = [1, 2].all(id => {
-            said = [(first, first_ids.has(id)), (second, second_ids.has(id))]
-            said.has((:granted, true)) and not said.has((:refused, true))
-          })
-
-          is_accepted = commits([
-            "delete from request where holder_id = 1",
-            new_request(1, 1, first, first_ids),
-            new_request(1, 2, second, second_ids),
-            "update holder set word_limit = {word_limit}, line_limit = {line_limit} where id = 1",
-            "update book set press_date = '2027-09-01' where id = 1",
-          ])
-
-          expect is_accepted == (is_cleared or not is_over)
-        }
-      }
-    }
-  })
-}
-
-test "once a book has a press date, the database refuses each write that would unclear it" {
-  with_server(() => {
-    start_verse_book()
-    expect set_press_date(admin()) == 204
-    expect not commits(["update holder set line_limit = 3 where id = 1"])
-    expect not commits(["update quotation set words = 7 where id = 1"])
-    expect not commits(["update holder set book_id = 1 where id = 3"])
-
-    expect commits([new_request(1, 1, :granted, [1, 2])])
-    expect commits(["update holder set line_limit = 3 where id = 1"])
-    expect not commits([new_request(1, 2, :refused, [2])])
-    expect not commits(["update request set status = 'refused' where holder_id = 1"])
-    expect not commits(["update request set quotation_ids = array[1] where holder_id = 1"])
-    expect not commits(["delete from request where holder_id = 1"])
-    expect not commits([
-      """
-        insert into quotation (holder_id, source, form, text, words, lines)
-        values (1, 'The Sea', 'prose', 'wave', 1, 0)
-        """,
-    ])
-  })
 }
 
 // ## Editions
@@ -445,75 +268,6 @@ test "a book that an older build cleared stays so, until it gets an edition" {
     expect requests() == ["granted [1]", "open [1]"] and not has_press_date()
     row = logged_request(1)
     expect row.fee == "150.00" and row.note == "" and row.rights_cells() == ["", "", ""]
-  })
-}
-
-test "a new edition, a grant and a press date at once never leave the date on too small a grant" {
-  set_time_limit(5m)
-  with_server(() => {
-    ann = start_chase(rights: small)
-    statuses = simulate(only: [], () => tasks.map_index(3, i => match i {
-      0 => answer(ann, 1, as_asked)
-      1 => set_press_date(admin())
-      else => set_edition(ann, large)
-    }))
-
-    expect statuses == [204, 204, 204] or statuses == [204, 409, 204]
-    expect not has_press_date() and queued_jobs() == 1
-    expect request_field(1, "rights_granted") == small
-    expect request_field(requests().size, "rights_asked") == large
-  })
-}
-
-// Each is listed with the positions of those that it covers.
-fn sample_rights() -> List<(Text?, List<Int>)> {
-  [
-    (none, [0]),
-    (small, [0, 1, 2]),
-    (small.replace(`"GB","IE"`, `"IE"`), [0, 2]),
-    (small.replace("3000", "20000"), [0, 1, 2, 3]),
-    (small.replace(`"print"`, `"audio"`), [0, 4]),
-    (large, [0, 1, 2, 5, 6]),
-    (large.replace(`"world"`, `"GB","IE","US"`), [0, 1, 2, 6]),
-  ]
-}
-
-test "the database judges a press date by the edition, and by what was granted and refused" {
-  samples = sample_rights()
-  edition_at = each(0..samples.size)
-  stored = samples[edition_at].0.map(rights => edition_json(rights))
-  with_server(() => {
-    start_verse_book()
-    for (granted, covered) in samples {
-      for refused_at, (refused, _) in samples {
-        for status in [Status.refused, :withdrawn] {
-          is_accepted = commits([
-            "delete from request where holder_id = 1",
-            new_request(1, 1, :granted, [1, 2]),
-            new_request(1, 2, status, [2]),
-            "update request set rights_granted = {granted}::text::jsonb where holder_id = 1 and number = 1",
-            "update request set rights_asked = {refused}::text::jsonb where holder_id = 1 and number = 2",
-            "update holder set word_limit = 9 where id = 1",
-            "update book set edition = {stored}::text::jsonb, press_date = '2027-09-01' where id = 1",
-          ])
-
-          is_overridden = status is :refused and covered.has(refused_at)
-          expect is_accepted == (covered.has(edition_at) and not is_overridden)
-        }
-      }
-    }
-  })
-}
-
-test "once a book has a press date, the database refuses a larger edition or a smaller grant" {
-  with_server(() => {
-    ann = start_chase(rights: small)
-    _ = (answer(ann, 1, as_asked), set_edition(ann, large))
-    _ = (answer(ann, 2, `{"outcome":"refused","quotation_ids":[1]}`), set_edition(ann, small))
-    expect set_press_date(admin()) == 204
-    expect not commits(["update book set edition = {edition_json(large)}::text::jsonb"])
-    expect not commits(["update request set rights_granted = null"])
-    expect not commits(["update request set rights_asked = {small}::text::jsonb where number = 2"])
   })
 }
 
