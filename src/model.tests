@@ -1,5 +1,5 @@
 // A slow, plain version of one book, written from SPEC.md and NOTES.md. It shares no code with the
-// server, which main.tests compares it with. Time is in whole days.
+// server, which scenes/against_model.tests compares it with. Time is in whole days.
 
 // Its text is one word on each line, so its form and its text have changed just when its size has.
 pub data Quotation { id: Int, source: Text, words: Int, lines: Int }
