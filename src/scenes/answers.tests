@@ -69,7 +69,7 @@ test "bad answers are refused" {
       expect answer(ann, number, `{"outcome":"granted","quotation_ids":[1,2]}`) == 404
     }
 
-    expect answer(ann, 1, `{"outcome":"granted"}`) == 409
+    expect answer(ann, 1, as_asked) == 409
     expect answer(ann, 1, `{"outcome":"granted","quotation_ids":[1]}`) == 409
     expect answer(ann, 1, `{"outcome":"refused","fee":5,"quotation_ids":[1,2]}`) == 400
     expect answer(ann, 1, `{"outcome":"granted","fee":-5,"quotation_ids":[1,2]}`) == 400

@@ -62,7 +62,7 @@ test "a corrected address replaces an undeliverable request only if it has a let
     set_peer("smtp", :ok)
     set_address(ann, "new@faber.example")
     expect requests() == if has_letter { ["withdrawn [1]", "open [1]"] } else { ["open [1]"] }
-    expect ann.get("/holders/1").int_at("requests.0.sent_at.size") == if has_letter { 1 } else { 0 }
+    expect letters_on_record() == if has_letter { 1 } else { 0 }
     expect_letter_after(10m, "Permission request 1-{requests().size}", to: "new@faber.example")
   })
 }

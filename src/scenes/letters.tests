@@ -6,10 +6,10 @@ import server/scenarios {
 }
 import server/test_db
 import /src/main { with_server }
-import ./helpers/actions { answer, hire, holder_json, post_passage, quote }
+import ./helpers/actions { answer, as_asked, hire, holder_json, post_passage, quote }
 import ./helpers/mailbox { expect_letter_after, queued_jobs, race_letter, skip, subjects }
 import ./helpers/set_up { start_book, start_chase }
-import ./helpers/shown { requests, standing }
+import ./helpers/shown { letters_on_record, requests, standing }
 
 with main
 
@@ -80,7 +80,7 @@ test "a quotation that races the first letter is granted only if the letter has 
     expect subjects(since).size == 1
 
     was_asked = last_as_reply(since.outgoing_calls("MAIL")).contains("gray stones")
-    expect answer(ann, 1, `{"outcome":"granted"}`) == 204
+    expect answer(ann, 1, as_asked) == 204
     expect requests() == if was_asked { ["granted [1,2]"] } else { ["granted [1]", "open [2]"] }
   })
 }
@@ -132,11 +132,11 @@ test "an answer that races a chaser is never followed by one" {
   with_server(() => {
     (ann, since) = (start_chase(), checkpoint())
     race_letter(day * 7, lag)
-    expect answer(ann, 1, `{"outcome":"granted"}`) == 204
+    expect answer(ann, 1, as_asked) == 204
     answered = checkpoint()
     wait(10s)
     expect subjects(answered).is_empty()
-    expect ann.get("/holders/1").int_at("requests.0.sent_at.size") == 1 + subjects(since).size
+    expect letters_on_record() == 1 + subjects(since).size
   })
 }
 
@@ -150,9 +150,9 @@ test "a letter waits for the relay to come back" {
     skip(10m)
     set_peer("smtp", :status(451))
     skip(day * 5)
-    expect ann.get("/holders/1").int_at("requests.0.sent_at.size") == 0
+    expect letters_on_record() == 0
     set_peer("smtp", :ok)
-    expect becomes_true(15m, () => ann.get("/holders/1").int_at("requests.0.sent_at.size") == 1)
+    expect becomes_true(15m, () => letters_on_record() == 1)
     expect subjects(since).last() == "Permission request 1-1: Tides"
   })
 }
@@ -164,7 +164,7 @@ test "a rejected letter is reported, and goes again once the address is correcte
     _ = quote(ann, 11)
     skip(10m)
     expect standing() == "undeliverable"
-    expect ann.get("/holders/1").int_at("requests.0.sent_at.size") == 0
+    expect letters_on_record() == 0
 
     set_peer("smtp", :ok)
     _ = ann.patch("/holders/1", `{"name":"Faber","email":"faber@example.com","word_limit":9}`)
@@ -234,7 +234,7 @@ test "whatever fails, the chase goes on" {
   with_server(() => {
     (ann, since) = (start_chase(), checkpoint())
     simulate(() => skip(day * 7))
-    expect becomes_true(15m, () => ann.get("/holders/1").int_at("requests.0.sent_at.size") == 2)
+    expect becomes_true(15m, () => letters_on_record() == 2)
     skip(1h)
     expect subjects(since).size <= 1  // A crash may lose the chaser, but mustn't repeat it.
     later = checkpoint()

@@ -7,7 +7,7 @@ import server/scenarios {
 }
 import server/test_db
 import /src/main { with_server }
-import ./helpers/actions { admin, answer, post_passage, set_address }
+import ./helpers/actions { admin, answer, as_asked, post_passage, set_address }
 import ./helpers/mailbox { skip, subjects }
 import ./helpers/set_up { start_chase, start_with_passage }
 import ./helpers/shown { parse_time, requests, standing }
@@ -70,7 +70,7 @@ test "a chaser that can't go is overdue until the holder answers" {
     holder = ann.get("/holders/1")
     expect holder.text_at("letter_overdue_since") == holder.text_at("next_chaser_at")
 
-    expect answer(ann, 1, `{"outcome":"granted"}`) == 204
+    expect answer(ann, 1, as_asked) == 204
     expect overdue_since() is none
     set_peer("smtp", :ok)
     skip(day)

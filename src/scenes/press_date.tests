@@ -25,7 +25,7 @@ test "the press date waits for every holder who is over their limit" {
 
     _ = answer(ann, 1, `{"outcome":"refused"}`)
     expect set_press_date(max) == 409 and not has_press_date()
-    _ = answer(ann, 1, `{"outcome":"granted"}`)
+    _ = answer(ann, 1, as_asked)
     expect set_press_date(ann) == 403 and set_press_date(max) == 204
     expect max.get("/books").text_at("items.0.press_date") == "2027-09-01"
     expect max.delete("/books/1/press-date").status() == 204 and not has_press_date()
@@ -37,7 +37,7 @@ test "the press date is lifted when a holder becomes uncleared" {
   with_server(() => {
     ann = start_chase()
     _ = ann.post("/books/1/holders", holder_json("picador", 10))
-    _ = answer(ann, 1, `{"outcome":"granted"}`)
+    _ = answer(ann, 1, as_asked)
     expect set_press_date(admin()) == 204
     _ = quote(ann, 10, holder: 2)
     expect has_press_date()

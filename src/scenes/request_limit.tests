@@ -19,7 +19,7 @@ test "a holder's hundredth request is their last, and can still be answered" {
     use_up_requests(ann, count: 99)
     skip(10m)
     _ = quote(ann, 1)
-    expect answer(ann, 99, `{"outcome":"granted"}`) == 204
+    expect answer(ann, 99, as_asked) == 204
     skip(10m)
     expect requests()[98..] == ["granted [1]", "open [2]"]
 
@@ -27,7 +27,7 @@ test "a holder's hundredth request is their last, and can still be answered" {
     expect post_passage(ann, "wave").text_at("code") == "quota"
     expect ann.patch("/holders/1", `{"word_limit":12}`).status() == 204
     expect ann.patch("/holders/1", `{"word_limit":11}`).text_at("code") == "quota"
-    expect answer(ann, 100, `{"outcome":"granted"}`) == 204
+    expect answer(ann, 100, as_asked) == 204
     expect ann.patch("/holders/1", `{"word_limit":11}`).status() == 204
     expect standing() == "cleared" and set_press_date(admin()) == 204
   })

@@ -2,7 +2,7 @@
 
 import server/scenarios { checkpoint, day }
 import /src/main { with_server }
-import ./helpers/actions { answer, quote }
+import ./helpers/actions { answer, as_asked, quote }
 import ./helpers/mailbox { skip, subjects }
 import ./helpers/set_up { start_book, start_chase }
 import ./helpers/shown { requests, standing }
@@ -29,7 +29,7 @@ test "a quotation that's entered after the letter goes in the next request" {
     _ = quote(ann, 11)
     skip(10m)
     _ = quote(ann, 1)
-    expect answer(ann, 1, `{"outcome":"granted"}`) == 204
+    expect answer(ann, 1, as_asked) == 204
     expect requests() == ["granted [1]", "open [2]"]
     skip(10m)
     expect subjects(since) == ["Permission request 1-1: Tides", "Permission request 1-2: Tides"]
