@@ -9,7 +9,28 @@ import ./helpers/actions { admin, edition_json, hire, holder_json, quote, small,
 
 with main
 
-// ## Tokens
+// ## Accounts and tokens
+
+test "an account's name has 1 to 100 characters, which may be spaces" {
+  with_server(() => {
+    names: List<(Text, Int)> = [
+      ("é".repeat(100), 201),
+      (" ", 201),
+      ("é".repeat(101), 400),
+      ("", 400),
+    ]
+    for (name, status) in names {
+      body = json.object().put("name", name).put("role", "editor")
+      expect admin().post("/accounts", body.finish()).status() == status
+    }
+  })
+}
+
+test "there's no token for an account that doesn't exist" {
+  with_server(() => {
+    expect admin().post("/accounts/99/token", "").status() == 404
+  })
+}
 
 test "only an admin hands out tokens, and a new token ends the last one" {
   with_server(() => {
@@ -59,6 +80,10 @@ test "a token is never stored or logged" {
 }
 
 // ## Roles
+
+test "the health check needs no token" {
+  with_server(() => { expect anonymous().get("/healthz").status() == 200 })
+}
 
 test "an editor adds a book, and the production manager sees it" {
   with_server(() => {

@@ -7,10 +7,10 @@ import ./helpers/actions {
   admin, answer, as_asked, copies, grant_of, large, large_text, quote, set_edition, set_press_date,
   small, small_text,
 }
-import ./helpers/logged { logged_quotation, logged_request }
-import ./helpers/mailbox { letter_after, skip, subjects }
+import ./helpers/logged { log_rows, logged_quotation, logged_request }
+import ./helpers/mailbox { expect_letter_after, letter_after, skip, subjects }
 import ./helpers/set_up { start_book, start_chase, start_with_passage }
-import ./helpers/shown { request_field, requests, standing }
+import ./helpers/shown { all_shown, has_press_date, request_field, requests, standing }
 
 with main
 
@@ -24,6 +24,21 @@ test "a grant is recorded with its fee, and doesn't cover a later quotation" {
     expect standing() == "cleared" and ann.get("/holders/1").json_at("requests.0.fee") == "150.50"
     _ = quote(ann, 1)
     expect requests() == ["granted [1]", "open [2]"] and standing() == "awaiting_answer"
+  })
+}
+
+test "a grant outlasts a new name and address, and stays in the log once its quotation is cut" {
+  with_server(() => {
+    ann = start_chase(rights: copies(3_000))
+    expect answer(ann, 1, `{"outcome":"granted","fee":90}`) == 204
+    expect set_press_date(admin()) == 204
+    expect ann.patch("/holders/1", `{"name":"Virago","email":"virago@example.com"}`).status() == 204
+    expect standing() == "cleared" and requests() == ["granted [1]"] and has_press_date()
+
+    expect ann.delete("/quotations/1").status() == 204 and standing() == "within_limit"
+    expect log_rows().size == 1
+    row = logged_request(1)
+    expect [row.holder, row.status, row.quotations, row.fee] == ["Virago", "granted", "#1", "90.00"]
   })
 }
 
@@ -61,6 +76,16 @@ test "if two answers cover one quotation, the refusal wins" {
   })
 }
 
+test "a refusal overrides a later grant of a larger edition" {
+  with_server(() => {
+    ann = start_chase(rights: copies(3_000))
+    expect set_edition(ann, copies(5_000)) == 204
+    expect_letter_after(10m, "Permission request 1-2")
+    expect answer(ann, 1, `{"outcome":"refused"}`) == 204 and answer(ann, 2, as_asked) == 204
+    expect standing() == "refused"
+  })
+}
+
 test "bad answers are refused" {
   with_server(() => {
     ann = start_book()
@@ -75,6 +100,32 @@ test "bad answers are refused" {
     expect answer(ann, 1, `{"outcome":"granted","fee":-5,"quotation_ids":[1,2]}`) == 400
     expect answer(ann, 1, `{"outcome":"granted","fee":0.001,"quotation_ids":[1,2]}`) == 400
     expect requests() == ["open [1,2]"]
+  })
+}
+
+// Returns the status, any code and the message that this answer to request 1 is refused with.
+fn complaint(editor: TestClient, body: Str) -> Text {
+  reply = editor.put("/holders/1/requests/1/answer", body)
+  code = if reply.body.contains(`"code"`) { " {reply.text_at("code")}" } else { "" }
+  "{reply.status()}{code}: {reply.text_at("error")}"
+}
+
+test "an answer with several faults is refused for the first, and changes nothing" {
+  with_server(() => {
+    ann = start_with_passage(rights: copies(3_000))
+    before = all_shown()
+    expect answer(ann, 2, `{"outcome":"refused","fee":90}`) == 404
+    expect complaint(ann, `{"outcome":"refused","fee":90,"credit_line":"Faber"}`)
+      == "400: a refusal has no fee"
+    expect complaint(ann, `{"outcome":"refused","credit_line":"Faber","quotation_ids":[9]}`)
+      == "400: a refusal has no rights or credit_line"
+    expect complaint(ann, `{"outcome":"granted","quotation_ids":[9]}`)
+      == "409 other_quotations: quotation_ids must be the request's"
+    expect complaint(ann, `{"outcome":"granted","quotation_ids":[1]}`)
+      == "409 not_sent: the request hasn't been sent, so give the rights"
+    expect complaint(ann, as_asked)
+      == "409 not_sent: the request hasn't been sent, so give its quotation_ids"
+    expect all_shown() == before
   })
 }
 

@@ -5,11 +5,11 @@ import sql
 import server/scenarios { becomes_true, checkpoint, day, set_peer, wait }
 import /src/main { with_server, with_upgrade }
 import ./helpers/actions {
-  admin, answer, as_asked, edition_json, grant_of, hire, large, large_text, quote, set_edition,
-  set_press_date, small, small_text,
+  admin, answer, as_asked, copies, edition_json, grant_of, hire, large, large_text, quote,
+  set_edition, set_press_date, small, small_text,
 }
 import ./helpers/logged { logged_quotation, logged_request }
-import ./helpers/mailbox { letter_after, race_letter, skip }
+import ./helpers/mailbox { letter_after, race_letter, skip, subjects }
 import ./helpers/set_up { add_picador, start_book, start_chase, start_with_passage }
 import ./helpers/shown { edition, has_press_date, request_field, requests, standing }
 
@@ -183,6 +183,18 @@ test "refusing a larger edition leaves the smaller one cleared" {
 
     // This grant covers what was refused, so the refusal overrides all of it.
     expect answer(ann, 1, grant_of(large)) == 204 and standing() == "refused"
+  })
+}
+
+test "a holder who has refused isn't asked about a smaller edition" {
+  with_server(() => {
+    (ann, since) = (start_chase(rights: copies(50_000)), checkpoint())
+    expect answer(ann, 1, `{"outcome":"refused"}`) == 204 and set_edition(ann, copies(500)) == 204
+    skip(day * 60)
+    expect standing() == "refused" and requests() == ["refused [1]"] and subjects(since).is_empty()
+
+    reply = ann.post("/holders/1/requests/1/reissue", "")
+    expect reply.status() == 409 and reply.text_at("code") == "ended"
   })
 }
 

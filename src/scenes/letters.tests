@@ -6,9 +6,11 @@ import server/scenarios {
 }
 import server/test_db
 import /src/main { with_server }
-import ./helpers/actions { answer, as_asked, hire, holder_json, post_passage, quote }
-import ./helpers/mailbox { expect_letter_after, queued_jobs, race_letter, skip, subjects }
-import ./helpers/set_up { start_book, start_chase }
+import ./helpers/actions { answer, as_asked, copies, hire, holder_json, post_passage, quote }
+import ./helpers/mailbox {
+  expect_letter_after, letter_after, queued_jobs, race_letter, skip, subjects,
+}
+import ./helpers/set_up { start_book, start_chase, start_with_passage }
 import ./helpers/shown { letters_on_record, requests, standing }
 
 with main
@@ -31,6 +33,29 @@ test "one letter asks for the quotations that were entered together" {
     expect letter.contains("From The Sea, p. 4 (11 words):")
     expect letter.contains("(2 lines of verse, 8 words):") and letter.contains("cold gray stones")
     expect letter.contains("(300 words):") and letter.contains("wave  […]")
+  })
+}
+
+test "a letter has exactly this wording, and a chaser has the holder's new name" {
+  with_server(() => {
+    ann = start_with_passage(rights: copies(3_000), source: "The Sea")
+    expect letter_after(10m, "Permission request 1-1").lines().join("\n") == """
+      Dear Faber,
+
+      We ask your permission to quote these passages in "Tides" by Anon.
+
+      The rights that we ask for are:
+      print run 3000; GB; print
+
+      From The Sea (6 words):
+      one two three four five six
+
+      Please reply to say whether you grant it, and for what fee, giving the reference 1-1.
+      """
+
+    expect ann.patch("/holders/1", `{"name":"Penguin"}`).status() == 204
+    expect requests() == ["open [1]"]
+    expect letter_after(day * 7, "Reminder 1: Permission request 1-1").starts_with("Dear Penguin,")
   })
 }
 

@@ -7,7 +7,7 @@ import ./helpers/actions {
   set_press_date, small,
 }
 import ./helpers/mailbox { queued_jobs }
-import ./helpers/set_up { start_book, start_chase }
+import ./helpers/set_up { start_book, start_chase, start_with_passage }
 import ./helpers/shown { has_press_date, request_field, requests }
 
 with main
@@ -29,6 +29,15 @@ test "the press date waits for every holder who is over their limit" {
     expect set_press_date(ann) == 403 and set_press_date(max) == 204
     expect max.get("/books").text_at("items.0.press_date") == "2027-09-01"
     expect max.delete("/books/1/press-date").status() == 204 and not has_press_date()
+  })
+}
+
+test "a press date may be in the past, but has to be a real day for a real book" {
+  with_server(() => {
+    expect start_with_passage().delete("/quotations/1").status() == 204
+    expect admin().put("/books/1/press-date", `{"date":"1999-01-01"}`).status() == 204
+    expect admin().put("/books/1/press-date", `{"date":"2027-02-30"}`).status() == 400
+    expect admin().put("/books/9/press-date", `{"date":"2027-09-01"}`).status() == 404
   })
 }
 

@@ -2,8 +2,8 @@
 
 import json
 import /src/main { with_server }
-import ./helpers/actions { answer, holder_json, post_passage, quote }
-import ./helpers/set_up { start_book, start_chase }
+import ./helpers/actions { admin, answer, holder_json, post_passage, quote }
+import ./helpers/set_up { start_book, start_chase, start_with_passage }
 import ./helpers/shown { is_over_limit }
 
 with main
@@ -78,5 +78,36 @@ test "each field takes up to its limit, and no more" {
     expect answer(ann, 1, credit.finish()) == changed
     fee = json.object().put("outcome", "granted").raw("fee", "1000000000.0{excess}")
     expect answer(ann, 1, fee.finish()) == changed
+  })
+}
+
+// Expects that list to have the ids 1 to 101.
+fn expect_two_pages(path: Str) {
+  first = admin().get(path)
+  expect first.int_at("items.size") == 100
+  for at in 0..100 { expect first.int_at("items.{at}.id") == at + 1 }
+
+  second = admin().get("{path}?after={first.text_at("next")}")
+  expect second.int_at("items.size") == 1 and second.int_at("items.0.id") == 101
+  expect not second.body.contains("next")
+}
+
+test "books and quotations are listed a hundred at a time" {
+  with_server(() => {
+    ann = start_with_passage()
+    for _ in 0..100 {
+      _ = (ann.post("/books", `{"title":"Rivers"}`), quote(ann, 1))
+    }
+
+    expect_two_pages("/books")
+    expect_two_pages("/holders/1/quotations")
+  })
+}
+
+test "a listed quotation has its passage and its counts" {
+  with_server(() => {
+    ann = start_with_passage("wave", source: "The Sea")
+    expect ann.get("/holders/1/quotations").body
+      == `{"items":[{"id":1,"source":"The Sea","form":"prose","text":"wave","words":1,"lines":0}]}`
   })
 }

@@ -33,6 +33,22 @@ test "a holder's hundredth request is their last, and can still be answered" {
   })
 }
 
+test "an answer that needs a 101st request changes nothing" {
+  with_server(() => {
+    ann = start_with_passage()
+    use_up_requests(ann, count: 99)
+    expect_letter_after(10m, "Permission request 1-99")
+    _ = quote(ann, 1)
+    expect ann.post("/holders/1/requests/99/reissue", "").status() == 204
+
+    before = all_shown()
+    reply = ann.put("/holders/1/requests/99/answer", as_asked)
+    expect reply.status() == 409 and reply.text_at("code") == "quota" and all_shown() == before
+    expect answer(ann, 100, `{"outcome":"granted","quotation_ids":[1,2]}`) == 204
+    expect standing() == "cleared"
+  })
+}
+
 test "a holder's hundredth request carries on at a corrected address" {
   is_undeliverable = each(false, true)
   with_server(() => {

@@ -77,11 +77,18 @@ pub fn move_address(editor: TestClient, how: Move) -> Text {
 
 // ## Quotations
 
+pub const usual_source: Str = "The Sea, p. 4"
 pub const six_words: Str = "one two three four five six"
 pub const seven_words: Str = "one two three four five six seven"
 
-pub fn post_passage(editor: TestClient, text: Str, form: Str = "prose", holder: Int = 1) -> Reply {
-  body = json.object().put("source", "The Sea, p. 4").put("form", form).put("text", text)
+pub fn post_passage(
+  editor: TestClient,
+  text: Str,
+  form: Str = "prose",
+  holder: Int = 1,
+  source: Str = usual_source,
+) -> Reply {
+  body = json.object().put("source", source).put("form", form).put("text", text)
   editor.post("/holders/{holder}/quotations", body.finish())
 }
 

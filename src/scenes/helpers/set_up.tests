@@ -1,7 +1,7 @@
 // The states that scenes start from.
 
 import server/scenarios { TestClient }
-import ./actions { hire, holder_json, post_passage, quote, set_edition, six_words }
+import ./actions { hire, holder_json, post_passage, quote, set_edition, six_words, usual_source }
 import ./mailbox { skip }
 
 // Adds book 1, "Tides", with holder 1, Faber, at faber@example.com. Returns the editor.
@@ -18,10 +18,11 @@ pub fn start_with_passage(
   text: Str = six_words,
   word_limit: Int = 5,
   rights: Str? = none,
+  source: Str = usual_source,
 ) -> TestClient {
   ann = start_book(word_limit)
   if rights is some(needed) { expect set_edition(ann, needed) == 204 }
-  expect post_passage(ann, text).int_at("id") == 1
+  expect post_passage(ann, text, source: source).int_at("id") == 1
   ann
 }
 
