@@ -34,6 +34,14 @@ test "a holder can't be entered twice in one book" {
   })
 }
 
+test "a name that can't be stored is refused for that, even if it's taken" {
+  with_server(() => {
+    ann = start_book()
+    expect add_named(ann, "Picador") == 201
+    expect add_named(ann, "Faber\u{0}") == 400 and rename(ann, 2, "Faber\u{0}") == 400
+  })
+}
+
 test "a pasted name doesn't give a holder a second limit" {
   with_server(() => {
     ann = start_book()

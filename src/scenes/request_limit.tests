@@ -4,10 +4,10 @@ import server/scenarios { becomes_true, checkpoint, day, last_as_reply, set_peer
 import /src/main { with_server }
 import ./helpers/actions {
   admin, answer, as_asked, correct, edition_json, grant_of, is_counted, large, post_passage, quote,
-  set_address, set_edition, set_press_date, six_words, small, use_up_requests,
+  set_address, set_edition, set_press_date, seven_words, six_words, small, use_up_requests,
 }
 import ./helpers/mailbox { expect_letter_after, queued_jobs, skip }
-import ./helpers/set_up { add_picador, start_book, start_with_passage }
+import ./helpers/set_up { add_picador, start_book, start_chase, start_with_passage }
 import ./helpers/shown { all_shown, edition, requests, standing }
 
 with main
@@ -127,5 +127,25 @@ test "a correction that needs a 101st request changes nothing" {
     expect is_counted(correct(ann, "text", "one"), 1, 0) and set_press_date(admin()) == 204
     before = all_shown()
     expect correct(ann, "text", six_words).text_at("code") == "quota" and all_shown() == before
+  })
+}
+
+test "a passage that can't be stored, or has been asked about, is refused for that first" {
+  with_server(() => {
+    ann = start_chase()
+    use_up_requests(ann)
+    expect ann.patch("/holders/1", `{"word_limit":6}`).status() == 204
+    expect post_passage(ann, "a\u{0}b").status() == 400
+    expect correct(ann, "text", seven_words).text_at("code") == "asked"
+  })
+}
+
+test "a holder with 100 requests can't be given a quotation, even within their limit" {
+  with_server(() => {
+    ann = start_with_passage()
+    use_up_requests(ann)
+    expect ann.patch("/holders/1", `{"word_limit":100}`).status() == 204
+    before = all_shown()
+    expect post_passage(ann, "wave").text_at("code") == "quota" and all_shown() == before
   })
 }
