@@ -8,9 +8,9 @@ import time { Date }
 import server/db { Page, PageRequest, Tx }
 import server/row
 import server/tables
+import ./chases
 import ./clearance { Extent, Holder, Terms }
 import ./counting
-import ./letters
 import ./names
 import ./press { Press }
 import ./request { Request }
@@ -301,10 +301,10 @@ fn apply_and_save(
   claim before save_holder(_, was, saved) { saved.requests.size <= max(was.requests.size, 100) }
 
   var after = copy before
-  after.apply(change, unsent, letters.end_of_delay())
+  after.apply(change, unsent, chases.end_of_delay())
   if after.requests.size > before.requests.size { require_room_for_request(before) }
   save_holder(edit tx, before, after)
-  letters.update_queue(edit tx, before, after)
+  chases.update(edit tx, before, after)
   after
 }
 

@@ -1,26 +1,17 @@
-// Mails requests and chasers to rights holders. Each open request has one job in the queue, which
-// sends a letter and then sleeps until the next is due.
+// Mails requests and chasers to rights holders, by running the jobs in chases.stet.
 
 import error
-import json { Json }
-import settings
 import smtp
 import tasks
 import server/db { Tx }
 import server/http
 import server/jobs
-import server/jobs_sql
+import server/jobs_sql { Queue }
 import server/mail
+import ./chases { Chase, Chases }
 import ./clearance { Holder, Letter }
 import ./ledger { Excerpt }
 import ./wording
-
-// How long a new request gathers quotations before it's mailed, so that an editor who enters
-// several in a row doesn't send a letter for each.
-pub data RequestDelay { wait: Duration }
-
-// For a request that opens now.
-pub fn end_of_delay() -> Moment { Clock.now() + settings.Given<RequestDelay>.get().wait }
 
 // A relay may put a letter off for ever, so after this many tries, which take about half a day,
 // it counts as rejected.
@@ -28,35 +19,6 @@ const max_tries = 24
 
 // A relay that has a letter's last line may take all of a try's time to decide on it.
 const relay_waits = mail.Options { command_timeout: 20s, final_reply_timeout: mail.try_timeout }
-
-data Chase { holder_id: Int, number: Int }
-Chase is Json { is_saved = true }
-
-data Chases {}
-
-Chases is jobs_sql.Queue<Text> {
-  name = "letters"
-  Value = Chase
-}
-
-// Call this in the transaction that changes the holder.
-pub fn update_queue(edit tx: Tx, before: Holder, after: Holder) {
-  // The job has the count of tries, so a new address never inherits the old one's.
-  claim if before.terms.email != after.terms.email {
-    (before.open_request() is none or jobs_sql.Queue.remove_for returned _)
-      and (after.open_request() is none or jobs_sql.Queue.add returned _)
-  }
-
-  (was_open, open) = (before.open_request()?.number, after.open_request())
-  if was_open == open?.number and before.terms.email == after.terms.email { return }
-
-  owner = "{after.id}"
-  if was_open is not none { Chases {}.remove_for(edit tx, owner) }
-  if open is some(request) {
-    chase = Chase { holder_id: after.id, number: request.number }
-    Chases {}.add(edit tx, owner, chase, request.delay_ends_at)
-  }
-}
 
 pub fn run(relay: mail.Relay, sender: smtp.Address) {
   // The queue never cuts off a try that the mail library would still wait for.
@@ -111,7 +73,7 @@ fn send_next(relay: mail.Relay, sender: smtp.Address, job: jobs.Job<Chase>) {
   is_out_of_tries = job.earlier_tries >= max_tries - 1
   if verdict is :give_up(_, _) or (verdict is :retry(_) and is_out_of_tries) {
     db.transaction(tx => {
-      if is_overtaken(edit tx, job) { return }
+      if chases.is_overtaken(edit tx, job) { return }
       ledger.change_holder(edit tx, holder.id, stored => stored.bounce(letter))
     })
   } else if verdict is :retry(_) | :busy(_) {
@@ -166,10 +128,7 @@ fn send(
       ledger.take_back_letter(edit tx, holder.id, at)
 
       // A later try would have found the letter on record, and gone to sleep until its chaser.
-      if is_recorded and is_overtaken(edit tx, job) {
-        Chases {}.remove_for(edit tx, "{holder.id}")
-        Chases {}.add(edit tx, "{holder.id}", job.value)
-      }
+      if is_recorded and chases.is_overtaken(edit tx, job) { chases.restart(edit tx, job.value) }
     })
 
     // We dropped the letter ourselves, so this verdict says nothing of the address.
@@ -177,16 +136,6 @@ fn send(
   }
 
   verdict
-}
-
-// Whether the queue has moved on from this try to another for the same request.
-fn is_overtaken(edit tx: Tx, job: jobs.Job<Chase>) -> Bool {
-  queued = Chases {}.first_for(edit tx, "{job.value.holder_id}") else return false
-
-  // The stored count includes the try that's under way.
-  is_this_try =
-    queued.idempotency_key == job.idempotency_key and queued.earlier_tries == job.earlier_tries + 1
-  queued.value == job.value and not is_this_try
 }
 
 // `written` is what the letter says of its passages.

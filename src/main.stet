@@ -14,6 +14,7 @@ import server/mail
 import ./access { Role }
 import ./accounts
 import ./books
+import ./chases
 import ./clearance
 import ./database
 import ./holders
@@ -72,7 +73,7 @@ fn main() {
 
   sender = settings.parsed("MAIL_FROM", smtp.Address.parse, "an email address")
     else fail config.invalid("MAIL_FROM", "it isn't set")
-  request_delay = letters.RequestDelay { wait: settings.duration("REQUEST_DELAY") else 10m }
+  request_delay = chases.RequestDelay { wait: settings.duration("REQUEST_DELAY") else 10m }
   http_config = http.Config { max_body: 1 << 20, staff_role: Int(Role.admin) }
 
   // Check the settings first, since a migration can't be undone.

@@ -40,7 +40,7 @@ fn with_database(migrations: Size, inserts: [Sql], scene: fn()) {
 fn serve_without_tls() {
   token = Keys.get("ADMIN_TOKEN") else panic("it's set")
   sender = smtp.Address.parse("rights@press.example") else panic("it's an address")
-  (relay, delay) = (mail.relay_plain("SMTP"), letters.RequestDelay { wait: 10m })
+  (relay, delay) = (mail.relay_plain("SMTP"), chases.RequestDelay { wait: 10m })
   var opened = db.open_from_settings(db.all_read_committed())
   opened.migrate<database.Migrations>()
   with Db = opened, settings.Given = settings.give(delay) {
