@@ -11,11 +11,8 @@ import server/mail
 import ./chases { Chase, Chases }
 import ./clearance { Holder, Letter }
 import ./ledger { Excerpt }
+import ./tries { Recording }
 import ./wording
-
-// A relay may put a letter off for ever, so after this many tries, which take about half a day,
-// it counts as rejected.
-const max_tries = 24
 
 // A relay that has a letter's last line may take all of a try's time to decide on it.
 const relay_waits = mail.Options { command_timeout: 20s, final_reply_timeout: mail.try_timeout }
@@ -53,9 +50,11 @@ fn until_shutdown(attempt: fn() fails error.Error) {
   )
 }
 
+// Tries the request's next letter, if it's due. A job that returns is finished, so while the
+// request is open this always fails, and the failure tells the queue when to run it again.
 fn send_next(relay: mail.Relay, sender: smtp.Address, job: jobs.Job<Chase>) {
   // A job that was canceled as it ran can't send the next request's letter before its delay is up.
-  claim before send(_, _, _, letter) { letter.request.number == job.value.number }
+  claim before send(_, draft) { draft.letter.request.number == job.value.number }
 
   chase = job.value
   holder = db.snapshot(tx => ledger.holder(edit tx, chase.holder_id))
@@ -64,78 +63,71 @@ fn send_next(relay: mail.Relay, sender: smtp.Address, job: jobs.Job<Chase>) {
   now = Clock.now()
   if letter.request.chaser_due_at() is some(due) and now < due { fail jobs.again_in(due - now) }
 
-  verdict = send(relay, sender, holder, letter, job)
-
-  // The queue also counts the tries that found the relay down. Starting afresh keeps an outage from
-  // using up the later half, which are an hour apart.
-  if verdict is :busy(_) and job.earlier_tries >= max_tries / 2 { fail jobs.again_in(1m) }
-
-  is_out_of_tries = job.earlier_tries >= max_tries - 1
-  if verdict is :give_up(_, _) or (verdict is :retry(_) and is_out_of_tries) {
-    db.transaction(tx => {
-      if chases.is_overtaken(edit tx, job) { return }
-      ledger.change_holder(edit tx, holder.id, stored => stored.bounce(letter))
-    })
-  } else if verdict is :retry(_) | :busy(_) {
-    jobs.require_sent(verdict)
+  match try_letter(relay, write(sender, holder, letter), job) {
+    :may_have_gone => {}
+    :rejected => bounce(job, letter)
+    :put_off(verdict) => fail back_off(verdict)
+    :long_outage => fail jobs.again_in(1m)  // This also starts the count of tries afresh.
   }
 
-  // The next try finds what's due from what is now stored.
+  // The next run finds what's due from what is now stored.
   fail jobs.again_in(0s)
 }
 
-// The letter is recorded just before the line that completes it goes to the relay, and is dropped
-// if its request or its passages have changed by then, or it's been answered. So a crash can lose a
-// letter, but can't repeat one.
-fn send(
-  relay: mail.Relay,
-  sender: smtp.Address,
-  holder: Holder,
-  letter: Letter,
-  job: jobs.Job<Chase>,
-) -> error.Verdict<Text> {
+// Sends the letter, and leaves it on record only if it may have gone.
+fn try_letter(relay: mail.Relay, take draft: Draft, job: jobs.Job<Chase>) -> tries.Outcome {
   // A letter that may have gone is never forgotten, since it would then go again.
   claim before ledger.take_back_letter {
-    last mail.try_send_smtp_if returned outcome and outcome is :retry(_) | :busy(_) | :give_up(_, _)
+    last mail.try_send_smtp_if returned said and said is :retry(_) | :busy(_) | :give_up(_, _)
   }
 
   // One that was recorded, and is known not to have gone, is always taken back.
-  claim if succeeds and result is :retry(_) | :busy(_) | :give_up(_, _) {
-    record_letter never called or ledger.take_back_letter returned _
+  claim if succeeds {
+    last mail.try_send_smtp_if returned said
+      and (said is :done(_) | :outcome_unknown(_)
+        or record_letter never called
+        or ledger.take_back_letter returned _)
   }
 
+  (verdict, recording) = send(relay, draft)
+  outcome = tries.outcome(verdict, recording, job.earlier_tries)
+  if outcome is not :may_have_gone { take_back(job, recording) }
+  outcome
+}
+
+// ## Writing and sending
+
+// A letter that's ready to go. `excerpts` is what it says of its passages.
+data Draft { holder_id: Int, letter: Letter, excerpts: List<Excerpt>, message: smtp.Mail }
+
+fn write(sender: smtp.Address, holder: Holder, take letter: Letter) -> Draft {
   (book, excerpts) = db.snapshot(tx => {
     (ledger.book(edit tx, holder.book_id), excerpts_for(edit tx, letter))
   })
 
   message = wording.write(sender, book.title, holder, letter.request, excerpts)
-  var handed_over_at: Moment? = none, is_recorded = false
+  Draft { holder_id: holder.id, letter, excerpts, message }
+}
+
+// The letter is recorded just before the line that completes it goes to the relay, and is dropped
+// if its request or its passages have changed by then, or it's been answered. So a crash can lose a
+// letter, but can't repeat one.
+fn send(relay: mail.Relay, take draft: Draft) -> (error.Verdict<Text>, Recording) {
+  Draft { holder_id, letter, excerpts, message } = take draft
+  var recording = Recording.not_reached
   verdict = mail.try_send_smtp_if(relay, "", message, relay_waits, confirm: () => {
     claim if succeeds {
-      record_letter(holder.id) returned _ and Holder.hand_over(_, letter) returned _
+      record_letter(holder_id) returned _ and Holder.hand_over(_, letter) returned _
     }
 
     now = Clock.now()
-    handed_over_at = now
-    record_letter(holder.id, letter, excerpts, now)
-    is_recorded = true
+    recording = :failed(now)  // This stands unless the next line returns.
+    record_letter(holder_id, letter, excerpts, now)
+    recording = :saved(now)
     true
   })
 
-  may_have_gone = verdict is :done(_) | :outcome_unknown(_)
-  if handed_over_at is some(at) and not may_have_gone {
-    db.transaction(tx => {
-      ledger.take_back_letter(edit tx, holder.id, at)
-
-      // A later try would have found the letter on record, and gone to sleep until its chaser.
-      if is_recorded and chases.is_overtaken(edit tx, job) { chases.restart(edit tx, job.value) }
-    })
-
-    // We dropped the letter ourselves, so this verdict says nothing of the address.
-    if not is_recorded { jobs.require_sent(verdict) }
-  }
-
-  verdict
+  (verdict, recording)
 }
 
 // `written` is what the letter says of its passages.
@@ -156,4 +148,39 @@ fn record_letter(holder_id: Int, letter: Letter, written: [Excerpt], now: Moment
 
 fn excerpts_for(edit tx: Tx, letter: Letter) -> List<Excerpt> {
   ledger.excerpts(edit tx, letter.request.quotation_ids.keys(), wording.excerpt_size)
+}
+
+// ## A letter that didn't go
+
+fn take_back(job: jobs.Job<Chase>, recording: Recording) {
+  match recording {
+    :not_reached => {}
+    :failed(at) => db.transaction(tx => ledger.take_back_letter(edit tx, job.value.holder_id, at))
+    :saved(at) => db.transaction(tx => {
+      ledger.take_back_letter(edit tx, job.value.holder_id, at)
+      wake_later_try(edit tx, job)
+    })
+  }
+}
+
+// A try that overtook this one would have found the letter on record, and gone to sleep until its
+// chaser. It has to send the letter after all.
+fn wake_later_try(edit tx: Tx, job: jobs.Job<Chase>) {
+  if chases.is_overtaken(edit tx, job) { chases.restart(edit tx, job.value) }
+}
+
+// Makes the request undeliverable. Only the current try may do that, since one that was overtaken
+// may have its verdict, or its count of tries, from before a change of address.
+fn bounce(job: jobs.Job<Chase>, letter: Letter) {
+  db.transaction(tx => {
+    if chases.is_overtaken(edit tx, job) { return }
+    ledger.change_holder(edit tx, job.value.holder_id, stored => stored.bounce(letter))
+  })
+}
+
+// Returns the failure that has the queue log the verdict, count the try, and wait longer for the
+// next. The library only makes that in `require_sent`, so this calls it in order to have it fail.
+fn back_off(verdict: error.Verdict<Text>) -> error.Error {
+  jobs.require_sent(verdict) catch e { return e }
+  panic("a letter that was put off wasn't sent")
 }

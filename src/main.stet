@@ -39,7 +39,7 @@ claim never uses Db.write except [
 
 // Only the code that sends a letter records one, or takes it back.
 claim never uses clearance.Holder.hand_over except [letters.send]
-claim never uses ledger.take_back_letter except [letters.send]
+claim never uses ledger.take_back_letter except [letters.try_letter]
 
 fn add_routes(edit router: http.Router<Text>, relay: mail.Relay, sender: smtp.Address) {
   from relay
