@@ -61,8 +61,10 @@ pub fn Holder.has_refused(self, quotation_id: Int) -> Bool {
   @requests.any(each => each.status is :refused and each.quotation_ids.has(quotation_id))
 }
 
-// Whether one grant covers the edition. A refusal overrides it if it covers what was refused.
-pub fn Holder.has_granted(self, quotation_id: Int) -> Bool {
+// Whether one grant of the quotation covers the edition. A refusal overrides that grant if it
+// covers what was refused. A quotation that isn't cleared is only `uncleared` if it needs
+// permission.
+pub fn Holder.is_cleared(self, quotation_id: Int) -> Bool {
   claim result == any grant in @requests {
     grant.status is :granted
       and grant.quotation_ids.has(quotation_id)
@@ -110,7 +112,7 @@ pub fn Holder.is_insufficient(self, quotation_id: Int) -> Bool {
   claim result
     == (@has_answered_for_edition(quotation_id, :granted)
       and not @has_request(quotation_id, :refused)
-      and not @has_granted(quotation_id))
+      and not @is_cleared(quotation_id))
 
   needed = @rights_needed()
   was_asked_for_enough = @requests.any(each => {
@@ -119,21 +121,21 @@ pub fn Holder.is_insufficient(self, quotation_id: Int) -> Bool {
       and covers(each.rights_asked, needed)
   })
 
-  was_asked_for_enough and not @has_refused(quotation_id) and not @has_granted(quotation_id)
+  was_asked_for_enough and not @has_refused(quotation_id) and not @is_cleared(quotation_id)
 }
 
 // Returns the ids of the quotations that need permission and don't have it.
 pub fn Holder.uncleared(self) -> List<Int> {
   claim every id: Int {
-    result.has(id) == (@is_over_limit() and @quotations.has(id) and not @has_granted(id))
+    result.has(id) == (@is_over_limit() and @quotations.has(id) and not @is_cleared(id))
   }
 
   if not @is_over_limit() { return [] }
-  @quotations.keys().filter(id => not @has_granted(id))
+  @quotations.keys().filter(id => not @is_cleared(id))
 }
 
 pub fn Holder.blocks_press(self) -> Bool {
-  claim result == (@is_over_limit() and any id in @quotations.keys() { not @has_granted(id) })
+  claim result == (@is_over_limit() and any id in @quotations.keys() { not @is_cleared(id) })
 
   // Nothing goes to press over a limit unless the holder has granted it for this edition.
   claim if not result and @is_over_limit() {
@@ -223,7 +225,7 @@ pub fn Holder.has_quotation_waiting(self) -> Bool {
 }
 
 spec fn Holder.is_uncleared(self, id: Int) -> Bool {
-  @is_over_limit() and @quotations.has(id) and not @has_granted(id)
+  @is_over_limit() and @quotations.has(id) and not @is_cleared(id)
 }
 
 // Whether the holder has refused something that's uncleared, or granted too little of it.

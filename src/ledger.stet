@@ -471,7 +471,7 @@ fn require_unasked(holder: Holder, quotation_id: Int) {
   claim succeeds == not holder.was_asked_about(quotation_id)
 
   // No grant that's on record can clear the new passage.
-  claim if succeeds { not holder.has_granted(quotation_id) }
+  claim if succeeds { not holder.is_cleared(quotation_id) }
 
   if holder.was_asked_about(quotation_id) {
     fail error.conflict(

@@ -58,7 +58,7 @@ fn add(edit sheet: csv.Writer, entry: Entry) {
 }
 
 table quotation_status(
-  is_granted: Bool,
+  is_cleared: Bool,
   is_uncleared: Bool,
   is_refused: Bool,
   is_insufficient: Bool,
@@ -78,7 +78,7 @@ fn quotation_entry(holder: Holder, excerpt: Excerpt, is_uncleared: Bool) -> Entr
     entry: :quotation,
     number: id,
     status: quotation_status(
-      holder.has_granted(id),
+      holder.is_cleared(id),
       is_uncleared,
       holder.has_refused(id),
       holder.is_insufficient(id),
