@@ -1,5 +1,7 @@
 // The rules for one rights holder in one book.
 
+part clearance/answers, clearance/letters
+
 import error
 import json { Json }
 import maps
@@ -502,234 +504,7 @@ pub fn Holder.reissue(edit self, number: Int) {
   @requests[at].withdraw()
 }
 
-pub type Outcome = granted | refused
-pub Outcome is Json
-
-spec fn has_outcome(request: Request, outcome: Outcome) -> Bool {
-  if outcome is :granted { request.status is :granted } else { request.status is :refused }
-}
-
-type Note = Text where it.char_count() <= 2_000, "must be at most 2,000 characters"
-type CreditLine = Text where it.char_count() <= 500, "must be at most 500 characters"
-
-// `quotation_ids` are those that the editor takes the request to be about. They're needed
-// unless it has been sent, since until then it can gain quotations at any moment. The rights that
-// it asks for can change too, so a new grant of it has to give its own.
-pub data Answer {
-  outcome: Outcome,
-  fee: Fee? = none,
-  note: Note? = none,
-  rights: Rights? = none,
-  credit_line: CreditLine? = none,
-  quotation_ids: Set<Int>? = none,
-}
-
-pub Answer is Json
-
-// Records the answer to a request. It amends an earlier one with the same outcome, and replaces any
-// other. The request may have been withdrawn, since an answer can cross with that.
-pub fn Holder.answer(edit self, number: Int, answer: Answer, now: Moment) {
-  spec is_repeat =
-    (old @requests).get(number - 1) is some(asked) and has_outcome(asked, answer.outcome)
-
-  // A grant can't reach a quotation or a right that neither a letter nor the editor has named.
-  claim succeeds
-    == ((old @requests).get(number - 1) is some(asked)
-      and (answer.quotation_ids == some(asked.quotation_ids)
-        or (answer.quotation_ids is none and asked.is_sent()))
-      and if answer.outcome is :granted {
-        answer.rights is not none or asked.rights_asked is none or asked.is_sent() or is_repeat
-      } else {
-        answer.fee is none and answer.rights is none and answer.credit_line is none
-      })
-
-  claim if succeeds and not is_repeat {
-    answered = @requests[number - 1]
-    has_outcome(answered, answer.outcome)
-      and (answered.answered_at, answered.fee) == (some(now), answer.fee)
-      and answered.note == answer.note
-      and answered.credit_line == answer.credit_line
-  }
-
-  // What's first granted is what the editor gave, or else what was asked.
-  claim if succeeds and not is_repeat {
-    @requests[number - 1].rights_granted
-      == if answer.outcome is :granted and answer.rights is none {
-        (old @requests)[number - 1].rights_asked
-      } else {
-        answer.rights
-      }
-  }
-
-  // Recording an outcome again changes what the editor gave, and nothing else of the request.
-  claim if succeeds and is_repeat {
-    was = (old @requests)[number - 1]
-    identical(@requests[number - 1], Request {
-      ..was,
-      fee: answer.fee else was.fee,
-      note: answer.note else was.note,
-      rights_granted: answer.rights else was.rights_granted,
-      credit_line: answer.credit_line else was.credit_line,
-    })
-  }
-
-  // So mending a fee, a note or a credit line never lets a book go to press, nor holds one up.
-  claim if is_repeat and answer.rights is none { @blocks_press() == (old self).blocks_press() }
-
-  // No other request is answered by it.
-  claim every at, was in old @requests {
-    at == number - 1
-      or identical(@requests[at], was)
-      or (was.is_pending() and identical(@requests[at], Request { ..was, status: :withdrawn }))
-  }
-
-  // A holder's first answer to any request stops all of their letters.
-  claim if succeeds and not (old @requests)[number - 1].is_answered() { @open_request() is none }
-
-  at = @index_of(number)
-  if answer.outcome is :refused and answer.fee is not none {
-    fail error.bad_request("a refusal has no fee")
-  }
-
-  if answer.outcome is :refused and (answer.rights is not none or answer.credit_line is not none) {
-    fail error.bad_request("a refusal has no rights or credit_line")
-  }
-
-  if answer.quotation_ids is none and not @requests[at].is_sent() {
-    fail error.conflict("the request hasn't been sent, so give its quotation_ids", code: "not_sent")
-  }
-
-  if answer.quotation_ids is some(ids) and ids != @requests[at].quotation_ids {
-    fail error.conflict("quotation_ids must be the request's", code: "other_quotations")
-  }
-
-  status: Status = match answer.outcome {
-    :granted => :granted
-    :refused => :refused
-  }
-
-  if @requests[at].status == status { return amend(edit @requests[at], answer) }
-
-  grants_as_asked = answer.outcome is :granted and answer.rights is none
-  if grants_as_asked and @requests[at].rights_asked is not none and not @requests[at].is_sent() {
-    fail error.conflict("the request hasn't been sent, so give the rights", code: "not_sent")
-  }
-
-  // A later request may ask for what this answer settles, so it mustn't be chased as it stands.
-  if not @requests[at].is_answered() { @requests[@requests.size - 1].withdraw() }
-
-  edit answered = @requests[at]
-  answered.status = status
-  answered.answered_at = now
-  answered.fee = answer.fee
-  answered.note = answer.note
-  answered.rights_granted = if grants_as_asked { answered.rights_asked } else { answer.rights }
-  answered.credit_line = answer.credit_line
-}
-
-fn amend(edit answered: Request, answer: Answer) {
-  answered.fee = answer.fee else answered.fee
-  answered.note = answer.note else answered.note
-  answered.rights_granted = answer.rights else answered.rights_granted
-  answered.credit_line = answer.credit_line else answered.credit_line
-}
-
-// ## Letters
-
-// What a letter is written from.
-pub data Letter { email: Text, author: Text?, request: Request }
-
-spec fn Holder.is_well_spaced(self) -> Bool {
-  every each in @requests { each.is_well_spaced() }
-}
-
 pub fn Holder.open_request(self) -> read Request? {
   last = try @requests.last()
   if last.status is :open { last } else { none }
-}
-
-pub fn Holder.next_letter(self) -> Letter? {
-  Letter { email: @terms.email, author: @edition?.author, request: try @open_request() }
-}
-
-// Returns when the next letter fell due, if that's more than an hour ago.
-pub fn Holder.letter_overdue_since(self, now: Moment) -> Moment? {
-  // A late letter always shows, with the time that it fell due, and no other letter does.
-  claim every due: Moment {
-    (result == some(due))
-      == (@requests.last() is some(last)
-        and last.status is :open
-        and (if last.is_sent() {
-          last.chaser_due_at() == some(due)
-        } else {
-          last.delay_ends_at == due
-        })
-        and now - due > 1h)
-  }
-
-  // Nobody is warned about a chaser that isn't yet allowed to go.
-  claim if result is not none { @requests.last() is some(last) and last.is_letter_due(now) }
-
-  open = try @open_request()
-  due = open.chaser_due_at() else open.delay_ends_at
-  if now - due > 1h { due } else { none }
-}
-
-// Records that the letter is going, or fails if it mustn't go.
-pub fn Holder.hand_over(edit self, letter: Letter, now: Moment) {
-  claim succeeds
-    == ((old @requests).last() == some(letter.request)
-      and letter.request.status is :open
-      and letter.email == @terms.email
-      and letter.author == @edition?.author
-      and letter.request.is_letter_due(now))
-  claim if succeeds {
-    @requests.last()?.sent_at == some(letter.request.sent_at + [now])
-  }
-
-  claim if succeeds { @open_request() is not none and @terms == old @terms }
-
-  claim if (old self).is_well_spaced() { @is_well_spaced() }
-
-  if @next_letter() != some(letter) { fail error.conflict("the letter is out of date") }
-  @requests[@requests.size - 1].add_letter(now)
-}
-
-// Undoes `hand_over`, for a letter that the relay didn't take.
-fn Holder.take_back(edit self, handed_over_at: Moment) {
-  // The letter is never left on record, whatever has become of its request.
-  claim every at, was in old @requests {
-    if was.sent_at.last() == some(handed_over_at) {
-      was.sent_at == @requests[at].sent_at + [handed_over_at]
-    }
-  }
-
-  // Nothing else changes.
-  claim identical(self, Holder { ..old self, requests: @requests })
-  claim @requests.size == (old @requests).size
-  claim every at, was in old @requests {
-    identical(@requests[at], Request { ..was, sent_at: @requests[at].sent_at })
-      and (was.sent_at.last() == some(handed_over_at) or @requests[at].sent_at == was.sent_at)
-  }
-
-  claim if (old self).is_well_spaced() { @is_well_spaced() }
-
-  for edit each in @requests {
-    if each.sent_at.last() == some(handed_over_at) { _ = each.sent_at.pop() }
-  }
-}
-
-// Stops the letters after one is rejected, unless it was already out of date.
-pub fn Holder.bounce(edit self, letter: Letter) {
-  claim if (old self).next_letter() == some(letter) {
-    @requests.last() == some(Request { ..letter.request, status: :undeliverable })
-      and @terms == old @terms
-  } else {
-    identical(self, old self)
-  }
-
-  // Nobody becomes undeliverable by what the relay said of another address.
-  claim if letter.email != (old @terms).email { identical(self, old self) }
-
-  if @next_letter() == some(letter) { @requests[@requests.size - 1].status = :undeliverable }
 }
