@@ -87,49 +87,60 @@ pub fn Holder.answer(edit self, number: Int, answer: Answer, now: Moment) {
   claim if succeeds and not (old @requests)[number - 1].is_answered() { @open_request() is none }
 
   at = @index_of(number)
-  if answer.outcome is :refused and answer.fee is not none {
-    fail error.bad_request("a refusal has no fee")
-  }
-
-  if answer.outcome is :refused and (answer.rights is not none or answer.credit_line is not none) {
-    fail error.bad_request("a refusal has no rights or credit_line")
-  }
-
-  if answer.quotation_ids is none and not @requests[at].is_sent() {
-    fail error.conflict("the request hasn't been sent, so give its quotation_ids", code: "not_sent")
-  }
-
-  if answer.quotation_ids is some(ids) and ids != @requests[at].quotation_ids {
-    fail error.conflict("quotation_ids must be the request's", code: "other_quotations")
-  }
-
-  status: Status = match answer.outcome {
-    :granted => :granted
-    :refused => :refused
-  }
-
-  if @requests[at].status == status { return amend(edit @requests[at], answer) }
-
-  grants_as_asked = answer.outcome is :granted and answer.rights is none
-  if grants_as_asked and @requests[at].rights_asked is not none and not @requests[at].is_sent() {
-    fail error.conflict("the request hasn't been sent, so give the rights", code: "not_sent")
-  }
+  answer.require_fit_for(@requests[at])
+  if answer.repeats(@requests[at]) { return answer.amend(edit @requests[at]) }
 
   // A later request may ask for what this answer settles, so it mustn't be chased as it stands.
   if not @requests[at].is_answered() { @requests[@requests.size - 1].withdraw() }
-
-  edit answered = @requests[at]
-  answered.status = status
-  answered.answered_at = now
-  answered.fee = answer.fee
-  answered.note = answer.note
-  answered.rights_granted = if grants_as_asked { answered.rights_asked } else { answer.rights }
-  answered.credit_line = answer.credit_line
+  answer.record_afresh(edit @requests[at], now)
 }
 
-fn amend(edit answered: Request, answer: Answer) {
-  answered.fee = answer.fee else answered.fee
-  answered.note = answer.note else answered.note
-  answered.rights_granted = answer.rights else answered.rights_granted
-  answered.credit_line = answer.credit_line else answered.credit_line
+fn Answer.status(self) -> Status {
+  match @outcome {
+    :granted => :granted
+    :refused => :refused
+  }
+}
+
+fn Answer.repeats(self, asked: Request) -> Bool { asked.status == @status() }
+
+fn Answer.is_grant_without_rights(self) -> Bool { @outcome is :granted and @rights is none }
+
+// An answer with several faults is refused for the first of these.
+fn Answer.require_fit_for(self, asked: Request) {
+  if @outcome is :refused and @fee is not none { fail error.bad_request("a refusal has no fee") }
+  if @outcome is :refused and (@rights is not none or @credit_line is not none) {
+    fail error.bad_request("a refusal has no rights or credit_line")
+  }
+
+  if @quotation_ids is none and not asked.is_sent() {
+    fail error.conflict("the request hasn't been sent, so give its quotation_ids", code: "not_sent")
+  }
+
+  if @quotation_ids is some(ids) and ids != asked.quotation_ids {
+    fail error.conflict("quotation_ids must be the request's", code: "other_quotations")
+  }
+
+  grants_as_asked = @is_grant_without_rights() and not @repeats(asked)
+  if grants_as_asked and asked.rights_asked is not none and not asked.is_sent() {
+    fail error.conflict("the request hasn't been sent, so give the rights", code: "not_sent")
+  }
+}
+
+// Keeps the earlier answer's date, and whatever this one leaves out.
+fn Answer.amend(self, edit answered: Request) {
+  answered.fee = @fee else answered.fee
+  answered.note = @note else answered.note
+  answered.rights_granted = @rights else answered.rights_granted
+  answered.credit_line = @credit_line else answered.credit_line
+}
+
+// Keeps nothing of any earlier answer.
+fn Answer.record_afresh(self, edit asked: Request, now: Moment) {
+  asked.status = @status()
+  asked.answered_at = now
+  asked.fee = @fee
+  asked.note = @note
+  asked.rights_granted = if @is_grant_without_rights() { asked.rights_asked } else { @rights }
+  asked.credit_line = @credit_line
 }
