@@ -9,6 +9,7 @@ import maps
 import smtp
 import sql { Row }
 import unicode
+import ./passages { Extent }
 import ./request { Fee, Request, Status }
 import ./rights { Edition, Rights, covers }
 
@@ -19,10 +20,6 @@ type Email = Text where smtp.Address.parse_international(it) is not none, "must 
 pub data Terms { name: Name, email: Email, word_limit: Size, line_limit: Size? = none }
 pub Terms is Json
 pub Terms is Row
-
-// A quotation's size. Prose has no lines.
-pub data Extent { words: Size, lines: Size }
-pub Extent is Row
 
 // `edition` is their book's. Requests are in order of number, and only the last can be pending.
 pub data Holder {

@@ -7,7 +7,8 @@ import server/owned
 import server/verbs { Verbs }
 import ./access { Editor }
 import ./clearance { Answer, Holder, Standing, Terms }
-import ./ledger { Passage, Quotation }
+import ./ledger { Quotation }
+import ./passages { Passage }
 import ./request { Request }
 
 pub fn add_routes(edit router: http.Router<Text>) {

@@ -9,9 +9,10 @@ import server/db { Page, PageRequest, Tx }
 import server/row
 import server/tables
 import ./chases
-import ./clearance { Extent, Holder, Terms }
+import ./clearance { Holder, Terms }
 import ./counting
 import ./names
+import ./passages { Excerpt, Extent, Form, Passage }
 import ./press { Press }
 import ./request { Request }
 import ./rights { Edition }
@@ -337,26 +338,6 @@ fn save_holder(edit tx: Tx, before: Holder, after: Holder) {
 
 // ## Quotations
 
-pub type Form = prose | verse
-pub Form is Json
-pub Form is Row
-
-type Source = Text where it.char_count() <= 500 and not it.is_blank(), "must be 1 to 500 characters"
-type Quoted = Text where it.size <= 200_000 and not it.is_blank(), "must be 1 to 200,000 bytes"
-
-pub data Passage { source: Source, form: Form, text: Quoted }
-pub Passage is Json
-pub Passage is Row
-
-pub fn Passage.measure(self) -> Extent {
-  lines = match @form {
-    :prose => 0
-    :verse => counting.lines(@text)
-  }
-
-  Extent { words: counting.words(@text), lines }
-}
-
 pub data Quotation { id: Int, source: Text, form: Form, text: Text, words: Int, lines: Int }
 pub Quotation is Json
 pub Quotation is Row
@@ -508,23 +489,6 @@ pub fn remove_quotation(edit tx: Tx, id: Int) {
 pub fn quotations(edit tx: Tx, holder_id: Int, wanted: PageRequest) -> Page<Quotation> {
   _ = error.found(tx.find<HolderRow>(Holders.rows(), holder_id))
   tx.page<Quotation>(Quotations.rows().where("holder_id = {holder_id}"), "id", wanted)
-}
-
-// A quotation with only the start of its text.
-pub data Excerpt {
-  id: Int,
-  source: Text,
-  form: Form,
-  words: Int,
-  lines: Int,
-  opening: Text,
-  has_more: Bool,
-}
-
-pub Excerpt is Row
-
-pub fn Excerpt.shown(self) -> Text {
-  if @has_more { "{@opening} […]" } else { @opening }
 }
 
 // Returns those of the quotations that still exist, with up to `size` characters of each.

@@ -10,7 +10,8 @@ import server/jobs_sql { Queue }
 import server/mail
 import ./chases { Chase, Chases }
 import ./clearance { Holder, Letter }
-import ./ledger { Excerpt }
+import ./ledger
+import ./passages { Excerpt }
 import ./tries { Recording }
 import ./wording
 

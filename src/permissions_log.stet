@@ -4,7 +4,7 @@
 import csv
 import time { Date }
 import ./clearance { Holder }
-import ./ledger { Excerpt, Form }
+import ./passages { Excerpt, Form }
 import ./request { Fee, Request }
 
 // Enough of a passage to find it in the manuscript.

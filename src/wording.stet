@@ -3,7 +3,7 @@
 import smtp
 import time
 import ./clearance { Holder }
-import ./ledger { Excerpt }
+import ./passages { Excerpt }
 import ./request { Request }
 
 // A letter has this many characters of each passage, so that it stays small enough to deliver.
