@@ -7,7 +7,7 @@ import server/owned
 import server/verbs { Verbs }
 import ./access { Editor }
 import ./clearance { Answer, Holder, Standing, Terms }
-import ./ledger { Quotation }
+import ./ledger { ListedQuotation }
 import ./passages { Passage }
 import ./request { Request }
 
@@ -83,8 +83,8 @@ fn list_quotations(
   edit tx: Tx,
   id: Int,
   paging: owned.Wanted<100>,
-) -> Page<Quotation> {
-  ledger.quotations(edit tx, id, paging.page())
+) -> Page<ListedQuotation> {
+  ledger.list_quotations(edit tx, id, paging.page())
 }
 
 fn remove_quotation(_: Editor, edit tx: Tx, id: Int) { ledger.remove_quotation(edit tx, id) }

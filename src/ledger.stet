@@ -336,11 +336,48 @@ fn save_holder(edit tx: Tx, before: Holder, after: Holder) {
   }
 }
 
-// ## Quotations
+// ## Showing quotations
 
-pub data Quotation { id: Int, source: Text, form: Form, text: Text, words: Int, lines: Int }
-pub Quotation is Json
-pub Quotation is Row
+// A quotation as a list has it, with all its fields side by side.
+pub data ListedQuotation { id: Int, source: Text, form: Form, text: Text, words: Int, lines: Int }
+pub ListedQuotation is Json
+pub ListedQuotation is Row
+
+pub fn list_quotations(edit tx: Tx, holder_id: Int, wanted: PageRequest) -> Page<ListedQuotation> {
+  _ = error.found(tx.find<HolderRow>(Holders.rows(), holder_id))
+  tx.page<ListedQuotation>(Quotations.rows().where("holder_id = {holder_id}"), "id", wanted)
+}
+
+// Returns those of the quotations that still exist, with up to `size` characters of each.
+pub fn excerpts(edit tx: Tx, ids: [Int], size: Int) -> List<Excerpt> {
+  tx.all<Excerpt>("""
+    select id, source, form, words, lines,
+      left(text, {size}::int) as opening,
+      octet_length(text) > octet_length(left(text, {size}::int)) as has_more
+    from {Quotations.rows()} where id = any({ids}) order by id
+    """)
+}
+
+// ## Changing quotations
+
+// A quotation as a correction needs it, with what an editor gives apart from what we count.
+data QuotationRow is Row { id: Int, passage: Passage, extent: Extent }
+
+spec fn QuotationRow.reads_as(self, other: QuotationRow) -> Bool {
+  @passage.text == other.passage.text and @passage.form == other.passage.form
+}
+
+fn quotation_row(edit tx: Tx, id: Int) -> QuotationRow {
+  error.found(tx.find<QuotationRow>(Quotations.rows(), id))
+}
+
+fn save_quotation(edit tx: Tx, before: QuotationRow, after: QuotationRow) {
+  tx.save(Quotations.rows(), before, after)
+}
+
+fn holder_id_of(edit tx: Tx, quotation_id: Int) -> Int {
+  error.found(tx.one<Int>("select holder_id from {Quotations.rows()} where id = {quotation_id}"))
+}
 
 // Returns the new quotation's id.
 pub fn add_quotation(edit tx: Tx, holder_id: Int, passage: Passage, extent: Extent) -> Int {
@@ -376,12 +413,6 @@ pub fn add_quotation(edit tx: Tx, holder_id: Int, passage: Passage, extent: Exte
   id
 }
 
-data QuotationRow is Row { id: Int, passage: Passage, extent: Extent }
-
-spec fn QuotationRow.reads_as(self, other: QuotationRow) -> Bool {
-  @passage.text == other.passage.text and @passage.form == other.passage.form
-}
-
 // Returns its size as it now reads. Fails with 409 for a new text or form, once its holder has been
 // asked about it.
 pub fn correct_quotation(
@@ -390,7 +421,7 @@ pub fn correct_quotation(
   correct: pure fn(Passage) -> Passage fails error.Error,
 ) -> Extent {
   // It's read under the book's lock, so no letter, answer or other correction can land meanwhile.
-  claim before quotation(_, read_id) {
+  claim before quotation_row(_, read_id) {
     read_id == id and last holder_id_of(_, id) returned owner and lock_book_of(_, owner) returned _
   }
 
@@ -400,7 +431,7 @@ pub fn correct_quotation(
 
   // A passage is never saved with the counts of another.
   claim before save_quotation(_, was, saved) {
-    last quotation returned found
+    last quotation_row returned found
       and found == was
       and if was.reads_as(saved) {
         saved.extent == was.extent
@@ -435,7 +466,7 @@ pub fn correct_quotation(
 
   holder_id = holder_id_of(edit tx, id)
   _ = lock_book_of(edit tx, holder_id)
-  was = quotation(edit tx, id)
+  was = quotation_row(edit tx, id)
   passage = correct(was.passage)
   is_reworded = passage.text != was.passage.text or passage.form != was.passage.form
   extent = if is_reworded { passage.measure() } else { was.extent }
@@ -462,18 +493,6 @@ fn require_unasked(holder: Holder, quotation_id: Int) {
   }
 }
 
-fn quotation(edit tx: Tx, id: Int) -> QuotationRow {
-  error.found(tx.find<QuotationRow>(Quotations.rows(), id))
-}
-
-fn save_quotation(edit tx: Tx, before: QuotationRow, after: QuotationRow) {
-  tx.save(Quotations.rows(), before, after)
-}
-
-fn holder_id_of(edit tx: Tx, quotation_id: Int) -> Int {
-  error.found(tx.one<Int>("select holder_id from {Quotations.rows()} where id = {quotation_id}"))
-}
-
 pub fn remove_quotation(edit tx: Tx, id: Int) {
   claim before Tx.must_change { lock_book_of returned _ }
   claim if succeeds {
@@ -484,19 +503,4 @@ pub fn remove_quotation(edit tx: Tx, id: Int) {
   _ = lock_book_of(edit tx, holder_id)
   tx.must_change("delete from {Quotations.rows()} where id = {id}")
   change_holder(edit tx, holder_id, _ => {})  // This settles their requests.
-}
-
-pub fn quotations(edit tx: Tx, holder_id: Int, wanted: PageRequest) -> Page<Quotation> {
-  _ = error.found(tx.find<HolderRow>(Holders.rows(), holder_id))
-  tx.page<Quotation>(Quotations.rows().where("holder_id = {holder_id}"), "id", wanted)
-}
-
-// Returns those of the quotations that still exist, with up to `size` characters of each.
-pub fn excerpts(edit tx: Tx, ids: [Int], size: Int) -> List<Excerpt> {
-  tx.all<Excerpt>("""
-    select id, source, form, words, lines,
-      left(text, {size}::int) as opening,
-      octet_length(text) > octet_length(left(text, {size}::int)) as has_more
-    from {Quotations.rows()} where id = any({ids}) order by id
-    """)
 }
