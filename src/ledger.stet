@@ -9,7 +9,7 @@ import server/db { Page, PageRequest, Tx }
 import server/row
 import server/tables
 import ./chases
-import ./clearance { Holder, Terms }
+import ./clearance { Cause, Holder, Terms }
 import ./counting
 import ./names
 import ./passages { Excerpt, Extent, Form, Passage }
@@ -102,10 +102,7 @@ pub fn set_edition(edit tx: Tx, id: Int, edition: Edition) {
       changed.press_date is none or not saved.blocks_press()
     }
 
-    settled = apply_and_save(edit tx, stored, _ => {}, unsent: none)
-
-    // If there were no room for the next request, the answer to this one would be refused.
-    if settled.has_quotation_waiting() { require_room_for_request(settled) }
+    settled = apply_and_save(edit tx, stored, _ => {}, unsent: none, cause: :new_edition)
     changed = changed.after_change_to(settled)
   }
 
@@ -245,7 +242,7 @@ fn load_holders(edit tx: Tx, wanted: sql.Writable<Holders, sql.Everyone>) -> Lis
 
 // `change` may edit the holder's terms and requests, but not their quotations.
 pub fn change_holder(edit tx: Tx, id: Int, change: pure fn(edit Holder) fails error.Error) {
-  update_holder(edit tx, id, change, unsent: none)
+  update_holder(edit tx, id, change)
 }
 
 // Forgets a letter that was recorded at that time, but that the relay didn't take.
@@ -257,7 +254,8 @@ fn update_holder(
   edit tx: Tx,
   id: Int,
   change: pure fn(edit Holder) fails error.Error,
-  unsent: Moment?,
+  unsent: Moment? = none,
+  cause: Cause = :other,
 ) {
   // The holder is read under the book's lock, so no answer can land between that and the save.
   claim before holder { lock_book_of(_, id) returned _ }
@@ -278,7 +276,7 @@ fn update_holder(
   }
 
   locked = lock_book_of(edit tx, id)
-  after = apply_and_save(edit tx, holder(edit tx, id), change, unsent)
+  after = apply_and_save(edit tx, holder(edit tx, id), change, unsent, cause)
   save_press(edit tx, locked, locked.press.after_change_to(after))
 }
 
@@ -288,6 +286,7 @@ fn apply_and_save(
   before: Holder,
   change: pure fn(edit Holder) fails error.Error,
   unsent: Moment?,
+  cause: Cause,
 ) -> Holder {
   // What's saved is what the rules gave, so their claims hold of it.
   claim if succeeds {
@@ -299,22 +298,16 @@ fn apply_and_save(
   }
 
   // No change of any kind makes a holder too large to load again.
-  claim before save_holder(_, was, saved) { saved.requests.size <= max(was.requests.size, 100) }
+  claim before save_holder(_, was, saved) {
+    saved.requests.size <= max(was.requests.size, clearance.promised_requests())
+  }
 
   var after = copy before
   after.apply(change, unsent, chases.end_of_delay())
-  if after.requests.size > before.requests.size { require_room_for_request(before) }
+  clearance.require_within_request_limit(before, after, cause)
   save_holder(edit tx, before, after)
   chases.update(edit tx, before, after)
   after
-}
-
-fn require_room_for_request(holder: Holder) {
-  claim succeeds == (holder.requests.size < 100)
-
-  if not holder.has_room_for_request() {
-    fail error.conflict("the holder has too many requests", code: "quota")
-  }
 }
 
 fn save_holder(edit tx: Tx, before: Holder, after: Holder) {
@@ -407,9 +400,7 @@ pub fn add_quotation(edit tx: Tx, holder_id: Int, passage: Passage, extent: Exte
     returning id
     """))
 
-  // The quotation may have to wait for the next request. If there were no room for that, the answer
-  // to this one would be refused.
-  change_holder(edit tx, holder_id, holder => require_room_for_request(holder))
+  update_holder(edit tx, holder_id, _ => {}, cause: :new_quotation)
   id
 }
 

@@ -52,7 +52,7 @@ pub fn Holder.apply(
   // Nobody at a new address waits on letters that went elsewhere, unless they're out of requests.
   claim if succeeds
       and not unicode.equals_no_case(@terms.email, (old @terms).email)
-      and (old @requests).size < 100
+      and (old @requests).size < promised_requests()
       and @requests.last() is some(last)
       and last.is_pending() {
     last.status is :open and not last.is_sent()

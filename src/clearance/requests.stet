@@ -2,11 +2,6 @@
 
 part of clearance
 
-// A quota, which keeps a holder small enough to load at once.
-const max_requests = 100
-
-pub fn Holder.has_room_for_request(self) -> Bool { @requests.size < max_requests }
-
 pub fn Holder.open_request(self) -> read Request? {
   last = try @requests.last()
   if last.status is :open { last } else { none }
@@ -28,17 +23,6 @@ pub fn Holder.was_asked_about(self, quotation_id: Int) -> Bool {
   @requests.any(each => {
     (each.is_sent() or each.is_answered()) and each.quotation_ids.has(quotation_id)
   })
-}
-
-// Whether a quotation needs a request after the pending one, which doesn't list it.
-pub fn Holder.has_quotation_waiting(self) -> Bool {
-  claim result
-    == (@requests.last() is some(last)
-      and last.is_pending()
-      and any id, _ in @quotations { @is_uncleared(id) and not last.quotation_ids.has(id) })
-
-  last = @requests.last() else return false
-  last.is_pending() and @uncleared().any(id => not last.quotation_ids.has(id))
 }
 
 // Whether there's reason to go on with a request: it lists something that needs permission, it asks
@@ -163,7 +147,7 @@ pub fn Holder.set_terms(edit self, terms: Terms) {
   claim every at, was in old @requests {
     is_readdressed = at == @requests.size - 1 and terms.email != (old @terms).email
     is_replaced = was.is_sent()
-      and @requests.size < 100
+      and @requests.size < promised_requests()
       and not unicode.equals_no_case(terms.email, (old @terms).email)
     status: Status = if is_replaced { :withdrawn } else { :open }
     identical(
