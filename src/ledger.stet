@@ -1,5 +1,10 @@
 // The stored books. Their tables are private to this module, and every change to a book begins by
 // locking its row, so that changes take turns.
+//
+// Some checks come after the write that they guard. That's safe, since a check refuses by failing,
+// which rolls the whole transaction back. So never catch one of these failures inside it. The order
+// lets one read serve both a check and the settling that follows, and a text that can't be stored
+// gets its 400 before any 409.
 
 import error
 import json { Json }
@@ -184,8 +189,9 @@ pub fn add_holder(edit tx: Tx, book_id: Int, terms: Terms) -> Int {
   id
 }
 
-// Two spellings of a name would split a holder's total. The caller has locked the book. No key is
-// stored, so a name from an older build is compared by today's rule.
+// Two spellings of a name would split a holder's total. The caller has locked the book and written
+// the name, which a failure rolls back. No key is stored, so a name from an older build is compared
+// by today's rule.
 fn require_own_name(edit tx: Tx, named: HolderRow) {
   claim if succeeds {
     last other_names(_, named) returned others
@@ -240,31 +246,63 @@ fn load_holders(edit tx: Tx, wanted: sql.Writable<Holders, sql.Everyone>) -> Lis
   holders.values()
 }
 
+// ## Changing a holder
+
+// A holder and their book, as they were read under its lock.
+data Locked { book: Book, holder: Holder }
+
+fn lock_holder(edit tx: Tx, id: Int) -> Locked {
+  // The holder is read under the book's lock, so no answer can land between that and the save.
+  claim before holder { lock_book_of(_, id) returned _ }
+  claim if succeeds {
+    last lock_book_of returned book
+      and last holder(_, id) returned found
+      and identical(result, Locked { book, holder: found })
+  }
+
+  book = lock_book_of(edit tx, id)
+  Locked { book, holder: holder(edit tx, id) }
+}
+
+// Each caller of `update_holder` claims this of what it passes.
+spec fn Locked.is_latest_of(self, holder_id: Int) -> Bool {
+  last lock_holder(_, holder_id) returned found and identical(found, self)
+}
+
 // `change` may edit the holder's terms and requests, but not their quotations.
 pub fn change_holder(edit tx: Tx, id: Int, change: pure fn(edit Holder) fails error.Error) {
-  update_holder(edit tx, id, change)
+  claim before update_holder(_, locked) { locked.is_latest_of(id) }
+
+  update_holder(edit tx, lock_holder(edit tx, id), change)
 }
 
 // Forgets a letter that was recorded at that time, but that the relay didn't take.
 pub fn take_back_letter(edit tx: Tx, id: Int, handed_over_at: Moment) {
-  update_holder(edit tx, id, _ => {}, unsent: handed_over_at)
+  claim before update_holder(_, locked) { locked.is_latest_of(id) }
+
+  update_holder(edit tx, lock_holder(edit tx, id), _ => {}, unsent: handed_over_at)
+}
+
+// Brings the holder's requests and the press date into line with their quotations.
+fn settle_holder(edit tx: Tx, locked: Locked, cause: Cause = :other) {
+  update_holder(edit tx, locked, _ => {}, cause: cause)
+}
+
+// Whether the calls so far have read a holder, and then put them through the rules.
+spec fn is_read_and_settled() -> Bool {
+  lock_holder returned _ and after lock_holder returned _ { update_holder returned _ }
 }
 
 fn update_holder(
   edit tx: Tx,
-  id: Int,
+  locked: Locked,
   change: pure fn(edit Holder) fails error.Error,
   unsent: Moment? = none,
   cause: Cause = :other,
 ) {
-  // The holder is read under the book's lock, so no answer can land between that and the save.
-  claim before holder { lock_book_of(_, id) returned _ }
-
   claim if succeeds { save_holder returned _ }
   claim before save_press(_, _, changed) {
-    last lock_book_of returned found
-      and last save_holder(_, _, saved) returned _
-      and changed == found.press.after_change_to(saved)
+    last save_holder(_, _, saved) returned _ and changed == locked.book.press.after_change_to(saved)
   }
 
   // A holder who blocks the press date is never saved without lifting it.
@@ -275,9 +313,8 @@ fn update_holder(
     }
   }
 
-  locked = lock_book_of(edit tx, id)
-  after = apply_and_save(edit tx, holder(edit tx, id), change, unsent, cause)
-  save_press(edit tx, locked, locked.press.after_change_to(after))
+  after = apply_and_save(edit tx, locked.holder, change, unsent, cause)
+  save_press(edit tx, locked.book, locked.book.press.after_change_to(after))
 }
 
 // The caller has locked the book, and has to lift its press date if the result blocks that.
@@ -380,8 +417,9 @@ pub fn add_quotation(edit tx: Tx, holder_id: Int, passage: Passage, extent: Exte
     == if passage.form is :verse { counting.lines(passage.text) } else { 0 }
 
   claim before Tx.execute_one { lock_book_of(_, holder_id) returned _ }
+  claim before update_holder(_, locked) { locked.is_latest_of(holder_id) }
   claim if succeeds {
-    after Tx.execute_one returned _ { update_holder(_, holder_id) returned _ }
+    after Tx.execute_one returned _ { is_read_and_settled() }
   }
 
   book = lock_book_of(edit tx, holder_id)
@@ -400,7 +438,7 @@ pub fn add_quotation(edit tx: Tx, holder_id: Int, passage: Passage, extent: Exte
     returning id
     """))
 
-  update_holder(edit tx, holder_id, _ => {}, cause: :new_quotation)
+  settle_holder(edit tx, lock_holder(edit tx, holder_id), :new_quotation)
   id
 }
 
@@ -441,13 +479,11 @@ pub fn correct_quotation(
 
   // Any other correction then settles its holder, and is of a passage that they haven't seen.
   claim if succeeds {
-    after save_quotation(_, was, saved) returned _ {
-      was.reads_as(saved) or update_holder returned _
-    }
+    after save_quotation(_, was, saved) returned _ { was.reads_as(saved) or is_read_and_settled() }
   }
 
   claim before update_holder(_, settled) {
-    last holder_id_of(_, id) returned owner and owner == settled
+    last holder_id_of(_, id) returned owner and settled.is_latest_of(owner)
   }
 
   claim if succeeds {
@@ -463,7 +499,9 @@ pub fn correct_quotation(
   extent = if is_reworded { passage.measure() } else { was.extent }
   save_quotation(edit tx, was, QuotationRow { id, passage, extent })
   if is_reworded {
-    change_holder(edit tx, holder_id, holder => require_unasked(holder, id))
+    locked = lock_holder(edit tx, holder_id)
+    require_unasked(locked.holder, id)  // If this fails, the correction is rolled back.
+    settle_holder(edit tx, locked)
   }
 
   extent
@@ -486,12 +524,16 @@ fn require_unasked(holder: Holder, quotation_id: Int) {
 
 pub fn remove_quotation(edit tx: Tx, id: Int) {
   claim before Tx.must_change { lock_book_of returned _ }
+  claim before update_holder(_, settled) {
+    last holder_id_of(_, id) returned owner and settled.is_latest_of(owner)
+  }
+
   claim if succeeds {
-    after Tx.must_change returned _ { update_holder returned _ }
+    after Tx.must_change returned _ { is_read_and_settled() }
   }
 
   holder_id = holder_id_of(edit tx, id)
   _ = lock_book_of(edit tx, holder_id)
   tx.must_change("delete from {Quotations.rows()} where id = {id}")
-  change_holder(edit tx, holder_id, _ => {})  // This settles their requests.
+  settle_holder(edit tx, lock_holder(edit tx, holder_id))
 }

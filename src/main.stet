@@ -31,7 +31,8 @@ claim never uses Db.write except [
   ledger.set_press_date,
   ledger.clear_press_date,
   ledger.add_holder,
-  ledger.update_holder,
+  ledger.change_holder,
+  ledger.take_back_letter,
   ledger.add_quotation,
   ledger.correct_quotation,
   ledger.remove_quotation,
