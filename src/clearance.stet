@@ -1,8 +1,8 @@
 // The rules for one rights holder in one book. This file says who is cleared. Its parts have their
-// requests, answers and letters, and the path that every change takes.
+// requests, answers, letters and address, and the path that every change takes.
 
-part clearance/answers, clearance/changes, clearance/letters
-part clearance/request_limit, clearance/requests
+part clearance/addresses, clearance/answers, clearance/changes
+part clearance/letters, clearance/request_limit, clearance/requests
 
 import error
 import json { Json }

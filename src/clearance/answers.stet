@@ -144,3 +144,32 @@ fn Answer.record_afresh(self, edit asked: Request, now: Moment) {
   asked.rights_granted = if @is_grant_without_rights() { asked.rights_asked } else { @rights }
   asked.credit_line = @credit_line
 }
+
+// ## What `Holder.apply` claims of answers
+
+// An answered request stays answered, and gets no more letters.
+spec fn answered_requests_get_no_letters(before: Holder, after: Holder) -> Bool {
+  every at, was in before.requests {
+    if was.is_answered() {
+      after.requests.get(at) is some(kept)
+        and kept.is_answered()
+        and was.sent_at.starts_with(kept.sent_at)
+    }
+  }
+}
+
+// No change moves the date of an answer, unless it changes the outcome.
+spec fn answers_keep_their_dates(before: Holder, after: Holder) -> Bool {
+  every at, was in before.requests {
+    after.requests.get(at) is some(kept)
+      and (kept.status != was.status or kept.answered_at == was.answered_at)
+  }
+}
+
+// Nobody is asked again about a quotation, if they've answered for enough to cover the edition.
+spec fn Holder.asks_for_nothing_answered(self) -> Bool {
+  last = @requests.last() else return true
+  not last.is_pending() or last.is_sent() or every id in last.quotation_ids {
+    not @has_answered_for_edition(id, :granted) and not @has_answered_for_edition(id, :refused)
+  }
+}

@@ -5,10 +5,6 @@ part of clearance
 // What a letter is written from.
 pub data Letter { email: Text, author: Text?, request: Request }
 
-spec fn Holder.is_well_spaced(self) -> Bool {
-  every each in @requests { each.is_well_spaced() }
-}
-
 pub fn Holder.next_letter(self) -> Letter? {
   Letter { email: @terms.email, author: @edition?.author, request: try @open_request() }
 }
@@ -93,4 +89,29 @@ pub fn Holder.bounce(edit self, letter: Letter) {
   claim if letter.email != (old @terms).email { identical(self, old self) }
 
   if @next_letter() == some(letter) { @requests[@requests.size - 1].status = :undeliverable }
+}
+
+// ## What `Holder.apply` claims of letters
+
+spec fn Holder.is_well_spaced(self) -> Bool {
+  every each in @requests { each.is_well_spaced() }
+}
+
+// A request keeps its letters, so its gaps never start again. It can only lose one that's unsent.
+spec fn letters_are_kept(before: Holder, after: Holder, unsent: Moment?) -> Bool {
+  every at, was in before.requests {
+    after.requests.get(at) is some(kept)
+      and (kept.sent_at.starts_with(was.sent_at)
+        or (unsent is some(time) and was.sent_at == kept.sent_at + [time]))
+  }
+}
+
+// A request's delay starts when it opens or is reopened, and nothing else moves it.
+spec fn delays_start_on_opening(before: Holder, after: Holder, delay_ends_at: Moment) -> Bool {
+  every at, each in after.requests {
+    each.delay_ends_at == match before.requests.get(at) {
+      some(was) if was.status is :open or each.status is not :open => was.delay_ends_at
+      else => delay_ends_at
+    }
+  }
 }

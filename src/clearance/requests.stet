@@ -25,55 +25,10 @@ pub fn Holder.was_asked_about(self, quotation_id: Int) -> Bool {
   })
 }
 
-// Whether there's reason to go on with a request: it lists something that needs permission, it asks
-// for enough, and it isn't the editor's turn.
-spec fn Holder.has_use_for(self, request: Request) -> Bool {
-  (any id in request.quotation_ids { @is_uncleared(id) })
-    and covers(request.rights_asked, @edition?.rights)
-    and not @is_editors_turn()
-}
-
-// A pending request has a use. Until it's sent, it lists exactly what's uncleared, and asks for
-// exactly the edition's rights.
-spec fn Holder.asks_for_what_is_needed(self) -> Bool {
-  if @requests.last() is some(last) and last.is_pending() {
-    @has_use_for(last)
-      and (last.is_sent() or last.rights_asked == @edition?.rights)
-      and (last.is_sent() or every id: Int { last.quotation_ids.has(id) == @is_uncleared(id) })
-  } else {
-    true
-  }
-}
-
-// Requests are numbered from 1, and only the last can be pending.
-spec fn Holder.is_in_order(self) -> Bool {
-  every at, each in @requests {
-    each.number == at + 1 and (at == @requests.size - 1 or not each.is_pending())
-  }
-}
-
-spec fn Holder.has_answers_of(self, other: Holder) -> Bool {
-  every at, each in other.requests {
-    if each.is_answered() { at < @requests.size and identical(@requests[at], each) }
-  }
-}
-
-// What's needed of a holder doesn't depend on the requests that they haven't answered.
-proof fn only_answers_count(before: Holder, after: Holder) {
-  require identical(after, Holder { ..before, requests: after.requests })
-  require before.has_answers_of(after) and after.has_answers_of(before)
-  claim every id: Int { after.is_uncleared(id) == before.is_uncleared(id) }
-  claim after.is_editors_turn() == before.is_editors_turn()
-}
-
 // Opens, widens or withdraws the pending request, to suit the quotations and the edition.
 fn Holder.settle(edit self) {
   claim @asks_for_what_is_needed() by { only_answers_count(old self, self) }
-  claim if @blocks_press() and not @is_editors_turn() {
-    @requests.last() is some(last) and last.is_pending()
-  } by {
-    only_answers_count(old self, self)
-  }
+  claim @is_asked_if_needed() by { only_answers_count(old self, self) }
 
   // Settling never answers for the holder.
   claim every at, was in old @requests {
@@ -140,27 +95,74 @@ pub fn Holder.reissue(edit self, number: Int) {
   @requests[at].withdraw()
 }
 
-// A new address hasn't had the pending request's letters, so that's withdrawn, as for a reissue. If
-// it isn't, any change to the address gives an undeliverable request another chance.
-pub fn Holder.set_terms(edit self, terms: Terms) {
-  claim @terms == terms and @requests.size == (old @requests).size
-  claim every at, was in old @requests {
-    is_readdressed = at == @requests.size - 1 and terms.email != (old @terms).email
-    is_replaced = was.is_sent()
-      and @requests.size < promised_requests()
-      and not unicode.equals_no_case(terms.email, (old @terms).email)
-    status: Status = if is_replaced { :withdrawn } else { :open }
-    identical(
-      @requests[at],
-      if is_readdressed and was.is_pending() { Request { ..was, status } } else { was },
-    )
-  }
+// ## What `Holder.apply` claims of requests
 
-  may_replace = @has_room_for_request() and not unicode.equals_no_case(terms.email, @terms.email)
-  if terms.email != @terms.email and edit @requests.last() is some(last) {
-    if may_replace and last.is_sent() { last.withdraw() }
-    if last.status is :undeliverable { last.status = :open }
+// Requests are numbered from 1, and only the last can be pending.
+spec fn Holder.is_in_order(self) -> Bool {
+  every at, each in @requests {
+    each.number == at + 1 and (at == @requests.size - 1 or not each.is_pending())
   }
+}
 
-  @terms = terms
+// No request is lost, and what one asked can't change once it's been sent, answered or withdrawn.
+spec fn what_was_asked_stays(before: Holder, after: Holder) -> Bool {
+  every at, was in before.requests {
+    after.requests.get(at) is some(kept)
+      and ((kept.quotation_ids == was.quotation_ids and kept.rights_asked == was.rights_asked)
+        or (kept.is_pending() and not kept.is_sent()))
+  }
+}
+
+// A request begins open and unsent, so none is granted or sent without its own step.
+spec fn new_requests_are_unsent(before: Holder, after: Holder) -> Bool {
+  every at in before.requests.size..after.requests.size {
+    after.requests[at].status is :open and not after.requests[at].is_sent()
+  }
+}
+
+spec fn ended_requests_stay_ended(before: Holder, after: Holder) -> Bool {
+  every at, was in before.requests {
+    after.requests.get(at) is some(kept) and (was.is_pending() or not kept.is_pending())
+  }
+}
+
+// A holder who blocks the press date has a pending request, unless it's the editor's turn.
+spec fn Holder.is_asked_if_needed(self) -> Bool {
+  not @blocks_press()
+    or @is_editors_turn()
+    or (@requests.last() is some(last) and last.is_pending())
+}
+
+// Whether there's reason to go on with a request: it lists something that needs permission, it asks
+// for enough, and it isn't the editor's turn.
+spec fn Holder.has_use_for(self, request: Request) -> Bool {
+  (any id in request.quotation_ids { @is_uncleared(id) })
+    and covers(request.rights_asked, @edition?.rights)
+    and not @is_editors_turn()
+}
+
+// A pending request has a use. Until it's sent, it lists exactly what's uncleared, and asks for
+// exactly the edition's rights.
+spec fn Holder.asks_for_what_is_needed(self) -> Bool {
+  if @requests.last() is some(last) and last.is_pending() {
+    @has_use_for(last)
+      and (last.is_sent() or last.rights_asked == @edition?.rights)
+      and (last.is_sent() or every id: Int { last.quotation_ids.has(id) == @is_uncleared(id) })
+  } else {
+    true
+  }
+}
+
+spec fn Holder.has_answers_of(self, other: Holder) -> Bool {
+  every at, each in other.requests {
+    if each.is_answered() { at < @requests.size and identical(@requests[at], each) }
+  }
+}
+
+// What's needed of a holder doesn't depend on the requests that they haven't answered.
+proof fn only_answers_count(before: Holder, after: Holder) {
+  require identical(after, Holder { ..before, requests: after.requests })
+  require before.has_answers_of(after) and after.has_answers_of(before)
+  claim every id: Int { after.is_uncleared(id) == before.is_uncleared(id) }
+  claim after.is_editors_turn() == before.is_editors_turn()
 }
