@@ -77,11 +77,6 @@ pub fn Holder.is_cleared(self, quotation_id: Int) -> Bool {
       }
   }
 
-  // Where no request asked for rights, as in a book with no edition, a refusal always wins.
-  claim if @edition is none and every each in @requests { each.rights_asked is none } {
-    result == (@has_request(quotation_id, :granted) and not @has_request(quotation_id, :refused))
-  }
-
   needed = @rights_needed()
   @requests.any(grant => {
     grant.status is :granted

@@ -21,7 +21,6 @@ pub fn Holder.apply(
   claim ended_requests_stay_ended(old self, self)
   claim if succeeds { @is_asked_if_needed() }
   claim if succeeds { @asks_for_what_is_needed() }
-  claim if succeeds and @requests.last() is some(last) and last.is_pending() { @blocks_press() }
 
   // These are in answers.stet.
   claim answered_requests_get_no_letters(old self, self)

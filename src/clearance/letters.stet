@@ -9,6 +9,14 @@ pub fn Holder.next_letter(self) -> Letter? {
   Letter { email: @terms.email, author: @edition?.author, request: try @open_request() }
 }
 
+// Whether the letter is for the open request, the address and the author that we now have.
+spec fn Holder.is_up_to_date(self, letter: Letter) -> Bool {
+  @requests.last() == some(letter.request)
+    and letter.request.status is :open
+    and letter.email == @terms.email
+    and letter.author == @edition?.author
+}
+
 // Returns when the next letter fell due, if that's more than an hour ago.
 pub fn Holder.letter_overdue_since(self, now: Moment) -> Moment? {
   // A late letter always shows, with the time that it fell due, and no other letter does.
@@ -34,12 +42,7 @@ pub fn Holder.letter_overdue_since(self, now: Moment) -> Moment? {
 
 // Records that the letter is going, or fails if it mustn't go.
 pub fn Holder.hand_over(edit self, letter: Letter, now: Moment) {
-  claim succeeds
-    == ((old @requests).last() == some(letter.request)
-      and letter.request.status is :open
-      and letter.email == @terms.email
-      and letter.author == @edition?.author
-      and letter.request.is_letter_due(now))
+  claim succeeds == ((old self).is_up_to_date(letter) and letter.request.is_letter_due(now))
   claim if succeeds {
     @requests.last()?.sent_at == some(letter.request.sent_at + [now])
   }
@@ -78,15 +81,12 @@ fn Holder.take_back(edit self, handed_over_at: Moment) {
 
 // Stops the letters after one is rejected, unless it was already out of date.
 pub fn Holder.bounce(edit self, letter: Letter) {
-  claim if (old self).next_letter() == some(letter) {
+  claim if (old self).is_up_to_date(letter) {
     @requests.last() == some(Request { ..letter.request, status: :undeliverable })
       and @terms == old @terms
   } else {
     identical(self, old self)
   }
-
-  // Nobody becomes undeliverable by what the relay said of another address.
-  claim if letter.email != (old @terms).email { identical(self, old self) }
 
   if @next_letter() == some(letter) { @requests[@requests.size - 1].status = :undeliverable }
 }

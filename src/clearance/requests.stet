@@ -141,8 +141,8 @@ spec fn Holder.has_use_for(self, request: Request) -> Bool {
     and not @is_editors_turn()
 }
 
-// A pending request has a use. Until it's sent, it lists exactly what's uncleared, and asks for
-// exactly the edition's rights.
+// A pending request has a use, so nobody is asked unless they block the press date. Until it's
+// sent, it lists exactly what's uncleared, and asks for exactly the edition's rights.
 spec fn Holder.asks_for_what_is_needed(self) -> Bool {
   if @requests.last() is some(last) and last.is_pending() {
     @has_use_for(last)
