@@ -1,4 +1,7 @@
-// The tables. `stet test` checks every statement in the program against them.
+// The tables. `stet test` checks every statement in the program against them. The steps are a
+// history, and the only rule from server/db_rules that's live is
+// `press_date_is_cleared_for_edition`.
+
 import sql
 import server/db
 import server/db_rules
@@ -78,29 +81,10 @@ pub Migrations is db.Schema {
       "add_press_date",
       "alter table book add column press_date date, add column lifted_press_date date",
     ),
-    // press.stet keeps this rule. The database checks it too, in case a write goes around that.
-    db_rules.always(
-      "press_date_is_cleared",
-      "book",
-      """
-        press_date is null or not exists (
-          select 1 from holder
-          where holder.book_id = book.id
-            and (holder.word_limit < (select sum(words) from quotation where holder_id = holder.id)
-              or holder.line_limit < (select sum(lines) from quotation where holder_id = holder.id))
-            and exists (
-              select quotation.id from quotation where quotation.holder_id = holder.id
-              except (
-                select unnest(quotation_ids) from request
-                where request.holder_id = holder.id and status = 'granted'
-                except
-                select unnest(quotation_ids) from request
-                where request.holder_id = holder.id and status = 'refused')))
-        """,
-    ),
-    // Makes the stored keys ignore the characters that are often pasted. If a book already has two
-    // holders with one name, only one gets the new key.
-    db.step("rekey_holder_names", rekey_holder_names).ignorable(),
+    // Retired. A later step drops this rule, for `press_date_is_cleared_for_edition`.
+    db_rules.always("press_date_is_cleared", "book", retired_press_date_rule),
+    // Retired. Nothing has used these keys since `retire_name_key`.
+    db.step("rekey_holder_names", retired_rekeying).ignorable(),
     // The first admin signs in by ADMIN_TOKEN, and a stored token would outlive a change to that.
     db.step(
       "first_admin_has_no_stored_token",
@@ -138,8 +122,10 @@ pub Migrations is db.Schema {
           where status = 'refused'
         """,
     ),
-    // As before, but a grant has to cover the edition, and a refusal only overrides one that covers
-    // what it refused. Territories are compared by `except`, since `@>` is slow on long lists.
+    // This is the live rule on the press date. press.stet keeps it, and the database checks it too,
+    // in case a write goes around that. Each quotation of a holder who is over their limit needs a
+    // grant that covers the edition, and doesn't cover what any refusal of that quotation was
+    // asked. Territories are compared by `except`, since `@>` is slow on long lists.
     db_rules.always(
       "press_date_is_cleared_for_edition",
       "book",
@@ -187,7 +173,29 @@ pub Migrations is db.Schema {
   ]
 }
 
-const rekey_holder_names: Sql = """
+// ## Retired steps
+//
+// Later steps have undone these. They've run, so they have to stay exactly as they are.
+
+// The rule on the press date before books had editions.
+const retired_press_date_rule: Literal = """
+  press_date is null or not exists (
+    select 1 from holder
+    where holder.book_id = book.id
+      and (holder.word_limit < (select sum(words) from quotation where holder_id = holder.id)
+        or holder.line_limit < (select sum(lines) from quotation where holder_id = holder.id))
+      and exists (
+        select quotation.id from quotation where quotation.holder_id = holder.id
+        except (
+          select unnest(quotation_ids) from request
+          where request.holder_id = holder.id and status = 'granted'
+          except
+          select unnest(quotation_ids) from request
+          where request.holder_id = holder.id and status = 'refused')))
+  """
+
+// This made the stored keys of holders' names ignore the characters that are often pasted.
+const retired_rekeying: Sql = """
   update holder set name_key = rekeyed.key
   from (
     select distinct on (book_id, key) id, key
