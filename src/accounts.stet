@@ -1,13 +1,13 @@
 // An admin adds accounts, and hands out their tokens.
 import error
 import json { Json }
-import sql { Row }
 import server/auth
 import server/db { Tx }
 import server/http { Created, Staff }
 import server/row
 import server/verbs { Verbs }
 import ./access { Role }
+import ./replies { Added }
 
 pub fn add_routes(edit router: http.Router<Text>) {
   router.change("POST /accounts", add_account)
@@ -19,12 +19,11 @@ pub fn add_routes(edit router: http.Router<Text>) {
 type Name = Text where 1 <= it.char_count() <= 100
 
 data NewAccount is Json { name: Name, role: Role }
-data Added is Json, Row { id: Int }
 
 fn add_account(staff: Staff<Text>, edit tx: Tx, new: NewAccount) -> Created<Added> {
-  Created(row.required(tx.execute_one<Added>("""
+  replies.added(row.required(tx.execute_one<Int>("""
     insert into {access.accounts_for_staff(staff)} (name, role) values ({new.name}, {new.role})
-    returning *
+    returning id
     """)))
 }
 

@@ -11,6 +11,7 @@ import ./access { Editor, ProductionManager }
 import ./holders { Summary }
 import ./ledger
 import ./permissions_log
+import ./replies { Added }
 import ./rights { Edition }
 
 pub fn add_routes(edit router: http.Router<Text>) {
@@ -26,18 +27,17 @@ pub fn add_routes(edit router: http.Router<Text>) {
 type Title = Text where it.char_count() <= 500 and not it.is_blank(), "must be 1 to 500 characters"
 
 data NewBook is Json { title: Title }
-data Added is Json { id: Int }
 
 fn add_book(_: Editor, edit tx: Tx, new: NewBook) -> Created<Added> {
-  Created(Added { id: ledger.add_book(edit tx, new.title) })
+  replies.added(ledger.add_book(edit tx, new.title))
 }
 
-data Listed is Json { id: Int, title: Text, press_date: Date? }
+data ListedBook is Json { id: Int, title: Text, press_date: Date? }
 
-fn list_books(_: SignedIn<Text>, edit tx: Tx, paging: owned.Wanted<100>) -> Page<Listed> {
+fn list_books(_: SignedIn<Text>, edit tx: Tx, paging: owned.Wanted<100>) -> Page<ListedBook> {
   page = ledger.books(edit tx, paging.page())
   items = page.items.map(book => {
-    Listed { id: book.id, title: book.title, press_date: book.press.press_date }
+    ListedBook { id: book.id, title: book.title, press_date: book.press.press_date }
   })
 
   Page { items, next: page.next }

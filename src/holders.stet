@@ -9,6 +9,7 @@ import ./access { Editor }
 import ./clearance { Answer, Holder, Standing, Terms }
 import ./ledger { ListedQuotation }
 import ./passages { Passage }
+import ./replies { Added }
 import ./request { Request }
 
 pub fn add_routes(edit router: http.Router<Text>) {
@@ -23,10 +24,8 @@ pub fn add_routes(edit router: http.Router<Text>) {
   router.change("POST /holders/:id/requests/:number/reissue", reissue)
 }
 
-data Added is Json { id: Int }
-
 fn add_holder(_: Editor, edit tx: Tx, id: Int, terms: Terms) -> Created<Added> {
-  Created(Added { id: ledger.add_holder(edit tx, id, terms) })
+  replies.added(ledger.add_holder(edit tx, id, terms))
 }
 
 pub data Summary {

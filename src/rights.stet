@@ -17,8 +17,8 @@ type Territories = List<Territory>
 type Formats = List<Format> where not it.is_empty(), "can't be empty"
 
 // Rights as JSON has them, in a body or in a column.
-pub data Listed { print_run: PrintRun, territories: Territories, formats: Formats }
-pub Listed is Json
+pub data WrittenRights { print_run: PrintRun, territories: Territories, formats: Formats }
+pub WrittenRights is Json
 
 // Each of a book's requests has rights, and they can list 676 codes. So the lists are kept as bits,
 // which are small and quick to compare. `codes` has a row for each first letter, with a bit for
@@ -27,34 +27,34 @@ pub type Rights { print_run: PrintRun, is_world: Bool, codes: [u32; 26], formats
 pub Rights is Equal
 
 pub Rights is StandIn {
-  As = json.AsText<Listed>
+  As = json.AsText<WrittenRights>
   is_lossless = true
 
-  fn stand_in(self) -> json.AsText<Listed> {
-    json.AsText(Listed {
+  fn stand_in(self) -> json.AsText<WrittenRights> {
+    json.AsText(WrittenRights {
       print_run: @print_run,
       territories: @territories(),
       formats: @format_list(),
     })
   }
 
-  fn from_stand_in(take text: json.AsText<Listed>) -> Rights? {
-    listed = text.value
+  fn from_stand_in(take text: json.AsText<WrittenRights>) -> Rights? {
+    written = text.value
     var rights = Rights {
-      print_run: listed.print_run,
+      print_run: written.print_run,
       is_world: false,
       codes: [0; 26],
       formats: [false; 3],
     }
 
-    for territory in listed.territories {
+    for territory in written.territories {
       match territory.bytes {
         [first, second] => rights.codes[first - 'A'] |= u32(1) << (second - 'A')
         else => rights.is_world = true
       }
     }
 
-    for format in listed.formats { rights.formats[Int(format)] = true }
+    for format in written.formats { rights.formats[Int(format)] = true }
     rights
   }
 }
