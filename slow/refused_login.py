@@ -1,12 +1,7 @@
 #!/usr/bin/env python3
 # While the relay refuses our login, the book shows the letter as overdue. It goes once that's mended.
-# That takes a minute, which is how long the queue waits after a refusal. From the project's top,
-# after `stet build`:
-#
-#     DATA=$(mktemp -d) kit/bin/with-database slow/refused_login.py
-import os, sys, tempfile
-
-sys.path.append(os.path.abspath("test"))
+# That takes a minute, which is how long the queue waits after a refusal.
+import by_hand  # This says how to run the script.
 import relay
 from service import add_uncleared_holder, call, run, sql, wait_for
 
@@ -33,8 +28,5 @@ def check():
     assert "letter_overdue_since" not in blocker()
 
 
-port = os.environ.setdefault("PORT", "8080")
-os.environ.update(PROGRAM=os.path.abspath("tmp/main"), URL=f"http://127.0.0.1:{port}")
-os.chdir(tempfile.mkdtemp())
 relay.takes_logins.clear()
 run(check, **relay.start(), SMTP_LOGIN="press:s3cret@localhost")

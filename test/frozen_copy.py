@@ -3,9 +3,7 @@
 # then puts the letter off, and it has to go again without waiting for the time of its chaser.
 import os, signal, subprocess
 import relay
-from service import add_uncleared_holder, call, run, servers, wait_for
-
-port = int(os.environ["PORT"]) + 1
+from service import add_uncleared_holder, call, run, run_second_copy, servers, wait_for
 
 
 def is_waiting_for_chaser():
@@ -26,7 +24,7 @@ def freeze():
     wait_for(lambda: relay.received == ["defers"])
     servers[0].send_signal(signal.SIGSTOP)
     try:
-        run(take_over, **settings, PORT=str(port), URL=f"http://127.0.0.1:{port}")
+        run_second_copy(take_over, **settings)
     finally:
         servers[0].send_signal(signal.SIGCONT)
 

@@ -2,13 +2,15 @@
 import json, os, subprocess, time, urllib.error, urllib.request
 
 TOKEN = "the admin's token for this script"
+SECOND_PORT = int(os.environ["PORT"]) + 1
+URLS = [os.environ["URL"], f"http://127.0.0.1:{SECOND_PORT}"]  # The first copy's, and a second's.
 servers = []  # The processes that `run` has started, in order.
 
 
-def call(method, path, body=None, expect=200, url=None):
+def call(method, path, body=None, expect=200, url=URLS[0]):
     data = None if body is None else json.dumps(body).encode()
     headers = {"authorization": f"Bearer {TOKEN}", "content-type": "application/json"}
-    request = urllib.request.Request((url or os.environ["URL"]) + path, data, headers, method=method)
+    request = urllib.request.Request(url + path, data, headers, method=method)
     try:
         reply = urllib.request.urlopen(request, timeout=60)
     except urllib.error.HTTPError as refusal:
@@ -62,3 +64,8 @@ def run(check, **settings):
     finally:
         server.terminate()
         server.wait()
+
+
+def run_second_copy(check, **settings):
+    """Like `run`, for another copy on the same database. Call it while the first is running."""
+    run(check, **settings, PORT=str(SECOND_PORT), URL=URLS[1])

@@ -1,12 +1,9 @@
 #!/usr/bin/env python3
 # Runs two copies of the service on one database, with a relay that they log in to.
-import os
 from concurrent.futures import ThreadPoolExecutor
 import relay
-from service import call, run, wait_for
+from service import URLS, call, run, run_second_copy, wait_for
 
-port = int(os.environ["PORT"]) + 1
-URLS = [os.environ["URL"], f"http://127.0.0.1:{port}"]
 NAMES = [f"holder{number}" for number in range(20)]
 
 
@@ -35,6 +32,6 @@ def check():
 
 
 settings = {**relay.start(), "SMTP_LOGIN": "press:s3cret@localhost"}
-run(lambda: run(check, **settings, PORT=str(port), URL=URLS[1]), **settings)
+run(lambda: run_second_copy(check, **settings), **settings)
 assert sorted(relay.received) == sorted(NAMES), relay.received
 assert relay.logins == {b"\0press\0s3cret"} and "s3cret" not in open("server.log").read()
