@@ -124,8 +124,8 @@ pub Migrations is db.Schema {
     ),
     // This is the live rule on the press date. press.stet keeps it, and the database checks it too,
     // in case a write goes around that. Each quotation of a holder who is over their limit needs a
-    // grant that covers the edition, and doesn't cover what any refusal of that quotation was
-    // asked. Territories are compared by `except`, since `@>` is slow on long lists.
+    // grant that covers the edition, and doesn't cover any rights to it that were refused.
+    // Territories are compared by `except`, since `@>` is slow on long lists.
     db_rules.always(
       "press_date_is_cleared_for_edition",
       "book",

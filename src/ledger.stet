@@ -4,7 +4,7 @@
 // Some checks come after the write that they guard. That's safe, since a check refuses by failing,
 // which rolls the whole transaction back. So never catch one of these failures inside it. The order
 // lets one read serve both a check and the settling that follows, and a text that can't be stored
-// gets its 400 before any 409.
+// gets its 400 before the check's 409.
 
 import error
 import json { Json }

@@ -14,7 +14,7 @@ pub fn Holder.apply(
   // The ledger saves only terms and requests, so nothing else may change.
   claim identical(self, Holder { ..old self, terms: @terms, requests: @requests })
 
-  // These rules are in requests.stet.
+  // These rules are in clearance/requests.stet.
   claim if (old self).is_in_order() { @is_in_order() }
   claim what_was_asked_stays(old self, self)
   claim new_requests_are_unsent(old self, self)
@@ -22,12 +22,12 @@ pub fn Holder.apply(
   claim if succeeds { @is_asked_if_needed() }
   claim if succeeds { @asks_for_what_is_needed() }
 
-  // These are in answers.stet.
+  // These are in clearance/answers.stet.
   claim answered_requests_get_no_letters(old self, self)
   claim answers_keep_their_dates(old self, self)
   claim if succeeds { @asks_for_nothing_answered() }
 
-  // These are in letters.stet.
+  // These are in clearance/letters.stet.
   claim letters_are_kept(old self, self, unsent)
   claim if succeeds and unsent is some(time) { Holder.take_back(_, time) returned _ }
   claim if (old self).is_well_spaced() { @is_well_spaced() }
@@ -35,7 +35,7 @@ pub fn Holder.apply(
     delays_start_on_opening(old self, self, delay_ends_at)
   }
 
-  // These are in addresses.stet.
+  // These are in clearance/addresses.stet.
   claim only_a_new_address_reopens(old self, self)
   claim if succeeds { new_address_gets_a_first_letter(old self, self) }
   claim new_address_keeps_answers(old self, self)
