@@ -1,44 +1,39 @@
 # Quotation Permissions Chaser
 
-An HTTP service on Postgres for a nonfiction publisher. An editor enters a book's edition, rights holders and quotations. The service totals each holder's words and lines of verse, mails a request for the edition's rights to any who are over their limit, and chases them after 7, 14, 28 and then every 56 days until the editor records an answer. The production manager sees who blocks the press date, can't set it until their grants cover the edition, and exports the permissions log. NOTES.md has the finer rules.
+A nonfiction book needs a rights holder's permission if it quotes more of their work than their limit allows. This HTTP service, which keeps its data in Postgres, finds those holders and chases them for a publisher.
 
-Two things can let a book past a holder's limit unnoticed:
-- **Chinese, Japanese and Thai passages come out far too short.** A clause with no spaces counts as one word, so check those against the limit by hand.
-- **Two spellings of a holder's name can get two limits.** "Faber & Faber" and "Faber and Faber" are two holders, so enter each holder once. "Holders' names" has the rule.
+An editor enters a book, its edition, its holders and its quotations. The service totals each holder's words and lines of verse, and mails a request to any who are over their limit. It chases them after 7, 14, 28 and then every 56 days, until the editor records their answer. The production manager can't set the press date until those holders have granted the rights that the edition needs, and can export a log of what was asked, granted and charged.
 
-**Before you give a book its first edition, record the rights of the grants that it already has.** Record each answer again with its `rights`, and the rest of it stays. A grant with no rights covers no edition, so otherwise that holder is asked again, and the press date is lifted.
-
-## Running it
-This builds the program and runs it on a development database, with letters printed to the log. Postgres 14 or later has to be installed.
+## A first run
+You need Stet, curl, and Postgres 14 or later. This builds the service and starts it on a new development database, with letters printed to its log instead of being mailed.
 
     stet build
     export ADMIN_TOKEN=$(openssl rand -hex 16)
-    SMTP=log MAIL_FROM=rights@press.example REQUEST_DELAY=0s kit/bin/with-database tmp/main &
+    DATA=$(mktemp -d) SMTP=log MAIL_FROM=rights@press.example REQUEST_DELAY=0s kit/bin/with-database tmp/main &
+    until curl -sf -o /dev/null 127.0.0.1:8080/healthz; do sleep 1; done
+    api() { route=$1; shift; curl -sS "127.0.0.1:8080$route" -H "Authorization: Bearer $ADMIN_TOKEN" "$@"; echo; }
 
-Once it's listening:
+Enter a book that quotes 8 words from Faber, who allow 5.
 
-    api() { path=$1; shift; curl -sS "127.0.0.1:8080$path" -H "Authorization: Bearer $ADMIN_TOKEN" "$@"; echo; }
     api /books --json '{"title": "Tides"}'
     api /books/1/edition -X PUT --json '{"author": "Anon", "rights": {"print_run": 3000, "territories": ["GB", "IE"], "formats": ["print"]}}'
     api /books/1/holders --json '{"name": "Faber", "email": "rights@faber.example", "word_limit": 5}'
     api /holders/1/quotations --json '{"source": "The Sea, p. 4", "form": "prose", "text": "The sea-road is long, and we are late."}'
-    api /books/1/press-date -X PUT --json '{"date": "2027-09-01"}'   # refused, since Faber blocks it
-    sleep 2; api /books/1                                            # by now the request has gone
+
+The request to Faber goes within a second or two. The book lists them under `blockers`, and a press date is refused.
+
+    sleep 2; api /books/1
+    api /books/1/press-date -X PUT --json '{"date": "2027-09-01"}'
+
+Record their grant, and the date is accepted. Then export the log, and stop the service.
+
     api /holders/1/requests/1/answer -X PUT --json '{"outcome": "granted", "fee": 150}'
     api /books/1/press-date -X PUT --json '{"date": "2027-09-01"}'
     api /books/1/permissions.csv
-
-| Setting | |
-|-|-|
-| `DATABASE_URL` | The Postgres database. Several copies of the service can share it. Stop any from an older build before you upgrade, since they'd then let a holder be entered twice. They can't start on the upgraded database |
-| `ADMIN_TOKEN` | The first admin's bearer token, of at least 16 bytes |
-| `SMTP`, `SMTP_LOGIN` | The mail relay's HOST:PORT, which has to offer TLS, and user:password@HOST if it needs a login |
-| `MAIL_FROM` | The address that letters come from, and that holders reply to |
-| `REQUEST_DELAY` | How long a new request gathers quotations before it's mailed. The default is `10m` |
-| `HOST`, `PORT`, `HOSTS` | Where it listens, which is 127.0.0.1:8080 by default, and the names that it answers to |
+    kill $!
 
 ## Routes
-Each takes a bearer token, and an admin may call them all. A field with `?` is optional. Lists have up to 100 `items`, and a `next` to pass as `?after=`. Send an `Idempotency-Key` header to make a retry safe.
+Each route takes a bearer token, except `GET /healthz`, and an admin may call them all. A field with `?` is optional. Lists have up to 100 `items`, and a `next` to pass as `?after=` if there are more. Send an `Idempotency-Key` header to make a retry safe. A request is *pending* until it's answered or withdrawn. NOTES.md has the finer rules.
 
 | Route | Who | Body or reply |
 |-|-|-|
@@ -60,77 +55,60 @@ Each takes a bearer token, and an admin may call them all. A field with `?` is o
 | `GET /holders/:id` | any account | Their totals, their requests with any `rights_asked`, `rights_granted` and `credit_line`, and a `standing` of `within_limit`, `cleared`, `awaiting_answer`, `undeliverable`, `insufficient` or `refused`. While a letter is over an hour late, `letter_overdue_since` says when it fell due, here and in the book. The server's log says why |
 | `GET /books/:id/permissions.csv` | any account | The log, with a row for each quotation and each request. A request's ends with its rights and credit line |
 
-`GET /healthz` needs no token.
+## Settings
+| Setting | Meaning |
+|-|-|
+| `DATABASE_URL` | The Postgres database. Several copies of the service can share it |
+| `ADMIN_TOKEN` | The first admin's bearer token, of at least 16 bytes |
+| `SMTP`, `SMTP_LOGIN` | The mail relay's HOST:PORT, which has to offer TLS, and user:password@HOST if it needs a login |
+| `MAIL_FROM` | The address that letters come from, and that holders reply to |
+| `REQUEST_DELAY` | How long a new request gathers quotations before it's mailed. The default is `10m` |
+| `HOST`, `PORT`, `HOSTS` | Where it listens, which is 127.0.0.1:8080 by default, and the names that it answers to |
 
-## Holders' names
-Two names are the same if they have the same letters and digits in the same order, ignoring case, full or half width, and the accents of Latin and Greek letters. İ and ı count as i. Other scripts' marks count. Spaces, punctuation, symbols and invisible characters don't. The rule has limits:
-- **It misses some spellings of one name.** "&" and "and" differ, as do Müller and Mueller, Ёлка and Елка, and a name with and without "Ltd". Letters such as ø, ł and the Hawaiian ʻ are letters of their own, so Søren and Soren differ. So do letters of two scripts that look alike.
-- **It takes some different names for one.** Müller and Muller clash, as do C++ and C, and any two names with no letter or digit. Add a word to one, such as its town.
+## Limits to know about
+**A book can go to press without the permission that it needs.**
+- Some passages count as far too short. A Chinese, Japanese or Thai clause with no spaces is one word, and verse that's run in with slashes is one line. Check those against the limit by hand.
+- Two spellings of a name can get two limits, so enter each holder once. Names are the same only if they have the same letters and digits in the same order, ignoring case, width, and the accents of Latin and Greek letters. So "Faber & Faber" and "Faber and Faber" are two holders, as are Müller and Mueller. So are Søren and Soren, since ø, ł and đ are letters of their own.
+- A grant that's recorded for the wrong holder can't be taken back. It stops their chasers and clears them, and it can only be changed to a refusal.
+- A grant still stands if its quotation's source is corrected to another work, or its holder is renamed to someone else.
+- A request that hasn't been sent is about its quotations as they read at that moment. So a grant of it covers a text that another editor has just replaced.
+- A letter has only the first 1,000 characters of each passage, but its grant covers the whole.
+
+**An editor can be held up.**
+- An answer is for all of its request's quotations, so "yes to this one, but no to that" can't be recorded.
+- A passage's text or form can't be corrected once its holder has been asked about it. It has to be deleted and entered again, and the holder is then asked afresh, even if they've been paid.
+- A holder who has refused a quotation isn't asked about it again, even for a smaller edition, for another format or at a new address, and their request can't be reissued.
+- An earlier refusal overrides a later grant of the same rights or more. If the holder has changed their mind, change their answer to the request that they refused.
+- A quotation that's entered after the letter has gone isn't in its chasers. The holder shows as `awaiting_answer`, but isn't asked about it until they answer or the request is reissued.
+- A holder can have 100 requests, counting withdrawn ones. After that they can't be given a quotation, even within their limit. Any change that needs another request gets 409, even a true answer to an earlier one.
+- Some different names are taken for one, such as Müller and Muller, or C++ and C. Add a word to one of them, such as its town.
+- Some words count as two, so a holder may be asked needlessly. The invisible joiners in Persian and Sinhala spelling split a word, and so does the ‘ in Hawai‘i.
+- A title can't be corrected, though it's in every letter. A press date may be in the past, so a mistyped year isn't caught.
+
+**The records leave some things out.**
+- Nothing says why the relay rejected a letter. The holder is just `undeliverable`, whether the address was unknown or the letter too large. Bounces that come back by mail aren't read.
+- A rejected letter can stay on record as sent, if the service stops before the relay's reply, if the database fails, or if the reply takes over 15 minutes.
+- Deleting a granted quotation leaves its fee in the log with no passage or source, only a number such as `#13`.
+- A book can be within its quotas and too large to load. With 1,000 holders who each have 99 grants with the longest notes and credit lines, the book and its log get 507, and a press date or an edition gets 500. With 30 grants each, it works.
+
+## Upgrading
+The service updates its database as it starts. Stop any copies of an older build first, since one could then let a holder be entered twice. A build that would do that refuses to start on the upgraded database.
+
+Before you give a book its first edition, record the rights of the grants that it already has. Record each answer again with its `rights`, and the rest of it stays. A grant with no rights covers no edition, so otherwise that holder is asked again, and the press date is lifted.
 
 ## What's proved, and what's only tested
-The proofs are about the rules, given a book's holders as they were loaded. They say nothing of a call that crashes. The rules on gaps and on having one pending request hold after a change if they held before it. A request is *pending* while it's open or undeliverable, and *sent* once it has a letter on record.
+`stet prove` shows that the rules below hold for every input. The proofs are about what the service decides, given a book's holders as they were loaded, and they say nothing of a call that crashes. The work around each decision is only tested: that a route or a job gives it the right holder and the right change, that the SQL loads and saves the right rows, and that letters go on time, to the right address and with the right words. So are the replies, the log and the roles.
 
-These are only tested, for every rule below:
-- **Using the rule.** That each route or job gives it the right holder and the right change, and does nothing else to them. "Saving" has the part that's proved.
-- **The SQL.** That it finds, locks, loads and saves the right rows.
-- **The mail.** That a request's letters are queued and go at all, when they're due, to the right address, and with its quotations, its rights and the author.
-- **The replies, the permissions log and the roles.**
+**Words are counted by the spec's rule,** and a holder is over their limit exactly when the sum of all their quotations is. A corrected passage is counted again. Which characters are letters, digits or hyphens is only tested, and so is counting lines. A new name for a holder is always checked against the book's others, but finding those, and telling that two are the same, is only tested.
 
-**Counting**
-- A quotation's stored word count is the number of maximal runs in its text. Which characters are letters, digits, accents, apostrophes and hyphens is only tested, and so is counting lines.
-- A holder is over their limit exactly when the sum of all their quotations' words, or lines, is above it.
-- A holder is only added or renamed after a check that none of the book's other names is the same. Finding those names, telling that two are the same, and accepting one that's free are only tested.
+**A book can't go to press while it needs a permission.** A date is accepted exactly when every holder who is over their limit has granted each of their quotations, with rights that cover the edition, and no refusal overrides that. A change to a holder or the edition that undoes this lifts the date. A holder's `standing` always says truly whether they block it. It's only tested that a new edition keeps a date that nobody blocks, or shows one that it lifted. Postgres also checks the press date at every commit, and that check is tested.
 
-**The press date**
-- A holder blocks it exactly when they're over their limit and have an uncleared quotation.
-- A quotation is cleared exactly when one grant lists it, covers the edition, and isn't overridden. A refusal of the quotation overrides any grant that covers what was refused.
-- So a holder who is over their limit blocks the date if they've refused a quotation for this edition or a smaller one, whatever else they've granted. Where there's no edition and no request asked for rights, any refusal wins.
-- The rule for setting a date accepts it exactly when no holder blocks it. Saving a holder who blocks it lifts it.
-- When a change to a holder lifts the date, it becomes `lifted_press_date`. That stays through later changes to holders, until the date is set or cleared. The same for a new edition is only tested.
-- A holder's `standing` is `within_limit` or `cleared` exactly when they don't block the date. It's `refused` exactly when they've refused an uncleared quotation. Otherwise it's `insufficient` exactly when they were asked for enough of an uncleared quotation, and granted too little.
+**A holder is asked when we need their permission, and not otherwise.** After each change, one who blocks the date has a pending request, unless they've refused or granted too little. Nobody else has one, and no change gives anyone a second, or takes them past 100 in all. Nobody is asked again for what they've answered. What a request asked can't change while it has a letter on record, or once it has ended, and one that has ended never reopens.
 
-**The edition**
-- Rights cover others exactly when they have as large a print run and all their territories and formats, with NOTES.md's rules for `world` and for absent rights. Reading, sorting and writing those lists is only tested.
-- New rights put each of the book's holders through the rules on requests, and lift the press date if anyone then blocks it.
-- Changing the edition never alters what a sent or ended request asked, or what was granted.
-- A pending request asks for enough to cover the edition, and for exactly its rights until it's sent.
-- No request opens for a quotation if its holder has answered one that lists it and asked for enough to cover the edition.
-- It's only tested that a new edition keeps the press date if nobody blocks it, leaves a sent request alone if that asked for enough, and is refused if it would leave a quotation waiting behind request 100.
+**A grant covers only what was asked about.** An answer is accepted only if its request was sent, or it names that request's quotations, and it answers no other request. Recording the same outcome again changes only what the editor gives. Correcting only a source or an address never changes an answer, or who blocks the date. A new text or form has to pass a check, which refuses it exactly when the holder has been asked about the passage. That a refused change leaves nothing behind is only tested.
 
-**Requests and answers**
-- After each change, a holder who blocks the press date has a pending request, unless they're `refused` or `insufficient`. Nobody else has one, and nobody has two.
-- A pending request lists something that needs permission, and until it's sent, it lists all that does and nothing else. Its list and the rights that it asks for can't change while it's sent, or once it's answered or withdrawn.
-- A request that's answered or withdrawn is never pending again, and an undeliverable one is only reopened by a new address.
-- An answer is accepted only if its request was sent, or it names exactly that request's quotations. It records the outcome, the fee, the credit line and the rights that were given, and answers no other request.
-- A new grant with no rights gets those that were asked. It isn't accepted if the request asks for some and hasn't been sent.
-- Recording the same outcome again changes what it gives, and nothing else of the request. So unless it gives rights, it never changes whether the holder blocks the press date.
-- No change moves an answer's date, unless it changes the outcome.
-- Withdrawing or reissuing a request, or changing a holder's terms, never answers one.
-- No change takes a holder past 100 requests.
+**Chasers back off, and stop at an answer.** A request's next letter is only recorded a week or more after its last, and after a gap that's at least double the one before, or at least 56 days. That assumes that its earlier letters kept the rule. The letter is allowed as soon as its gap has passed, and never after an answer. A letter is recorded before it's completed, and is taken back just when the mail library says that it didn't go. After a corrected address, the next letter is a first letter, unless only its case changed or the holder has 100 requests. A letter shows as overdue exactly when it's over an hour late. The length of the first letter's delay, the count of tries, waiting for a slow relay, and taking back the right letter are only tested.
 
-**A corrected address**
-- After a change of address, any pending request is open and unsent, so the holder's next letter is a first letter. That leaves out a holder who already has 100 requests, and a change of case. Telling that two addresses differ only in case is only tested.
-- It never changes an answer or a fee. Nor does it change whether the holder blocks the press date, unless their limits change with it.
-- A rejection only makes a request undeliverable if its letter was for the address that we now have.
-- Any change of address replaces an open request's job in the queue. That it then gets 24 tries is only tested.
+**Changes to a book take turns.** Each calls for the book's lock before it reads the holders, and adding, deleting or rewording a quotation is always followed by the rules above. That the lock keeps other callers out is only tested.
 
-**A corrected quotation**
-- A new text or form is saved with its words and lines counted again. Otherwise the counts stay as they were.
-- Correcting only a source can't open or end a request, or lift the press date. That it's always accepted is only tested.
-- A new text or form has to pass a check, which refuses it exactly when a request that lists the quotation has been sent or answered. So no grant on record clears the new passage. That a refused correction changes nothing is only tested.
-- Each time a letter is recorded, it's checked under the book's lock that its passages still read as it has them. That it's written afresh if they don't is only tested.
-
-**Letters**
-- One request's recorded letters are at least a week apart, and each gap is at least double the last, or at least 56 days. A letter is allowed as soon as its gap has passed. A new request starts again, so a holder can get its first letter at any time.
-- An answered request stays answered, and no more letters are recorded for it.
-- A letter is recorded before the mail library is told to complete it. Only taking it back removes it, and that's only done when the library reports that it didn't go. That the relay's reply is waited for, even if the request has ended, and that the right letter is then taken back, are only tested. One can stay on record though the relay rejected it: if the service stops before the reply, if the database fails, or if the reply takes over 15 minutes.
-- `letter_overdue_since` is given exactly when an open request's next letter fell due over an hour ago, and is that time. A first letter's due time is set when its request opens or is reopened, and no other change moves it. That it's set to the end of `REQUEST_DELAY` is only tested.
-
-**Saving**
-- The function that locks a book is called before a holder is read for a change, before the holders are read for a press date or an edition, and before a quotation is added, corrected or deleted.
-- Adding or deleting a quotation, or changing its text or form, is followed by the rules above, and what they give is passed on to be saved.
-- The compiler refuses a write to the database from any function but those listed in src/main.stet.
-
-Postgres also checks the press date rule at run time, at every commit. That check is tested on both limits, on pairs of grants and refusals, on their rights and the edition's, and on writes to each table that it reads.
-
-Random runs compare the server and its letters with a plain model. Other tests have crashes, mail outages, an answer, a quotation, a correction, an edition or a new address that races a letter, each way that a request can end while a slow relay is deciding, an upgrade with a letter waiting, a grant on record or names that now clash, a real SMTP exchange with a login, two copies of the service at once, bad settings, and a book at its quotas. The scripts in slow/, which the gate doesn't run, have a relay that takes over a minute and one that refuses our login.
+`stet test --scripts` runs the tests. Most run the whole service on a simulated clock, with crashes, mail outages, changes that race a letter, and upgrades from older builds. Random runs compare it with a plain model of the rules. The scripts in test/ try the built program with a real SMTP exchange, two copies at once, and a book at its quotas. Those in slow/ are run by hand, and have a relay that takes over a minute and one that refuses our login.
