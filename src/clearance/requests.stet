@@ -28,7 +28,7 @@ pub fn Holder.was_asked_about(self, quotation_id: Int) -> Bool {
 // Opens, widens or withdraws the pending request, to suit the quotations and the edition.
 fn Holder.settle(edit self) {
   claim @asks_for_what_is_needed() by { only_answers_count(old self, self) }
-  claim @is_asked_if_needed() by { only_answers_count(old self, self) }
+  claim @is_asked_if_needed()
 
   // Settling never answers for the holder.
   claim every at, was in old @requests {
